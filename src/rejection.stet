@@ -1,0 +1,29 @@
+// Why a request was rejected. A rejected request changes nothing.
+import ./tower { customer_name, max_layers }
+import ./values { Name }
+
+pub type Rejection =
+  | unknown_command
+  | usage(Text)
+  | bad_name
+  | bad_amount
+  | bad_date
+  | bad_stack
+  | no_tower(Name)
+  | tower_exists(Name)
+  | too_many(limit: Int, things: Text)
+
+// Returns a word for programs to match, and then an explanation for people.
+pub fn Rejection.explain(self) -> Text {
+  match self {
+    :unknown_command => "unknown there's no such command"
+    :usage(form) => "usage {form}"
+    :bad_name => "bad-name a name is a letter or digit, and up to 63 more of those or - _ ."
+    :bad_amount => "bad-amount an amount looks like 1200 or 1200.50, and is at most a trillion"
+    :bad_date => "bad-date a date looks like 2026-03-31"
+    :bad_stack => "bad-stack give 1 to {max_layers} different insurers, none named {customer_name}"
+    :no_tower(name) => "no-tower {name} hasn't been loaded"
+    :tower_exists(name) => "tower-exists {name} is loaded already"
+    :too_many(limit, things) => "too-many the limit is {limit} {things}"
+  }
+}

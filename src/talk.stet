@@ -1,0 +1,71 @@
+// Handles one connection. A write gets its reply only once it's on disk.
+import error
+import net
+import server/listener
+import server/rules
+import ./protocol { Request }
+import ./rejection { Rejection }
+import ./state { database }
+
+const max_line_size = 65_536
+
+pub const options: listener.Options = listener.Options {
+  idle_timeout: 1h,  // People take their time over a preview.
+  request_read_timeout: 1m,
+  shutdown_timeout: 10s,
+}
+
+pub fn handle_connection(edit connection: listener.Connection) {
+  loop {
+    connection.mark_idle()  // A shutdown doesn't wait for a connection that is between requests.
+    line = connection.read_line(max_line_size)
+    reply = respond(protocol.parse(line)) catch e {
+      match e {
+        // The client may be speaking another protocol, so its later lines mustn't run as commands.
+        Rejection(:unknown_command) =>
+          return connection.send("ERR {Rejection.unknown_command.explain()}\n")
+        Rejection(reason) => "ERR {reason.explain()}"
+        error.Error(failure) => {
+          Log.line("can't save a change: {failure}")
+          if failure.had_no_effect() {
+            "ERR not-saved nothing was saved, so try again later"
+          } else {
+            "ERR unsure the change may have been saved, so look before you repeat it"
+          }
+        }
+      }
+    }
+
+    connection.send("{reply}\n")
+  }
+}
+
+fn respond(request: Request) -> Text {
+  match request {
+    :load(name, tower) => {
+      database.change(rules.no_caller(), (state, _) => state.load(name, tower))
+      "OK"
+    }
+    :policies(name) => {
+      tower = database.state().tower(name)
+      var reply = "OK {tower.policies.size} {tower.starts}"
+      for policy in tower.policies {
+        reply.add("\n{policy.insurer} {policy.deductible}")
+        reply.add(" {policy.incident_limit} {policy.year_limit}")
+      }
+
+      reply
+    }
+  }
+}
+
+// The listener calls this whenever a connection ends, unless handle_connection returned normally.
+pub fn send_goodbye(socket: net.Conn, reason: listener.EndReason) {
+  match reason {
+    :full => _ = Net.write(socket, "BYE full\n")
+    :idle => _ = Net.write(socket, "BYE idle\n")
+    :draining => _ = Net.write(socket, "BYE stopping\n")
+    :too_long => _ = Net.write(socket, "BYE too-long\n")
+    :stopped(_) | :closed | :aborted => {}
+  }
+}
