@@ -1,12 +1,15 @@
 // Handles one connection. A write gets its reply only once it's on disk.
 import error
 import net
+import server/auth_throttle
+import server/config
 import server/listener
 import server/rules
 import ./protocol { Request }
 import ./rejection { Rejection }
 import ./state { database }
 
+const max_sign_in_size = 1_024
 const max_line_size = 65_536
 
 pub const options: listener.Options = listener.Options {
@@ -15,15 +18,14 @@ pub const options: listener.Options = listener.Options {
   shutdown_timeout: 10s,
 }
 
-pub fn handle_connection(edit connection: listener.Connection) {
+pub fn handle_connection(edit connection: listener.Connection, tokens: config.Tokens) {
+  user = sign_in(edit connection, tokens) else return
+  connection.send("OK {user}\n")
   loop {
     connection.mark_idle()  // A shutdown doesn't wait for a connection that is between requests.
     line = connection.read_line(max_line_size)
     reply = respond(protocol.parse(line)) catch e {
       match e {
-        // The client may be speaking another protocol, so its later lines mustn't run as commands.
-        Rejection(:unknown_command) =>
-          return connection.send("ERR {Rejection.unknown_command.explain()}\n")
         Rejection(reason) => "ERR {reason.explain()}"
         error.Error(failure) => {
           Log.line("can't save a change: {failure}")
@@ -38,6 +40,25 @@ pub fn handle_connection(edit connection: listener.Connection) {
 
     connection.send("{reply}\n")
   }
+}
+
+// Returns the name of the member of staff, or none if the connection has to be closed. Anything but
+// a valid AUTH closes it, since the client may be guessing or speaking some other protocol.
+fn sign_in(edit connection: listener.Connection, tokens: config.Tokens) -> Text? {
+  connection.mark_idle()
+  line = connection.read_line(max_sign_in_size).utf8_lossy()
+  ["AUTH", token] = line.words().list() else {
+    connection.send("ERR sign-in begin with AUTH token\n")
+    return none
+  }
+
+  match auth_throttle.verify_token_text(connection.socket, token, tokens) {
+    :valid(user) => return user
+    :invalid => connection.send("ERR bad-token that isn't anyone's token\n")
+    :try_later => connection.send("ERR try-later there have been too many wrong tokens\n")
+  }
+
+  none
 }
 
 fn respond(request: Request) -> Text {
