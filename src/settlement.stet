@@ -1,0 +1,95 @@
+// How one loss is shared out, given what earlier losses have used.
+import time
+import ./tower { Policy }
+import ./values { Amount, Money, Name }
+
+// Claims in a named incident share its deductibles and limits. Any other is an incident by itself.
+pub type Incident = alone | named(Name)
+
+pub data Loss { id: Name, date: time.Date, amount: Amount, incident: Incident }
+
+// A policy's three terms, or what earlier losses have left of them.
+pub data Room { deductible: Amount, incident: Amount, year: Amount }
+
+pub type Limit = deductible | incident_limit | year_limit
+
+// What happened to a loss at one layer.
+pub data Share {
+  deductible: Amount,  // paid by the customer
+  paid: Amount,        // paid by the insurer
+  capped_by: Limit?,   // the limit that kept the insurer from paying the rest, if any was left
+}
+
+pub data Settlement {
+  loss: Loss,
+  layers: List<Share>,  // from the lowest up
+  uncovered: Amount,    // what was left above the top layer, which the customer pays
+}
+
+pub fn Room.of(policy: Policy) -> Room {
+  Room { deductible: policy.deductible, incident: policy.incident_limit, year: policy.year_limit }
+}
+
+pub fn Settlement.customer_share(self) -> Money {
+  claim if adds_up(self) { @layers.sum(share => share.paid) + result == @loss.amount }
+
+  @layers.sum(share => share.deductible) + @uncovered
+}
+
+// **To the cent.** The insurers' shares and the customer's add up to the loss.
+pub spec fn adds_up(settlement: Settlement) -> Bool {
+  settlement.layers.sum(share => share.paid)
+      + settlement.layers.sum(share => share.deductible)
+      + settlement.uncovered
+    == settlement.loss.amount
+}
+
+// How much of a loss the layers below this one left.
+pub spec fn reaching(amount: Money, shares: [Share], layer: Int) -> Money {
+  amount - shares[..layer].sum(share => share.deductible + share.paid)
+}
+
+// **The waterfall.** The deductible comes off first, and the insurer pays all of the rest that both
+// of its limits have room for.
+pub spec fn follows_terms(share: Share, offered: Money, room: Room) -> Bool {
+  share.deductible == min(offered, room.deductible)
+    and share.paid == min(offered - share.deductible, min(room.incident, room.year))
+    and match share.capped_by {
+      none => share.deductible + share.paid == offered
+      some(:incident_limit) =>
+        share.deductible + share.paid < offered and share.paid == room.incident < room.year
+      some(:year_limit) => share.deductible + share.paid < offered and share.paid == room.year
+      some(:deductible) => false
+    }
+}
+
+// Runs a loss up through the layers. Each is offered whatever the one below didn't take.
+pub fn settle(loss: Loss, rooms: [Room]) -> Settlement {
+  claim result.loss == loss and result.layers.size == rooms.size
+  claim adds_up(result)
+  claim every layer in 0..rooms.size {
+    follows_terms(result.layers[layer], reaching(loss.amount, result.layers, layer), rooms[layer])
+  }
+
+  var layers = List<Share>(), left = loss.amount
+  layers.reserve(rooms.size)
+  for room in rooms {
+    share = take_share(left, room)
+    left -= share.deductible + share.paid
+    layers.push(share)
+  }
+
+  Settlement { loss, layers, uncovered: left }
+}
+
+fn take_share(offered: Amount, room: Room) -> Share {
+  deductible = min(offered, room.deductible)
+  claimed = offered - deductible
+  if claimed <= min(room.incident, room.year) {
+    Share { deductible, paid: claimed, capped_by: none }
+  } else if room.incident < room.year {
+    Share { deductible, paid: room.incident, capped_by: :incident_limit }
+  } else {
+    Share { deductible, paid: room.year, capped_by: :year_limit }
+  }
+}
