@@ -1,6 +1,5 @@
 // How one loss is shared out, given what earlier losses have used.
 import time
-import ./tower { Policy }
 import ./values { Amount, Money, Name }
 
 // Claims in a named incident share its deductibles and limits. Any other is an incident by itself.
@@ -26,10 +25,6 @@ pub data Settlement {
   uncovered: Amount,    // what was left above the top layer, which the customer pays
 }
 
-pub fn Room.of(policy: Policy) -> Room {
-  Room { deductible: policy.deductible, incident: policy.incident_limit, year: policy.year_limit }
-}
-
 pub fn Settlement.customer_share(self) -> Money {
   claim if adds_up(self) { @layers.sum(share => share.paid) + result == @loss.amount }
 
@@ -51,14 +46,20 @@ pub spec fn reaching(amount: Money, shares: [Share], layer: Int) -> Money {
 
 // **The waterfall.** The deductible comes off first, and the insurer pays all of the rest that both
 // of its limits have room for.
-pub spec fn follows_terms(share: Share, offered: Money, room: Room) -> Bool {
-  share.deductible == min(offered, room.deductible)
-    and share.paid == min(offered - share.deductible, min(room.incident, room.year))
+pub spec fn follows_terms(
+  share: Share,
+  offered: Money,
+  deductible_left: Money,
+  incident_left: Money,
+  year_left: Money,
+) -> Bool {
+  has_overflow = share.deductible + share.paid < offered
+  share.deductible == min(offered, deductible_left)
+    and share.paid == min(offered - share.deductible, min(incident_left, year_left))
     and match share.capped_by {
-      none => share.deductible + share.paid == offered
-      some(:incident_limit) =>
-        share.deductible + share.paid < offered and share.paid == room.incident < room.year
-      some(:year_limit) => share.deductible + share.paid < offered and share.paid == room.year
+      none => not has_overflow
+      some(:incident_limit) => has_overflow and share.paid == incident_left < year_left
+      some(:year_limit) => has_overflow and share.paid == year_left
       some(:deductible) => false
     }
 }
@@ -67,8 +68,9 @@ pub spec fn follows_terms(share: Share, offered: Money, room: Room) -> Bool {
 pub fn settle(loss: Loss, rooms: [Room]) -> Settlement {
   claim result.loss == loss and result.layers.size == rooms.size
   claim adds_up(result)
-  claim every layer in 0..rooms.size {
-    follows_terms(result.layers[layer], reaching(loss.amount, result.layers, layer), rooms[layer])
+  claim every layer, room in rooms {
+    offered = reaching(loss.amount, result.layers, layer)
+    follows_terms(result.layers[layer], offered, room.deductible, room.incident, room.year)
   }
 
   var layers = List<Share>(), left = loss.amount

@@ -1,0 +1,142 @@
+// Replays a year's losses in order. Each uses up deductibles and limits for those after it.
+import ./settlement { adds_up, follows_terms, Incident, Loss, reaching, Room, settle, Settlement }
+import ./tower { Policy }
+import ./values { Amount, Money, Name }
+
+pub fn replay(policies: [Policy], losses: [Loss]) -> List<Settlement> {
+  claim result.size == losses.size
+  claim every at, settled in result { settled.loss == losses[at] and adds_up(settled) }
+
+  // **Limits.** No layer pays more than its limit for the year, for a named incident, or for a
+  // claim that's an incident by itself.
+  claim every layer, policy in policies { paid_in_year(result, layer) <= policy.year_limit }
+  claim every layer, policy in policies {
+    every name: Name {
+      paid_in_incident(result, layer, :named(name)) <= policy.incident_limit
+    }
+  }
+
+  claim every layer, policy in policies {
+    every settled in result { paid(settled, layer) <= policy.incident_limit }
+  }
+
+  // **In order.** Each loss gets all that the earlier ones have left for it.
+  claim every at, settled in result { gets_what_is_left(policies, result[..at], settled) }
+
+  var year = Year { policies: copy policies, year_left: policies.map(policy => policy.year_limit) }
+
+  for at, loss in losses {
+    invariant year.policies == policies and year.settlements.size == at
+    invariant every done, settled in year.settlements { settled.loss == losses[done] }
+
+    year.add(loss)
+  }
+
+  take year.settlements
+}
+
+spec fn paid(settled: Settlement, layer: Int) -> Money { settled.layers.get(layer)?.paid else 0 }
+
+spec fn deducted(settled: Settlement, layer: Int) -> Money {
+  settled.layers.get(layer)?.deductible else 0
+}
+
+spec fn is_in(settled: Settlement, incident: Incident) -> Bool {
+  incident is :named(_) and settled.loss.incident == incident
+}
+
+spec fn paid_in_year(earlier: [Settlement], layer: Int) -> Money {
+  earlier.sum(settled => paid(settled, layer))
+}
+
+spec fn paid_in_incident(earlier: [Settlement], layer: Int, incident: Incident) -> Money {
+  earlier.sum(settled => if is_in(settled, incident) { paid(settled, layer) } else { 0 })
+}
+
+spec fn deducted_in_incident(earlier: [Settlement], layer: Int, incident: Incident) -> Money {
+  earlier.sum(settled => if is_in(settled, incident) { deducted(settled, layer) } else { 0 })
+}
+
+spec fn gets_what_is_left(policies: [Policy], earlier: [Settlement], settled: Settlement) -> Bool {
+  incident = settled.loss.incident
+  settled.layers.size == policies.size and every layer, policy in policies {
+    follows_terms(
+      settled.layers[layer],
+      reaching(settled.loss.amount, settled.layers, layer),
+      policy.deductible - deducted_in_incident(earlier, layer, incident),
+      policy.incident_limit - paid_in_incident(earlier, layer, incident),
+      policy.year_limit - paid_in_year(earlier, layer),
+    )
+  }
+}
+
+// What an incident's losses have left of one layer's terms.
+data IncidentRoom { deductible: Amount, limit: Amount }
+
+// A replay in progress. It keeps what's left of each term, so that no loss needs a second look.
+type Year {
+  policies: List<Policy>,
+  year_left: List<Amount>,
+  incidents: Map<Name, List<IncidentRoom>> = Map(),
+  settlements: List<Settlement> = [],
+}
+  claim @year_left.size == @policies.size
+  claim every layer, policy in @policies {
+    @year_left[layer] == policy.year_limit - paid_in_year(@settlements, layer)
+  }
+  claim every name, rooms in @incidents { are_left(rooms, @policies, @settlements, :named(name)) }
+  claim every settled in @settlements {
+    if settled.loss.incident is :named(name) { @incidents.has(name) }
+  }
+  claim every at, settled in @settlements {
+    adds_up(settled) and gets_what_is_left(@policies, @settlements[..at], settled)
+  }
+
+spec fn are_left(
+  rooms: [IncidentRoom],
+  policies: [Policy],
+  earlier: [Settlement],
+  incident: Incident,
+) -> Bool {
+  rooms.size == policies.size and every layer, policy in policies {
+    rooms[layer].deductible == policy.deductible - deducted_in_incident(earlier, layer, incident)
+      and rooms[layer].limit == policy.incident_limit - paid_in_incident(earlier, layer, incident)
+  }
+}
+
+fn Year.incident_rooms(self, incident: Incident) -> List<IncidentRoom> {
+  claim are_left(result, @policies, @settlements, incident)
+
+  if incident is :named(name) and @incidents.get(name) is some(rooms) { return rooms }
+  @policies.map(policy => IncidentRoom {
+    deductible: policy.deductible,
+    limit: policy.incident_limit,
+  })
+}
+
+fn Year.add(edit self, loss: Loss) {
+  claim @policies == old @policies
+  claim @settlements.size == old @settlements.size + 1
+  claim @settlements[..old @settlements.size] == old @settlements
+  claim @settlements[old @settlements.size].loss == loss
+
+  left = @incident_rooms(loss.incident)
+  rooms = List.filled_by(left.size, layer => Room {
+    deductible: left[layer].deductible,
+    incident: left[layer].limit,
+    year: @year_left[layer],
+  })
+
+  settled = settle(loss, rooms)
+
+  @year_left =
+    List.filled_by(rooms.size, layer => Amount(rooms[layer].year - settled.layers[layer].paid))
+  if loss.incident is :named(name) {
+    @incidents[name] = List.filled_by(rooms.size, layer => IncidentRoom {
+      deductible: rooms[layer].deductible - settled.layers[layer].deductible,
+      limit: rooms[layer].incident - settled.layers[layer].paid,
+    })
+  }
+
+  @settlements.push(settled)
+}
