@@ -25,6 +25,20 @@ pub data Settlement {
   uncovered: Amount,    // what was left above the top layer, which the customer pays
 }
 
+// Who pays a share. An insurer is known by its layer, counting from the lowest.
+pub type Party = insurer(layer: Size) | customer
+
+pub fn Settlement.parties(self) -> List<Party> {
+  List.filled_by(@layers.size, layer => Party.insurer(layer)) + [:customer]
+}
+
+pub fn Settlement.share_of(self, party: Party) -> Money {
+  match party {
+    :insurer(layer) => @layers[layer].paid
+    :customer => @customer_share()
+  }
+}
+
 pub fn Settlement.customer_share(self) -> Money {
   claim if adds_up(self) { @layers.sum(share => share.paid) + result == @loss.amount }
 

@@ -1,0 +1,106 @@
+// Compares a year before and after a revision, to find every share that it changes.
+import ./replay { replay }
+import ./settlement { Loss, Party, Settlement }
+import ./tower { Policy }
+import ./values { Money }
+
+// A claim as it's committed, and as a revision would leave it. Before a new claim is added, it
+// counts as a loss of nothing, so the two years line up claim by claim.
+pub data Versions { is_new: Bool, before: Loss, after: Loss }
+
+// A claim that a revision edits, or whose shares it moves.
+pub data Change { is_new: Bool, before: Settlement, after: Settlement }
+  where before.layers.size == after.layers.size
+
+pub data MovedShare { party: Party, before: Money, after: Money }
+
+// The claims have to be in the order of the replay, and the changes are returned in that order.
+pub fn find_changes(policies: [Policy], claims: [Versions]) -> List<Change> {
+  spec old_year = replay(policies, claims.map(versions => versions.before))
+  spec new_year = replay(policies, claims.map(versions => versions.after))
+
+  // **Every change, and no other.** A claim is listed if it's new, is edited or has a share that
+  // moves, with what the two replays give it.
+  claim lists_affected(result, claims, old_year, new_year)
+
+  before = replay(policies, claims.map(versions => versions.before))
+  after = replay(policies, claims.map(versions => versions.after))
+  var changes = List<Change>()
+  for at, versions in claims {
+    invariant lists_affected(changes, claims[..at], before, after)
+
+    if versions.is_new or differs(before[at], after[at]) {
+      changes.push(Change { is_new: versions.is_new, before: before[at], after: after[at] })
+    }
+  }
+
+  changes
+}
+
+spec fn lists_affected(
+  changes: [Change],
+  claims: [Versions],
+  before: [Settlement],
+  after: [Settlement],
+) -> Bool {
+  versions = claims.last() else return changes.is_empty()
+  at = claims.size - 1
+  old_shares = before.get(at) else return false
+  new_shares = after.get(at) else return false
+  if not versions.is_new and is_unchanged(old_shares, new_shares) {
+    return lists_affected(changes, claims[..at], before, after)
+  }
+
+  changes.last() is some(change)
+    and change.is_new == versions.is_new
+    and change.before == old_shares
+    and change.after == new_shares
+    and lists_affected(changes[..changes.size - 1], claims[..at], before, after)
+}
+
+// Each settlement adds up, so the customer's share can't move unless one of these does.
+spec fn is_unchanged(before: Settlement, after: Settlement) -> Bool {
+  before.loss == after.loss
+    and every layer, share in before.layers { after.layers.get(layer)?.paid == share.paid }
+}
+
+fn differs(before: Settlement, after: Settlement) -> Bool {
+  claim result == not is_unchanged(before, after)
+
+  if before.loss != after.loss { return true }
+  for layer, share in before.layers {
+    if share.paid != after.layers[layer].paid { return true }
+  }
+
+  false
+}
+
+// Whether the revision edits this claim, and doesn't only move its shares.
+pub fn Change.is_edit(self) -> Bool { @is_new or @before.loss != @after.loss }
+
+// Lists the insurers from the lowest layer up, and then the customer.
+pub fn Change.moved_shares(self) -> List<MovedShare> {
+  claim every layer, share in @after.layers {
+    if share.paid != @before.layers[layer].paid {
+      result.any(moved => moved.party == :insurer(layer))
+    }
+  }
+
+  claim if @before.customer_share() != @after.customer_share() {
+    result.any(moved => moved.party is :customer)
+  }
+
+  claim every moved in result {
+    moved.before == @before.share_of(moved.party)
+      and moved.after == @after.share_of(moved.party)
+      and moved.before != moved.after
+  }
+
+  var moved = List<MovedShare>()
+  for party in @after.parties() {
+    (before, after) = (@before.share_of(party), @after.share_of(party))
+    if before != after { moved.push(MovedShare { party, before, after }) }
+  }
+
+  moved
+}

@@ -1,0 +1,29 @@
+// A small tower and its losses, for the tests of several modules.
+import time
+import ./changes { Versions }
+import ./settlement { Incident, Loss }
+import ./tower { Policy }
+import ./values { Amount, Name }
+
+pub const policies: List<Policy> = [
+  Policy { insurer: "alpha", deductible: 10, incident_limit: 50, year_limit: 80 },
+  Policy { insurer: "beta", deductible: 0, incident_limit: 100, year_limit: 100 },
+]
+
+pub fn loss(id: Name, amount: Amount, incident: Incident = :alone) -> Loss {
+  Loss { id, date: time.Date { year: 2026, month: 1, day: 1 }, amount, incident }
+}
+
+pub fn kept(id: Name, amount: Amount) -> Versions { revised(id, amount, amount) }
+
+pub fn revised(id: Name, before: Amount, after: Amount) -> Versions {
+  Versions { is_new: false, before: loss(id, before), after: loss(id, after) }
+}
+
+pub fn added(id: Name, amount: Amount) -> Versions {
+  Versions { ..revised(id, 0, amount), is_new: true }
+}
+
+pub fn grouped(id: Name, amount: Amount, incident: Name) -> Versions {
+  Versions { ..kept(id, amount), after: loss(id, amount, :named(incident)) }
+}
