@@ -10,7 +10,7 @@ pub data Loss { id: Name, date: time.Date, amount: Amount, incident: Incident }
 // A policy's three terms, or what earlier losses have left of them.
 pub data Room { deductible: Amount, incident: Amount, year: Amount }
 
-pub type Limit = deductible | incident_limit | year_limit
+pub type Limit = incident_limit | year_limit
 
 // What happened to a loss at one layer.
 pub data Share {
@@ -19,11 +19,20 @@ pub data Share {
   capped_by: Limit?,   // the limit that kept the insurer from paying the rest, if any was left
 }
 
-pub data Settlement {
-  loss: Loss,
-  layers: List<Share>,  // from the lowest up
-  uncovered: Amount,    // what was left above the top layer, which the customer pays
+pub type Settlement {
+  pub readonly loss: Loss,
+  pub readonly layers: List<Share>,  // from the lowest up
+  pub readonly uncovered: Amount,    // what was left above the top layer, which the customer pays
 }
+  claim adds_up(self)
+
+  // Some of the loss gets past a layer exactly when one of its limits has capped it.
+  claim every layer, share in @layers {
+    overflow = reaching(@loss.amount, @layers, layer + 1)
+    if share.capped_by is none { overflow == 0 } else { overflow > 0 }
+  }
+
+pub Settlement is Equal
 
 // Who pays a share. An insurer is known by its layer, counting from the lowest.
 pub type Party = insurer(layer: Size) | customer
@@ -40,7 +49,7 @@ pub fn Settlement.share_of(self, party: Party) -> Money {
 }
 
 pub fn Settlement.customer_share(self) -> Money {
-  claim if adds_up(self) { @layers.sum(share => share.paid) + result == @loss.amount }
+  claim @layers.sum(share => share.paid) + result == @loss.amount
 
   @layers.sum(share => share.deductible) + @uncovered
 }
@@ -74,14 +83,12 @@ pub spec fn follows_terms(
       none => not has_overflow
       some(:incident_limit) => has_overflow and share.paid == incident_left < year_left
       some(:year_limit) => has_overflow and share.paid == year_left
-      some(:deductible) => false
     }
 }
 
 // Runs a loss up through the layers. Each is offered whatever the one below didn't take.
 pub fn settle(loss: Loss, rooms: [Room]) -> Settlement {
   claim result.loss == loss and result.layers.size == rooms.size
-  claim adds_up(result)
   claim every layer, room in rooms {
     offered = reaching(loss.amount, result.layers, layer)
     follows_terms(result.layers[layer], offered, room.deductible, room.incident, room.year)

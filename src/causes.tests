@@ -1,0 +1,57 @@
+import ./changes { find_changes, Versions }
+import ./examples { added, grouped, kept, loss, policies, revised }
+import ./tower { Policy }
+
+// Gives the cause of each share that moves in the last claim.
+fn causes(claims: [Versions], stack: [Policy] = policies) -> List<Text> {
+  change = find_changes(stack, claims).last() else panic("nothing changed")
+  expect change.after.loss.id == claims[claims.size - 1].after.id
+  change.moved_shares().map(moved => {
+    party: Text = if moved.party is :insurer(layer) { stack[layer].insurer } else { "customer" }
+    match cause_of(change, moved.party) {
+      :deductible(layer) => "{party}: deductible of {stack[layer].insurer}"
+      :limit(layer, limit) => "{party}: {limit.name} of {stack[layer].insurer}"
+      :loss => "{party}: loss"
+    }
+  })
+}
+
+test "a year's limit is named whether a revision uses it up or frees it" {
+  expect causes([each(revised("a", 30, 60), revised("a", 60, 30)), kept("b", 60)])
+    == ["alpha: year_limit of alpha", "beta: year_limit of alpha"]
+}
+
+test "grouping names the deductible that's saved and the limit that's now shared" {
+  expect causes([grouped("a", 40, "storm"), grouped("b", 20, "storm")])
+    == ["alpha: deductible of alpha", "customer: deductible of alpha"]
+  expect causes([grouped("a", 40, "storm"), grouped("b", 40, "storm")]) == [
+    "alpha: incident_limit of alpha",
+    "beta: incident_limit of alpha",
+    "customer: deductible of alpha",
+  ]
+}
+
+test "a layer in between isn't blamed for a limit that ran out below it" {
+  stack = [
+    Policy { insurer: "alpha", deductible: 0, incident_limit: 50, year_limit: 60 },
+    Policy { insurer: "beta", deductible: 0, incident_limit: 10, year_limit: 1000 },
+    Policy { insurer: "gamma", deductible: 0, incident_limit: 10, year_limit: 1000 },
+  ]
+  expect causes([revised("a", 10, 30), kept("b", 65)], stack)
+    == ["alpha: year_limit of alpha", "gamma: year_limit of alpha", "customer: year_limit of alpha"]
+}
+
+test "a loss that grows names the limits that it runs into" {
+  expect causes([revised("a", 20, 30)]) == ["alpha: loss"]
+  expect causes([added("a", 70)]) == [
+    "alpha: incident_limit of alpha",
+    "beta: incident_limit of alpha",
+    "customer: deductible of alpha",
+  ]
+  expect causes([revised("a", 70, 500)])
+    == ["beta: year_limit of beta", "customer: year_limit of beta"]
+}
+
+test "a loss that shrinks is its own cause" {
+  expect causes([revised("a", 500, 20)]) == ["alpha: loss", "beta: loss", "customer: loss"]
+}
