@@ -1,4 +1,5 @@
 // Why a request was rejected. A rejected request changes nothing.
+import time
 import ./tower { customer_name, max_layers }
 import ./values { Name }
 
@@ -11,6 +12,11 @@ pub type Rejection =
   | bad_stack
   | no_tower(Name)
   | tower_exists(Name)
+  | no_claim(Name)
+  | claim_exists(Name)
+  | not_edited(Name)
+  | outside_year(starts: time.Date)
+  | stale
   | too_many(limit: Int, things: Text)
 
 // Returns a word for programs to match, and then an explanation for people.
@@ -24,6 +30,11 @@ pub fn Rejection.explain(self) -> Text {
     :bad_stack => "bad-stack give 1 to {max_layers} different insurers, none named {customer_name}"
     :no_tower(name) => "no-tower {name} hasn't been loaded"
     :tower_exists(name) => "tower-exists {name} is loaded already"
+    :no_claim(id) => "no-claim {id} isn't one of this tower's claims"
+    :claim_exists(id) => "claim-exists {id} has been added already"
+    :not_edited(id) => "not-edited {id} hasn't been edited in this session"
+    :outside_year(starts) => "outside-year this tower covers one year from {starts}"
+    :stale => "stale another commit has changed what the preview relied on, so PREVIEW again"
     :too_many(limit, things) => "too-many the limit is {limit} {things}"
   }
 }

@@ -20,3 +20,9 @@ pub fn is_valid_stack(policies: [Policy]) -> Bool {
       and policies.count(other => other.insurer == policy.insurer) == 1
   })
 }
+
+// The year ends on the day before its anniversary, which for February 29 is March 1.
+pub fn Tower.covers(self, date: time.Date) -> Bool {
+  anniversary = (Int(@starts.year) + 1, @starts.month, @starts.day)
+  @starts <= date and (Int(date.year), date.month, date.day) < anniversary
+}

@@ -1,0 +1,110 @@
+// A session's edits to one tower's claims, which nobody else sees until they're committed.
+//
+// A draft holds only the edits, and no copy of the year. So each preview starts from the latest
+// commit, and a refused commit needs just another preview.
+import time
+import ./changes { Change, find_changes, Versions }
+import ./rejection { Rejection }
+import ./settlement { Incident, Loss }
+import ./state { max_claims, State }
+import ./values { Amount, Name }
+
+// Other writers wait for a commit, which saves a row for each of these.
+const max_edited_claims = 10_000
+
+// A field that's none is left as it's committed.
+data Edit { added_on: time.Date? = none, amount: Amount? = none, incident: Incident? = none }
+
+pub type Draft { pub readonly tower: Name, edits: Map<Name, Edit> = Map() }
+
+pub fn Draft.begin(state: State, tower: Name) -> Draft {
+  _ = state.tower(tower)
+  Draft { tower }
+}
+
+// ## Edits
+
+pub fn Draft.add(edit self, state: State, loss: Loss) {
+  if @has_claim(state, loss.id) { fail Rejection.claim_exists(loss.id) }
+  tower = state.tower(@tower)
+  if not tower.covers(loss.date) { fail Rejection.outside_year(tower.starts) }
+  @check_room([loss.id])
+  @edits[loss.id] = Edit { added_on: loss.date, amount: loss.amount, incident: loss.incident }
+}
+
+pub fn Draft.revise(edit self, state: State, id: Name, amount: Amount) {
+  @check_editable(state, [id])
+  @edits.get_or_insert(id, Edit {}).amount = amount
+}
+
+pub fn Draft.group(edit self, state: State, ids: [Name], incident: Incident) {
+  @check_editable(state, ids)
+  for id in ids { @edits.get_or_insert(id, Edit {}).incident = incident }
+}
+
+// Forgets all of this draft's edits to a claim, including adding it.
+pub fn Draft.undo(edit self, id: Name) {
+  if not @edits.has(id) { fail Rejection.not_edited(id) }
+  @edits.retain((other, _) => other != id)  // This keeps the order in which claims were added.
+}
+
+fn Draft.has_claim(self, state: State, id: Name) -> Bool {
+  @edits.has(id) or state.has_claim(@tower, id)
+}
+
+fn Draft.check_editable(self, state: State, ids: [Name]) {
+  for id in ids {
+    if not @has_claim(state, id) { fail Rejection.no_claim(id) }
+  }
+
+  @check_room(ids)
+}
+
+fn Draft.check_room(self, ids: [Name]) {
+  if @edits.size + Set.of(ids).count(id => not @edits.has(id)) > max_edited_claims {
+    fail Rejection.too_many(max_edited_claims, "claims edited in a session")
+  }
+}
+
+// ## Previews and commits
+
+// Returns what a commit would change, if it were made on this state.
+pub fn Draft.preview(self, state: State) -> List<Change> {
+  var claims = state.losses(@tower).map(loss => @versions(loss, is_new: false))
+  for id, pending in @edits {
+    date = pending.added_on else continue
+    if state.has_claim(@tower, id) { fail Rejection.claim_exists(id) }
+    claims.push(@versions(Loss { id, date, amount: 0, incident: :alone }, is_new: true))
+  }
+
+  if claims.size > max_claims { fail Rejection.too_many(max_claims, "claims in a tower") }
+
+  // The sort is stable, so a new claim comes after those that its day already has.
+  claims.sort_by_int(versions => versions.after.date.day_number())
+  find_changes(state.tower(@tower).policies, claims)
+}
+
+fn Draft.versions(self, before: Loss, is_new: Bool) -> Versions {
+  pending = @edits.get(before.id) else Edit {}
+  after = Loss {
+    ..before,
+    amount: pending.amount else before.amount,
+    incident: pending.incident else before.incident,
+  }
+
+  Versions { is_new, before, after }
+}
+
+// Saves the edits, if they'd still make exactly the changes that were previewed. Those hold each
+// affected claim's whole settlement, so they differ if anyone has used coverage that they rely on.
+pub fn Draft.commit(self, edit state: State, previewed: [Change]) {
+  claim if succeeds { @preview(old state) == previewed }
+
+  // This fails if someone else has added one of the same claims, or has filled the tower.
+  current = @preview(state) catch _ { fail Rejection.stale }
+  if current != previewed { fail Rejection.stale }
+
+  for change in previewed {
+    if change.is_edit() { state.save_claim(@tower, change.after.loss) }
+  }
+}
