@@ -1,4 +1,5 @@
 // These tests run the real main on a simulated network, disk and clock.
+import tasks
 import server/scenarios { checkpoint, power_loss, send_sigterm, set_disk_fault, start, write_bytes }
 
 with scenarios
@@ -20,6 +21,10 @@ fn sign_in(connection: Str, user: Str) {
 // there wasn't one.
 fn send(connection: Str, request: Str) -> Text {
   write_bytes(connection, "{request}\n", 10s).bytes().utf8_lossy().trim_end()
+}
+
+fn send_all(connection: Str, requests: [Str]) {
+  for request in requests { expect send(connection, request).starts_with("OK") }
 }
 
 const load_acme = "LOAD acme 2026-01-01 alpha 10 50 80 beta 0 100 100"
@@ -62,6 +67,71 @@ test "a tower that can't be saved isn't loaded" {
     set_disk_fault(:full)
     expect send("ann", load_acme).starts_with("ERR not-saved ")
     expect send("ann", "POLICIES acme").starts_with("ERR no-tower ")
+  })
+}
+
+test "a session's commands have to come in order" {
+  with_server(() => {
+    for request in ["ADD a 2026-01-01 1", "PREVIEW", "COMMIT", "ROLLBACK"] {
+      expect send("ann", request).starts_with("ERR no-session ")
+    }
+
+    expect send("ann", "BEGIN acme").starts_with("ERR no-tower ")
+    send_all("ann", [load_acme, "BEGIN acme", "ADD a 2026-01-01 1"])
+    expect send("ann", "BEGIN acme").starts_with("ERR in-session ")
+    expect send("ann", "COMMIT").starts_with("ERR no-preview ")
+  })
+}
+
+test "an edit needs a new preview, unless it was rejected" {
+  request = each("ADD b 2026-01-01 1", "REVISE a 2", "GROUP storm a", "UNGROUP a", "UNDO a")
+  with_server(() => {
+    send_all("ann", [load_acme, "BEGIN acme", "ADD a 2026-01-01 1", "PREVIEW", request])
+    expect send("ann", "COMMIT").starts_with("ERR no-preview ")
+    send_all("ann", ["PREVIEW"])
+    expect send("ann", "REVISE nothing 1").starts_with("ERR no-claim ")
+    expect send("ann", "COMMIT") == "OK"
+  })
+}
+
+test "nobody else sees an edit until it's committed" {
+  with_server(() => {
+    send_all("ann", [load_acme, "BEGIN acme", "ADD a 2026-01-01 1", "PREVIEW", "ROLLBACK"])
+    send_all("ann", ["BEGIN acme", "ADD b 2026-01-01 1", "PREVIEW"])
+    send_all("bob", ["BEGIN acme"])
+    expect send("bob", "REVISE b 2").starts_with("ERR no-claim ")
+    send_all("ann", ["COMMIT"])
+    expect send("bob", "REVISE b 2") == "OK"
+    expect send("bob", "REVISE a 2").starts_with("ERR no-claim ")
+  })
+}
+
+// Alpha's 80 for the year is enough for two of these losses.
+test "when three people commit at once, only as many succeed as there's coverage for" {
+  with_server(() => {
+    send_all("ann", [load_acme])
+    for i in 0..3 {
+      sign_in("desk-{i}", "ann")
+      send_all("desk-{i}", ["BEGIN acme", "ADD c{i} 2026-0{i + 1}-01 50", "PREVIEW"])
+    }
+
+    replies = simulate(only: [], () => tasks.map_index(3, i => send("desk-{i}", "COMMIT")))
+    expect replies.count(reply => reply == "OK") == 2
+    refused =
+      replies.find_where(reply => reply.starts_with("ERR stale ")) else panic("nobody was refused")
+
+    expect send("desk-{refused}", "COMMIT").starts_with("ERR stale ")
+    send_all("desk-{refused}", ["PREVIEW", "COMMIT"])
+  })
+}
+
+test "a commit that can't be saved can be tried again" {
+  with_server(() => {
+    send_all("ann", [load_acme, "BEGIN acme", "ADD a 2026-01-01 1", "PREVIEW"])
+    set_disk_fault(:full)
+    expect send("ann", "COMMIT").starts_with("ERR not-saved ")
+    set_disk_fault(:ok)
+    expect send("ann", "COMMIT") == "OK"
   })
 }
 

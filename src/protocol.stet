@@ -1,14 +1,37 @@
 // Parses a line into a request. README.md describes the commands.
 import time
 import ./rejection { Rejection }
+import ./settlement { Incident, Loss }
 import ./tower { is_valid_stack, Policy, Tower }
 import ./values { Amount, Money, Name }
 
-pub type Request = load(name: Name, tower: Tower) | policies(tower: Name)
+pub type Request =
+  | load(name: Name, tower: Tower)
+  | policies(tower: Name)
+  | begin(tower: Name)
+  | draft(Edit)
+  | preview
+  | commit
+  | rollback
+
+pub type Edit =
+  | add(Loss)
+  | revise(id: Name, amount: Amount)
+  | group(ids: List<Name>, incident: Incident)
+  | undo(id: Name)
 
 const forms: List<Text> = [
   "LOAD tower first-day (insurer deductible incident-limit year-limit)...",
   "POLICIES tower",
+  "BEGIN tower",
+  "ADD claim date amount [incident]",
+  "REVISE claim amount",
+  "GROUP incident claim...",
+  "UNGROUP claim...",
+  "UNDO claim",
+  "PREVIEW",
+  "COMMIT",
+  "ROLLBACK",
 ]
 
 pub fn parse(line: [u8]) -> Request {
@@ -18,6 +41,18 @@ pub fn parse(line: [u8]) -> Request {
     ["LOAD", name, starts, ..] if (words.size - 3) % 4 == 0 =>
       :load(parse_name(name), parse_tower(starts, words[3..]))
     ["POLICIES", name] => :policies(parse_name(name))
+    ["BEGIN", name] => :begin(parse_name(name))
+    ["ADD", id, date, amount] => :draft(:add(parse_loss(id, date, amount, :alone)))
+    ["ADD", id, date, amount, incident] =>
+      :draft(:add(parse_loss(id, date, amount, :named(parse_name(incident)))))
+    ["REVISE", id, amount] => :draft(:revise(parse_name(id), parse_amount(amount)))
+    ["GROUP", incident, _, ..] =>
+      :draft(:group(words[2..].map(id => parse_name(id)), :named(parse_name(incident))))
+    ["UNGROUP", _, ..] => :draft(:group(words[1..].map(id => parse_name(id)), :alone))
+    ["UNDO", id] => :draft(:undo(parse_name(id)))
+    ["PREVIEW"] => :preview
+    ["COMMIT"] => :commit
+    ["ROLLBACK"] => :rollback
     [command, ..] => {
       form =
         forms.first_where(form => form.cut(' ').0 == command) else fail Rejection.unknown_command
@@ -40,6 +75,10 @@ fn parse_tower(starts: Str, words: [Str]) -> Tower {
 
   if not is_valid_stack(policies) { fail Rejection.bad_stack }
   Tower { starts: parse_date(starts), policies }
+}
+
+fn parse_loss(id: Str, date: Str, amount: Str, incident: Incident) -> Loss {
+  Loss { id: parse_name(id), date: parse_date(date), amount: parse_amount(amount), incident }
 }
 
 // Money.read also takes signs and exponents, and would read 1.000, meant as a thousand, as 1.

@@ -20,6 +20,9 @@ test "a malformed request is told what's wrong" {
   expect parse([0xff]) fails :unknown_command
   expect parse("policies acme") fails :unknown_command
   expect parse("POLICIES") fails :usage("POLICIES tower")
+  expect parse("GROUP storm") fails :usage("GROUP incident claim...")
+  expect parse("COMMIT now") fails :usage("COMMIT")
+  expect parse("ADD fire 2026-01-01 5 -") fails :bad_name
   expect parse("POLICIES -acme") fails :bad_name
   expect parse("POLICIES {"a".repeat(65)}") fails :bad_name
   expect parse("LOAD acme 2026-01-01 alpha 0 1") fails :usage(_)

@@ -16,6 +16,9 @@ pub type Rejection =
   | claim_exists(Name)
   | not_edited(Name)
   | outside_year(starts: time.Date)
+  | no_session
+  | in_session(tower: Name)
+  | no_preview
   | stale
   | too_many(limit: Int, things: Text)
 
@@ -34,6 +37,9 @@ pub fn Rejection.explain(self) -> Text {
     :claim_exists(id) => "claim-exists {id} has been added already"
     :not_edited(id) => "not-edited {id} hasn't been edited in this session"
     :outside_year(starts) => "outside-year this tower covers one year from {starts}"
+    :no_session => "no-session BEGIN one first"
+    :in_session(tower) => "in-session COMMIT or ROLLBACK the session on {tower} first"
+    :no_preview => "no-preview PREVIEW after the last edit"
     :stale => "stale another commit has changed what the preview relied on, so PREVIEW again"
     :too_many(limit, things) => "too-many the limit is {limit} {things}"
   }

@@ -1,13 +1,12 @@
-// Handles one connection. A write gets its reply only once it's on disk.
+// Handles one connection: it signs the client in, and then answers each line.
 import error
 import net
 import server/auth_throttle
 import server/config
 import server/listener
-import server/rules
-import ./protocol { Request }
+import ./protocol
 import ./rejection { Rejection }
-import ./state { database }
+import ./session { Session }
 
 const max_sign_in_size = 1_024
 const max_line_size = 65_536
@@ -21,10 +20,11 @@ pub const options: listener.Options = listener.Options {
 pub fn handle_connection(edit connection: listener.Connection, tokens: config.Tokens) {
   user = sign_in(edit connection, tokens) else return
   connection.send("OK {user}\n")
+  var session = Session(user)
   loop {
     connection.mark_idle()  // A shutdown doesn't wait for a connection that is between requests.
     line = connection.read_line(max_line_size)
-    reply = respond(protocol.parse(line)) catch e {
+    reply = session.run(protocol.parse(line)) catch e {
       match e {
         Rejection(reason) => "ERR {reason.explain()}"
         error.Error(failure) => {
@@ -59,25 +59,6 @@ fn sign_in(edit connection: listener.Connection, tokens: config.Tokens) -> Text?
   }
 
   none
-}
-
-fn respond(request: Request) -> Text {
-  match request {
-    :load(name, tower) => {
-      database.change(rules.no_caller(), (state, _) => state.load(name, tower))
-      "OK"
-    }
-    :policies(name) => {
-      tower = database.state().tower(name)
-      var reply = "OK {tower.policies.size} {tower.starts}"
-      for policy in tower.policies {
-        reply.add("\n{policy.insurer} {policy.deductible}")
-        reply.add(" {policy.incident_limit} {policy.year_limit}")
-      }
-
-      reply
-    }
-  }
 }
 
 // The listener calls this whenever a connection ends, unless handle_connection returned normally.

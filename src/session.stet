@@ -1,0 +1,91 @@
+// One connection's open session, and the commands that act on it.
+import server/rules
+import ./changes { Change }
+import ./draft { Draft }
+import ./protocol { Edit, Request }
+import ./rejection { Rejection }
+import ./state { database }
+
+// A preview is always of the draft as it is now, since an edit discards it.
+pub type Session { user: Text, draft: Draft? = none, preview: Frozen<List<Change>>? = none }
+
+pub fn Session.new(user: Str) -> Session { Session { user } }
+
+// Returns the reply. A write gets one only once it's on disk.
+pub fn Session.run(edit self, request: Request) -> Text {
+  match request {
+    :load(name, tower) => {
+      database.change(rules.no_caller(), (state, _) => state.load(name, tower))
+      Log.line("{@user} loaded {name}")
+      "OK"
+    }
+    :policies(name) => {
+      tower = database.state().tower(name)
+      var reply = "OK {tower.policies.size} {tower.starts}"
+      for policy in tower.policies {
+        reply.add("\n{policy.insurer} {policy.deductible}")
+        reply.add(" {policy.incident_limit} {policy.year_limit}")
+      }
+
+      reply
+    }
+    :begin(tower) => {
+      if @draft is some(open) { fail Rejection.in_session(open.tower) }
+      @draft = Draft.begin(database.state(), tower)
+      "OK"
+    }
+    :draft(step) => {
+      @apply(step)
+      "OK"
+    }
+    :preview => "OK {@make_preview()}"
+    :commit => {
+      @commit()
+      "OK"
+    }
+    :rollback => {
+      if @draft is none { fail Rejection.no_session }
+      @end()
+      "OK"
+    }
+  }
+}
+
+fn Session.apply(edit self, step: Edit) {
+  edit draft = @draft else fail Rejection.no_session
+  state = database.state()
+  match step {
+    :add(loss) => draft.add(state, loss)
+    :revise(id, amount) => draft.revise(state, id, amount)
+    :group(ids, incident) => draft.group(state, ids, incident)
+    :undo(id) => draft.undo(id)
+  }
+
+  @discard_preview()
+}
+
+// Returns the number of claims that would change.
+fn Session.make_preview(edit self) -> Size {
+  @discard_preview()
+  draft = @draft else fail Rejection.no_session
+  changes = Frozen.of(draft.preview(database.state()))
+  @preview = changes
+  changes.size
+}
+
+// If this fails, the session stays open. It's safe to try again even if the commit may have been
+// saved, because the preview is stale if it was.
+fn Session.commit(edit self) {
+  draft = @draft else fail Rejection.no_session
+  previewed = @preview else fail Rejection.no_preview
+  database.change(rules.no_caller(), (state, _) => draft.commit(edit state, previewed))
+  Log.line("{@user} committed changes to {previewed.size} claims of {draft.tower}")
+  @end()
+}
+
+fn Session.discard_preview(edit self) { @preview = none }
+
+fn Session.end(edit self) {
+  @discard_preview()
+  @draft = none
+}
