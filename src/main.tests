@@ -106,6 +106,50 @@ test "nobody else sees an edit until it's committed" {
   })
 }
 
+const three_losses: List<Str> = [
+  load_acme,
+  "BEGIN acme",
+  "ADD fire 2026-02-01 30",
+  "ADD flood 2026-05-01 60",
+  "ADD theft 2026-09-01 20",
+  "PREVIEW",
+  "COMMIT",
+]
+
+test "a cursor lists what a revision does to later claims, as they were at the preview" {
+  with_server(() => {
+    send_all("ann", three_losses)
+    send_all("ann", ["BEGIN acme", "REVISE fire 70"])
+    expect send("ann", "PREVIEW") == "OK 3"
+    expect send("ann", "FETCH 4") == """
+      LOSS fire 2026-02-01 30.00 70.00 - -
+      SHARE fire alpha 20.00 50.00 incident-limit alpha
+      SHARE fire beta 0.00 10.00 incident-limit alpha
+      SHARE flood alpha 50.00 30.00 year-limit alpha
+      OK more
+      """
+
+    send_all("bob", ["BEGIN acme", "REVISE theft 0", "PREVIEW", "COMMIT"])
+    expect send("ann", "FETCH 4") == """
+      SHARE flood beta 0.00 20.00 year-limit alpha
+      SHARE theft alpha 10.00 0.00 year-limit alpha
+      SHARE theft beta 0.00 10.00 year-limit alpha
+      OK end
+      """
+    expect send("ann", "FETCH 4") == "OK end"
+    expect send("ann", "COMMIT").starts_with("ERR stale ")
+  })
+}
+
+test "a preview's cursor closes when the preview no longer applies" {
+  request = each("REVISE fire 1", "COMMIT", "ROLLBACK")
+  with_server(() => {
+    send_all("ann", three_losses)
+    send_all("ann", ["BEGIN acme", "GROUP storm fire flood", "PREVIEW", request])
+    expect send("ann", "FETCH 1").starts_with("ERR no-cursor ")
+  })
+}
+
 // Alpha's 80 for the year is enough for two of these losses.
 test "when three people commit at once, only as many succeed as there's coverage for" {
   with_server(() => {

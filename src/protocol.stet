@@ -5,12 +5,17 @@ import ./settlement { Incident, Loss }
 import ./tower { is_valid_stack, Policy, Tower }
 import ./values { Amount, Money, Name }
 
+const max_fetch = 1_000
+
+pub type FetchCount = Int where 1 <= it <= max_fetch
+
 pub type Request =
   | load(name: Name, tower: Tower)
   | policies(tower: Name)
   | begin(tower: Name)
   | draft(Edit)
   | preview
+  | fetch(FetchCount)
   | commit
   | rollback
 
@@ -30,6 +35,7 @@ const forms: List<Text> = [
   "UNGROUP claim...",
   "UNDO claim",
   "PREVIEW",
+  "FETCH rows",
   "COMMIT",
   "ROLLBACK",
 ]
@@ -51,6 +57,7 @@ pub fn parse(line: [u8]) -> Request {
     ["UNGROUP", _, ..] => :draft(:group(words[1..].map(id => parse_name(id)), :alone))
     ["UNDO", id] => :draft(:undo(parse_name(id)))
     ["PREVIEW"] => :preview
+    ["FETCH", count] => :fetch(parse_fetch_count(count))
     ["COMMIT"] => :commit
     ["ROLLBACK"] => :rollback
     [command, ..] => {
@@ -93,6 +100,11 @@ fn parse_amount(word: Str) -> Amount {
 }
 
 fn is_digits(text: Str) -> Bool { not text.is_empty() and text.bytes.all(c => c.is_digit()) }
+
+fn parse_fetch_count(word: Str) -> FetchCount {
+  count = word.parse_digits(10) else fail Rejection.bad_count(max_fetch)
+  FetchCount.of(count) else fail Rejection.bad_count(max_fetch)
+}
 
 fn parse_name(word: Str) -> Name { Name.of(word) else fail Rejection.bad_name }
 fn parse_date(word: Str) -> time.Date { time.Date.read(word) else fail Rejection.bad_date }

@@ -23,6 +23,7 @@ test "a malformed request is told what's wrong" {
   expect parse("GROUP storm") fails :usage("GROUP incident claim...")
   expect parse("COMMIT now") fails :usage("COMMIT")
   expect parse("ADD fire 2026-01-01 5 -") fails :bad_name
+  expect parse("FETCH {each("0", "1001", "all")}") fails :bad_count(1_000)
   expect parse("POLICIES -acme") fails :bad_name
   expect parse("POLICIES {"a".repeat(65)}") fails :bad_name
   expect parse("LOAD acme 2026-01-01 alpha 0 1") fails :usage(_)

@@ -9,6 +9,7 @@ pub type Rejection =
   | bad_name
   | bad_amount
   | bad_date
+  | bad_count(limit: Int)
   | bad_stack
   | no_tower(Name)
   | tower_exists(Name)
@@ -19,6 +20,7 @@ pub type Rejection =
   | no_session
   | in_session(tower: Name)
   | no_preview
+  | no_cursor
   | stale
   | too_many(limit: Int, things: Text)
 
@@ -30,6 +32,7 @@ pub fn Rejection.explain(self) -> Text {
     :bad_name => "bad-name a name is a letter or digit, and up to 63 more of those or - _ ."
     :bad_amount => "bad-amount an amount looks like 1200 or 1200.50, and is at most a trillion"
     :bad_date => "bad-date a date looks like 2026-03-31"
+    :bad_count(limit) => "bad-count fetch 1 to {limit} rows at a time"
     :bad_stack => "bad-stack give 1 to {max_layers} different insurers, none named {customer_name}"
     :no_tower(name) => "no-tower {name} hasn't been loaded"
     :tower_exists(name) => "tower-exists {name} is loaded already"
@@ -40,6 +43,7 @@ pub fn Rejection.explain(self) -> Text {
     :no_session => "no-session BEGIN one first"
     :in_session(tower) => "in-session COMMIT or ROLLBACK the session on {tower} first"
     :no_preview => "no-preview PREVIEW after the last edit"
+    :no_cursor => "no-cursor PREVIEW opens one"
     :stale => "stale another commit has changed what the preview relied on, so PREVIEW again"
     :too_many(limit, things) => "too-many the limit is {limit} {things}"
   }

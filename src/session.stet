@@ -1,13 +1,19 @@
 // One connection's open session, and the commands that act on it.
 import server/rules
 import ./changes { Change }
+import ./cursor { Cursor }
 import ./draft { Draft }
-import ./protocol { Edit, Request }
+import ./protocol { Edit, FetchCount, Request }
 import ./rejection { Rejection }
 import ./state { database }
 
 // A preview is always of the draft as it is now, since an edit discards it.
-pub type Session { user: Text, draft: Draft? = none, preview: Frozen<List<Change>>? = none }
+pub type Session {
+  user: Text,
+  draft: Draft? = none,
+  preview: Frozen<List<Change>>? = none,
+  cursor: Cursor? = none,
+}
 
 pub fn Session.new(user: Str) -> Session { Session { user } }
 
@@ -39,6 +45,7 @@ pub fn Session.run(edit self, request: Request) -> Text {
       "OK"
     }
     :preview => "OK {@make_preview()}"
+    :fetch(count) => @fetch(count)
     :commit => {
       @commit()
       "OK"
@@ -68,9 +75,18 @@ fn Session.apply(edit self, step: Edit) {
 fn Session.make_preview(edit self) -> Size {
   @discard_preview()
   draft = @draft else fail Rejection.no_session
-  changes = Frozen.of(draft.preview(database.state()))
+  state = database.state()
+  changes = Frozen.of(draft.preview(state))
+  @cursor = Cursor(state.tower(draft.tower).policies, changes)
   @preview = changes
   changes.size
+}
+
+fn Session.fetch(edit self, count: FetchCount) -> Text {
+  edit cursor = @cursor else fail Rejection.no_cursor
+  var lines = cursor.fetch(count)
+  lines.push(if cursor.has_more() { "OK more" } else { "OK end" })
+  lines.join("\n")
 }
 
 // If this fails, the session stays open. It's safe to try again even if the commit may have been
@@ -83,7 +99,10 @@ fn Session.commit(edit self) {
   @end()
 }
 
-fn Session.discard_preview(edit self) { @preview = none }
+fn Session.discard_preview(edit self) {
+  @preview = none
+  @cursor = none
+}
 
 fn Session.end(edit self) {
   @discard_preview()

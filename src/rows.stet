@@ -1,0 +1,47 @@
+// The lines of a listing. Each begins with a word that says what it is, and "-" stands for nothing.
+import ./causes { Cause, cause_of }
+import ./changes { Change }
+import ./settlement { Incident, Party }
+import ./tower { customer_name, Policy }
+
+// Returns a LOSS row if the claim itself is edited, and then a SHARE row for each share that moves.
+pub fn of_change(policies: [Policy], change: Change) -> List<Text> {
+  (before, after) = (change.before.loss, change.after.loss)
+  var rows = List<Text>()
+  if change.is_edit() {
+    old_amount: Text = if change.is_new { "-" } else { "{before.amount}" }
+    incidents = "{incident_name(before.incident)} {incident_name(after.incident)}"
+    rows.push("LOSS {after.id} {after.date} {old_amount} {after.amount} {incidents}")
+  }
+
+  for moved in change.moved_shares() {
+    party = party_name(policies, moved.party)
+    cause = describe(policies, cause_of(change, moved.party))
+    rows.push("SHARE {after.id} {party} {moved.before} {moved.after} {cause}")
+  }
+
+  rows
+}
+
+fn describe(policies: [Policy], cause: Cause) -> Text {
+  match cause {
+    :deductible(layer) => "deductible {policies[layer].insurer}"
+    :limit(layer, :incident_limit) => "incident-limit {policies[layer].insurer}"
+    :limit(layer, :year_limit) => "year-limit {policies[layer].insurer}"
+    :loss => "loss -"
+  }
+}
+
+fn party_name(policies: [Policy], party: Party) -> Text {
+  match party {
+    :insurer(layer) => policies[layer].insurer
+    :customer => customer_name
+  }
+}
+
+fn incident_name(incident: Incident) -> Text {
+  match incident {
+    :named(name) => name
+    :alone => "-"
+  }
+}
