@@ -2,17 +2,34 @@
 // and its rows are only written out as they're fetched.
 import ./changes { Change }
 import ./rows
+import ./settlement { Settlement }
 import ./tower { Policy }
+
+pub type Listing = preview(Frozen<List<Change>>) | claims(List<Settlement>)
+
+fn Listing.size(self) -> Size {
+  match self {
+    :preview(changes) => changes.size
+    :claims(year) => year.size
+  }
+}
+
+fn Listing.rows_at(self, at: Size, policies: [Policy]) -> List<Text> {
+  match self {
+    :preview(changes) => rows.of_change(policies, changes[at])
+    :claims(year) => [rows.of_claim(policies, year[at])]
+  }
+}
 
 pub type Cursor {
   policies: List<Policy>,
-  changes: Frozen<List<Change>>,
+  pub readonly listing: Listing,
   next: Size = 0,                  // the first item whose rows haven't been written yet
   waiting: Deque<Text> = Deque(),  // rows that have been written, but not fetched
 }
 
-pub fn Cursor.new(policies: [Policy], changes: Frozen<List<Change>>) -> Cursor {
-  Cursor { policies: copy policies, changes }
+pub fn Cursor.new(policies: [Policy], take listing: Listing) -> Cursor {
+  Cursor { policies: copy policies, listing }
 }
 
 // Returns the next `count` rows, or as many as are left.
@@ -21,8 +38,8 @@ pub fn Cursor.fetch(edit self, count: Size) -> List<Text> {
   while fetched.size < count {
     if @waiting.pop_front() is some(row) {
       fetched.push(row)
-    } else if @next < @changes.size {
-      for row in take rows.of_change(@policies, @changes[@next]) { @waiting.push_back(row) }
+    } else if @next < @listing.size() {
+      for row in take @listing.rows_at(@next, @policies) { @waiting.push_back(row) }
       @next += 1
     } else {
       break
@@ -33,4 +50,4 @@ pub fn Cursor.fetch(edit self, count: Size) -> List<Text> {
 }
 
 // Every item has at least one row.
-pub fn Cursor.has_more(self) -> Bool { not @waiting.is_empty() or @next < @changes.size }
+pub fn Cursor.has_more(self) -> Bool { not @waiting.is_empty() or @next < @listing.size() }

@@ -3,7 +3,8 @@ import ./examples { added, grouped, kept, policies, revised }
 
 test "pages of any size give each row once, and the last says that it's the last" {
   claims = [grouped("a", 5, "storm"), revised("b", 30, 60), kept("c", 60), added("d", 0)]
-  var cursor = Cursor(policies, Frozen.of(find_changes(policies, claims))), all = List<Text>()
+  changes = Frozen.of(find_changes(policies, claims))
+  var cursor = Cursor(policies, :preview(changes)), all = List<Text>()
   page_size = each(1..=8)
   while cursor.has_more() {
     page = cursor.fetch(page_size)

@@ -55,9 +55,9 @@ test "a tower is loaded once, and survives a power failure" {
     start([])
     sign_in("later", "bob")
     expect send("later", "POLICIES acme") == """
-      OK 2 2026-01-01
-      alpha 10.00 50.00 80.00
-      beta 0.00 100.00 100.00
+      POLICY alpha 10.00 50.00 80.00 0.00
+      POLICY beta 0.00 100.00 100.00 0.00
+      OK 2026-01-01
       """
   })
 }
@@ -147,6 +147,58 @@ test "a preview's cursor closes when the preview no longer applies" {
     send_all("ann", three_losses)
     send_all("ann", ["BEGIN acme", "GROUP storm fire flood", "PREVIEW", request])
     expect send("ann", "FETCH 1").starts_with("ERR no-cursor ")
+  })
+}
+
+test "the committed year can be listed, and the listing stays open through a session" {
+  with_server(() => {
+    send_all("ann", three_losses)
+    expect send("ann", "CLAIMS acme") == "OK 3"
+    send_all("ann", ["BEGIN acme", "GROUP storm fire flood"])
+    expect send("ann", "FETCH 3") == """
+      CLAIM fire 2026-02-01 30.00 - alpha=20.00 beta=0.00 customer=10.00
+      CLAIM flood 2026-05-01 60.00 - alpha=50.00 beta=0.00 customer=10.00
+      CLAIM theft 2026-09-01 20.00 - alpha=10.00 beta=0.00 customer=10.00
+      OK end
+      """
+
+    send_all("ann", ["PREVIEW", "CLAIMS acme", "COMMIT"])
+    expect send("bob", "POLICIES acme") == """
+      POLICY alpha 10.00 50.00 80.00 60.00
+      POLICY beta 0.00 100.00 100.00 30.00
+      OK 2026-01-01
+      """
+  })
+}
+
+test "towers don't share claims or coverage, even if one's name begins with the other's" {
+  with_server(() => {
+    send_all("bob", ["LOAD acme2 2026-01-01 alpha 0 90 90", "BEGIN acme2"])
+    send_all("bob", ["ADD fire 2026-01-01 90", "PREVIEW"])
+    send_all("ann", three_losses)
+    expect send("bob", "COMMIT") == "OK"
+    expect send("bob", "CLAIMS acme2") == "OK 1"
+    expect send("bob", "CLAIMS acme") == "OK 3"
+  })
+}
+
+// This runs many times, each with a crash, a power loss, a full disk or a failed sync at a
+// different step.
+test "whatever fails, a commit is saved whole or not at all, and a confirmed one is kept" {
+  with_server(() => {
+    send_all("ann", [load_acme, "BEGIN acme", "ADD a 2026-01-01 20", "ADD b 2026-01-02 30"])
+    send_all("ann", ["PREVIEW"])
+    reply = simulate(() => send("ann", "COMMIT"))
+
+    sign_in("later", "bob")
+    count = send("later", "CLAIMS acme")
+    if reply == "OK" {
+      expect count == "OK 2"
+    } else if reply.starts_with("ERR not-saved ") {
+      expect count == "OK 0"
+    } else {
+      expect count == "OK 0" or count == "OK 2"
+    }
   })
 }
 

@@ -12,6 +12,7 @@ pub type FetchCount = Int where 1 <= it <= max_fetch
 pub type Request =
   | load(name: Name, tower: Tower)
   | policies(tower: Name)
+  | claims(tower: Name)
   | begin(tower: Name)
   | draft(Edit)
   | preview
@@ -28,6 +29,7 @@ pub type Edit =
 const forms: List<Text> = [
   "LOAD tower first-day (insurer deductible incident-limit year-limit)...",
   "POLICIES tower",
+  "CLAIMS tower",
   "BEGIN tower",
   "ADD claim date amount [incident]",
   "REVISE claim amount",
@@ -47,6 +49,7 @@ pub fn parse(line: [u8]) -> Request {
     ["LOAD", name, starts, ..] if (words.size - 3) % 4 == 0 =>
       :load(parse_name(name), parse_tower(starts, words[3..]))
     ["POLICIES", name] => :policies(parse_name(name))
+    ["CLAIMS", name] => :claims(parse_name(name))
     ["BEGIN", name] => :begin(parse_name(name))
     ["ADD", id, date, amount] => :draft(:add(parse_loss(id, date, amount, :alone)))
     ["ADD", id, date, amount, incident] =>

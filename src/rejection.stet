@@ -43,7 +43,7 @@ pub fn Rejection.explain(self) -> Text {
     :no_session => "no-session BEGIN one first"
     :in_session(tower) => "in-session COMMIT or ROLLBACK the session on {tower} first"
     :no_preview => "no-preview PREVIEW after the last edit"
-    :no_cursor => "no-cursor PREVIEW opens one"
+    :no_cursor => "no-cursor PREVIEW or CLAIMS opens one"
     :stale => "stale another commit has changed what the preview relied on, so PREVIEW again"
     :too_many(limit, things) => "too-many the limit is {limit} {things}"
   }

@@ -1,8 +1,27 @@
 // The lines of a listing. Each begins with a word that says what it is, and "-" stands for nothing.
 import ./causes { Cause, cause_of }
 import ./changes { Change }
-import ./settlement { Incident, Party }
+import ./settlement { Incident, Party, Settlement }
 import ./tower { customer_name, Policy }
+
+// Returns a POLICY row for each layer, which ends with what the layer has paid this year.
+pub fn of_policies(policies: [Policy], year: [Settlement]) -> List<Text> {
+  List.filled_by(policies.size, layer => {
+    Policy { insurer, deductible, incident_limit, year_limit } = policies[layer]
+    paid = year.sum(settled => settled.layers[layer].paid)
+    "POLICY {insurer} {deductible} {incident_limit} {year_limit} {paid}"
+  })
+}
+
+pub fn of_claim(policies: [Policy], settled: Settlement) -> Text {
+  loss = settled.loss
+  var row = "CLAIM {loss.id} {loss.date} {loss.amount} {incident_name(loss.incident)}"
+  for party in settled.parties() {
+    row.add(" {party_name(policies, party)}={settled.share_of(party)}")
+  }
+
+  row
+}
 
 // Returns a LOSS row if the claim itself is edited, and then a SHARE row for each share that moves.
 pub fn of_change(policies: [Policy], change: Change) -> List<Text> {

@@ -5,7 +5,12 @@ import ./cursor { Cursor }
 import ./draft { Draft }
 import ./protocol { Edit, FetchCount, Request }
 import ./rejection { Rejection }
+import ./replay { replay }
+import ./rows
+import ./settlement { Settlement }
 import ./state { database }
+import ./tower { Tower }
+import ./values { Name }
 
 // A preview is always of the draft as it is now, since an edit discards it.
 pub type Session {
@@ -26,14 +31,14 @@ pub fn Session.run(edit self, request: Request) -> Text {
       "OK"
     }
     :policies(name) => {
-      tower = database.state().tower(name)
-      var reply = "OK {tower.policies.size} {tower.starts}"
-      for policy in tower.policies {
-        reply.add("\n{policy.insurer} {policy.deductible}")
-        reply.add(" {policy.incident_limit} {policy.year_limit}")
-      }
-
-      reply
+      (tower, year) = committed_year(name)
+      reply(rows.of_policies(tower.policies, year), "OK {tower.starts}")
+    }
+    :claims(name) => {
+      (tower, year) = committed_year(name)
+      count = year.size
+      @cursor = Cursor(tower.policies, :claims(year))
+      "OK {count}"
     }
     :begin(tower) => {
       if @draft is some(open) { fail Rejection.in_session(open.tower) }
@@ -58,6 +63,18 @@ pub fn Session.run(edit self, request: Request) -> Text {
   }
 }
 
+fn reply(take lines: List<Text>, status: Str) -> Text {
+  lines.push(status)
+  lines.join("\n")
+}
+
+fn committed_year(name: Name) -> (Tower, List<Settlement>) {
+  state = database.state()
+  tower = state.tower(name)
+  year = replay(tower.policies, state.losses(name))
+  (tower, year)
+}
+
 fn Session.apply(edit self, step: Edit) {
   edit draft = @draft else fail Rejection.no_session
   state = database.state()
@@ -77,16 +94,15 @@ fn Session.make_preview(edit self) -> Size {
   draft = @draft else fail Rejection.no_session
   state = database.state()
   changes = Frozen.of(draft.preview(state))
-  @cursor = Cursor(state.tower(draft.tower).policies, changes)
+  @cursor = Cursor(state.tower(draft.tower).policies, :preview(changes))
   @preview = changes
   changes.size
 }
 
 fn Session.fetch(edit self, count: FetchCount) -> Text {
   edit cursor = @cursor else fail Rejection.no_cursor
-  var lines = cursor.fetch(count)
-  lines.push(if cursor.has_more() { "OK more" } else { "OK end" })
-  lines.join("\n")
+  fetched = cursor.fetch(count)
+  reply(fetched, if cursor.has_more() { "OK more" } else { "OK end" })
 }
 
 // If this fails, the session stays open. It's safe to try again even if the commit may have been
@@ -101,7 +117,7 @@ fn Session.commit(edit self) {
 
 fn Session.discard_preview(edit self) {
   @preview = none
-  @cursor = none
+  if @cursor is some(open) and open.listing is :preview(_) { @cursor = none }
 }
 
 fn Session.end(edit self) {
