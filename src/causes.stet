@@ -58,9 +58,13 @@ fn moved_limit(less: Settlement, more: Settlement, party: Party) -> Cause? {
     :customer => {
       if more.uncovered > less.uncovered { return moved_below(less, more, more.layers.size) }
       for layer in reverse 0..more.layers.size {
-        if more.layers[layer].deductible > less.layers[layer].deductible {
-          return :deductible(layer)
-        }
+        share = less.layers[layer]
+        if more.layers[layer].deductible <= share.deductible { continue }
+
+        // If the smaller settlement ended inside this deductible, the other just brought more to
+        // it.
+        has_met_deductible = share.paid > 0 or share.capped_by is not none
+        return if has_met_deductible { :deductible(layer) } else { moved_below(less, more, layer) }
       }
 
       panic("the customer's share is the deductibles and what's uncovered")
@@ -93,7 +97,10 @@ fn limit_met(after: Settlement, party: Party) -> Cause? {
   match party {
     :insurer(0) => cap_at(after, 0)
     :insurer(layer) => cap_at(after, layer) else cap_at(after, layer - 1)
-    :customer => cap_at(after, after.layers.size - 1)
+    :customer => {
+      if cap_at(after, after.layers.size - 1) is some(cause) { return cause }
+      :deductible(try after.layers.find_last_where(share => share.deductible > 0))
+    }
   }
 }
 

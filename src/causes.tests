@@ -41,6 +41,12 @@ test "a layer in between isn't blamed for a limit that ran out below it" {
     == ["alpha: year_limit of alpha", "gamma: year_limit of alpha", "customer: year_limit of alpha"]
 }
 
+test "an upper deductible isn't blamed for what a lower limit let through to it" {
+  stack = [policies[0], Policy { ..policies[1], deductible: 25 }]
+  expect causes([revised("a", 30, 60), kept("b", 60)], stack)
+    == ["alpha: year_limit of alpha", "customer: year_limit of alpha"]
+}
+
 test "a loss that grows names the limits that it runs into" {
   expect causes([revised("a", 20, 30)]) == ["alpha: loss"]
   expect causes([added("a", 70)]) == [
