@@ -5,7 +5,7 @@ import ./rows
 import ./settlement { Settlement }
 import ./tower { Policy }
 
-pub type Listing = preview(Frozen<List<Change>>) | claims(List<Settlement>)
+pub type Listing = preview(Frozen<List<Change>>) | claims(Frozen<List<Settlement>>)
 
 fn Listing.size(self) -> Size {
   match self {

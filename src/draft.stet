@@ -68,6 +68,9 @@ fn Draft.check_room(self, ids: [Name]) {
 
 // ## Previews and commits
 
+// The most claims that a preview or a commit would replay.
+pub fn Draft.replay_size(self, state: State) -> Size { state.claim_count(@tower) + @edits.size }
+
 // Returns what a commit would change, if it were made on this state.
 pub fn Draft.preview(self, state: State) -> List<Change> {
   var claims = state.losses(@tower).map(loss => @versions(loss, is_new: false))

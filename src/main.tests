@@ -136,7 +136,7 @@ test "a cursor lists what a revision does to later claims, as they were at the p
       SHARE theft beta 0.00 10.00 year-limit alpha
       OK end
       """
-    expect send("ann", "FETCH 4") == "OK end"
+    expect send("ann", "FETCH 4").starts_with("ERR no-cursor ")
     expect send("ann", "COMMIT").starts_with("ERR stale ")
   })
 }

@@ -22,6 +22,7 @@ pub type Rejection =
   | no_preview
   | no_cursor
   | stale
+  | busy
   | too_many(limit: Int, things: Text)
 
 // Returns a word for programs to match, and then an explanation for people.
@@ -45,6 +46,7 @@ pub fn Rejection.explain(self) -> Text {
     :no_preview => "no-preview PREVIEW after the last edit"
     :no_cursor => "no-cursor PREVIEW or CLAIMS opens one"
     :stale => "stale another commit has changed what the preview relied on, so PREVIEW again"
+    :busy => "busy the server has no room for this now, so try again later"
     :too_many(limit, things) => "too-many the limit is {limit} {things}"
   }
 }

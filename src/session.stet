@@ -3,6 +3,7 @@ import server/rules
 import ./changes { Change }
 import ./cursor { Cursor }
 import ./draft { Draft }
+import ./pacing { compute_in_turn, in_turn }
 import ./protocol { Edit, FetchCount, Request }
 import ./rejection { Rejection }
 import ./replay { replay }
@@ -36,9 +37,8 @@ pub fn Session.run(edit self, request: Request) -> Text {
     }
     :claims(name) => {
       (tower, year) = committed_year(name)
-      count = year.size
       @cursor = Cursor(tower.policies, :claims(year))
-      "OK {count}"
+      "OK {year.size}"
     }
     :begin(tower) => {
       if @draft is some(open) { fail Rejection.in_session(open.tower) }
@@ -68,10 +68,13 @@ fn reply(take lines: List<Text>, status: Str) -> Text {
   lines.join("\n")
 }
 
-fn committed_year(name: Name) -> (Tower, List<Settlement>) {
+fn committed_year(name: Name) -> (Tower, Frozen<List<Settlement>>) {
   state = database.state()
   tower = state.tower(name)
-  year = replay(tower.policies, state.losses(name))
+  year = compute_in_turn(state.claim_count(name), () => {
+    Frozen.of(replay(tower.policies, state.losses(name)))
+  })
+
   (tower, year)
 }
 
@@ -93,7 +96,7 @@ fn Session.make_preview(edit self) -> Size {
   @discard_preview()
   draft = @draft else fail Rejection.no_session
   state = database.state()
-  changes = Frozen.of(draft.preview(state))
+  changes = compute_in_turn(draft.replay_size(state), () => Frozen.of(draft.preview(state)))
   @cursor = Cursor(state.tower(draft.tower).policies, :preview(changes))
   @preview = changes
   changes.size
@@ -102,7 +105,10 @@ fn Session.make_preview(edit self) -> Size {
 fn Session.fetch(edit self, count: FetchCount) -> Text {
   edit cursor = @cursor else fail Rejection.no_cursor
   fetched = cursor.fetch(count)
-  reply(fetched, if cursor.has_more() { "OK more" } else { "OK end" })
+  if cursor.has_more() { return reply(fetched, "OK more") }
+
+  @cursor = none  // This frees its listing.
+  reply(fetched, "OK end")
 }
 
 // If this fails, the session stays open. It's safe to try again even if the commit may have been
@@ -110,7 +116,10 @@ fn Session.fetch(edit self, count: FetchCount) -> Text {
 fn Session.commit(edit self) {
   draft = @draft else fail Rejection.no_session
   previewed = @preview else fail Rejection.no_preview
-  database.change(rules.no_caller(), (state, _) => draft.commit(edit state, previewed))
+  in_turn(draft.replay_size(database.state()), () => {
+    database.change(rules.no_caller(), (state, _) => draft.commit(edit state, previewed))
+  })
+
   Log.line("{@user} committed changes to {previewed.size} claims of {draft.tower}")
   @end()
 }

@@ -59,6 +59,8 @@ pub fn State.load(edit self, name: Name, tower: Tower) {
 
 pub fn State.has_claim(self, tower: Name, id: Name) -> Bool { @claims.has((tower, id)) }
 
+pub fn State.claim_count(self, tower: Name) -> Size { @claims.count_under(tower) }
+
 // Returns a tower's losses in the order of the replay.
 pub fn State.losses(self, tower: Name) -> List<Loss> {
   var rows = @claims.all().under(tower).to_list()
@@ -73,7 +75,7 @@ pub fn State.losses(self, tower: Name) -> List<Loss> {
 
 // Adds a claim, or replaces the one with this id.
 pub fn State.save_claim(edit self, tower: Name, loss: Loss) {
-  number = @claims.get((tower, loss.id))?.number else @claims.count_under(tower)
+  number = @claims.get((tower, loss.id))?.number else @claim_count(tower)
   row = Claim { date: loss.date, number, amount: loss.amount, incident: loss.incident }
   @claims.put((tower, loss.id), row)
 }

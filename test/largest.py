@@ -6,6 +6,7 @@ import signal
 import socket
 import subprocess
 import time
+from concurrent.futures import ThreadPoolExecutor
 
 LAYERS, CLAIMS, EDITS = 16, 100_000, 10_000
 PORT = int(os.environ["PORT"])
@@ -15,7 +16,7 @@ TOKEN = "0123456789abcdef"
 def start_server():
     server = subprocess.Popen(
         [os.environ["PROGRAM"], "--listen", f"127.0.0.1:{PORT}"],
-        env={**os.environ, "TOKENS": f"ann:{TOKEN}"},
+        env={**os.environ, "TOKENS": f"ann:{TOKEN}", "STET_MEMORY": "1G"},
         stdout=subprocess.PIPE,
     )
     assert server.stdout.readline().startswith(b"listening on ")
@@ -92,6 +93,16 @@ def check(ann, bob):
     assert bob.timed("COMMIT")[1].startswith("ERR stale ")
 
 
+def crowd():
+    """More cursors than fit in memory are refused, and nobody loses their connection."""
+    clients = [Client() for _ in range(20)]
+    with ThreadPoolExecutor(len(clients)) as pool:
+        statuses = list(pool.map(lambda client: client.ask("CLAIMS acme")[1], clients))
+    assert {" ".join(status.split()[:2]) for status in statuses} == {f"OK {CLAIMS}", "ERR busy"}
+    for client in clients:
+        assert client.ask("ROLLBACK")[1].startswith("ERR no-session ")
+
+
 server = start_server()
 try:
     ann = Client()
@@ -107,6 +118,7 @@ try:
     assert ann.timed("CLAIMS acme")[1] == f"OK {CLAIMS}"
     customer = [row[-1] for row in ann.fetch_all()]
     assert customer == ["customer=0.00"] * (CLAIMS - EDITS) + ["customer=16.00"] * EDITS
+    crowd()
 
     server.send_signal(signal.SIGTERM)
     assert server.wait(30) == 0
