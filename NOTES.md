@@ -22,3 +22,31 @@ SPEC.md is a short brief. These are the readings that I chose, and the owner may
 5. A commit does exactly what its preview showed, or nothing. So it's refused if someone else has
    since used coverage that the preview relied on.
 6. Nobody sees a revision until it's committed, and a confirmed commit is never lost.
+
+## Other rules
+- A tower's year runs from its first day to the day before its anniversary. A loss outside it is
+  rejected, and dates aren't compared with today's.
+- Claims are replayed by their own dates, even within an incident. Claims of one day go in the order
+  that they were committed, and within a commit in the order that they were added.
+- A tower's policies and a claim's date never change, and nothing is removed. To correct a tower,
+  load it under another name. To withdraw a claim, revise it to 0.
+- A tower's insurers have different names, and none is named `customer`.
+- A name has 1 to 64 letters, digits, `-`, `_` or `.`, and begins with a letter or a digit. Case
+  matters, in commands too. Claims and incidents belong to one tower.
+- An amount is written as `1200` or `1200.50`, is from 0 to a trillion, and is never rounded.
+- If a layer's two limits run out on the same cent, the year's is named.
+- If several terms moved a share, the one that's nearest to it in the tower is named. The customer's
+  deductibles and uncovered loss count as one share.
+- A preview starts from the latest commit, and not from the one at BEGIN. A commit needs a preview
+  since the last edit, but its cursor doesn't have to be read.
+- A rejected request changes nothing and leaves the session open, with its other edits. The one
+  exception is that a rejected PREVIEW still discards the one before it.
+- If two sessions add the same claim, the second's commit is refused, and so are its previews until
+  it says UNDO for that claim.
+- A connection has one session and one cursor. A cursor shows the moment when it was opened, and
+  closes at its end or when another opens. A preview's also closes at an edit or the session's end.
+- A session isn't saved. It's lost at a restart, or after an hour of silence.
+- The quotas are 100,000 towers, 16 layers and 100,000 claims in a tower, 10,000 claims edited in a
+  session, and 65,536 bytes in a line.
+- Replays of over 1,000 claims run one at a time. A request gets `busy` if it waits 30 seconds for
+  its turn, or if memory is short.
