@@ -27,6 +27,7 @@ pub type Edit =
   | undo(id: Name)
 
 const forms: List<Text> = [
+  "AUTH token, on the first line only",
   "LOAD tower first-day (insurer deductible incident-limit year-limit)...",
   "POLICIES tower",
   "CLAIMS tower",

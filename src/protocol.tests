@@ -21,6 +21,7 @@ test "a malformed request is told what's wrong" {
   expect parse("policies acme") fails :unknown_command
   expect parse("POLICIES") fails :usage("POLICIES tower")
   expect parse("GROUP storm") fails :usage("GROUP incident claim...")
+  expect parse("AUTH again") fails :usage(_)
   expect parse("COMMIT now") fails :usage("COMMIT")
   expect parse("ADD fire 2026-01-01 5 -") fails :bad_name
   expect parse("FETCH {each("0", "1001", "all")}") fails :bad_count(1_000)
