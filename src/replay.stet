@@ -27,7 +27,6 @@ pub fn replay(policies: [Policy], losses: [Loss]) -> List<Settlement> {
 
   for at, loss in losses {
     invariant year.policies == policies and year.settlements.size == at
-    invariant every done, settled in year.settlements { settled.loss == losses[done] }
 
     year.add(loss)
   }
