@@ -31,7 +31,7 @@ pub fn cause_of(change: Change, party: Party) -> Cause {
   if moved is some(cause) { return cause }
 
   // No term has more or less room than it had, so the loss itself has changed.
-  if has_grown { limit_met(change.after, party) else :loss } else { :loss }
+  if has_grown { limit_met(change.before, change.after, party) else :loss } else { :loss }
 }
 
 spec fn bites(settlement: Settlement, cause: Cause) -> Bool {
@@ -55,21 +55,33 @@ fn moved_limit(less: Settlement, more: Settlement, party: Party) -> Cause? {
 
       moved_below(less, more, layer)
     }
-    :customer => {
-      if more.uncovered > less.uncovered { return moved_below(less, more, more.layers.size) }
-      for layer in reverse 0..more.layers.size {
-        share = less.layers[layer]
-        if more.layers[layer].deductible <= share.deductible { continue }
+    :customer => moved_to_customer(less, more)
+  }
+}
 
-        // If the smaller settlement ended inside this deductible, the other just brought more to
-        // it.
-        has_met_deductible = share.paid > 0 or share.capped_by is not none
-        return if has_met_deductible { :deductible(layer) } else { moved_below(less, more, layer) }
-      }
+// Finds the highest term that shifted money from the insurers to the customer. A term that only
+// shifts it between two insurers, or between two of the customer's own parts, is passed over.
+fn moved_to_customer(less: Settlement, more: Settlement) -> Cause? {
+  require less.layers.size == more.layers.size
 
-      panic("the customer's share is the deductibles and what's uncovered")
+  // Whether, above the term in hand, the customer could take more and an insurer could take less.
+  var customer_is_open = less.uncovered > 0 or more.uncovered > 0, insurer_is_open = false
+  for layer in reverse 0..more.layers.size {
+    (low, high) = (less.layers[layer], more.layers[layer])
+    if high.capped_by is some(limit) {
+      if customer_is_open and high.paid < low.paid { return :limit(layer, limit) }
+    } else if low.paid > 0 or high.paid > 0 {
+      insurer_is_open = true
+    }
+
+    if low.paid > 0 or low.capped_by is not none {
+      if insurer_is_open and high.deductible > low.deductible { return :deductible(layer) }
+    } else if low.deductible > 0 or high.deductible > 0 {
+      customer_is_open = true
     }
   }
+
+  none
 }
 
 // Finds the nearest term below `top` that took less, and so let more through.
@@ -93,13 +105,19 @@ fn moved_below(less: Settlement, more: Settlement, top: Size) -> Cause? {
 }
 
 // A loss that has grown may have run into the party's own limit, or overflowed the one below.
-fn limit_met(after: Settlement, party: Party) -> Cause? {
+fn limit_met(before: Settlement, after: Settlement, party: Party) -> Cause? {
   match party {
     :insurer(0) => cap_at(after, 0)
     :insurer(layer) => cap_at(after, layer) else cap_at(after, layer - 1)
     :customer => {
       if cap_at(after, after.layers.size - 1) is some(cause) { return cause }
-      :deductible(try after.layers.find_last_where(share => share.deductible > 0))
+      for layer in reverse 0..after.layers.size {
+        if after.layers[layer].deductible > before.layers[layer].deductible {
+          return :deductible(layer)
+        }
+      }
+
+      none
     }
   }
 }

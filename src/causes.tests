@@ -61,3 +61,21 @@ test "a loss that grows names the limits that it runs into" {
 test "a loss that shrinks is its own cause" {
   expect causes([revised("a", 500, 20)]) == ["alpha: loss", "beta: loss", "customer: loss"]
 }
+
+// Alpha pays its limit either way, so the deductible that's saved is left uncovered instead.
+test "a deductible that's saved isn't blamed when the customer's share grows" {
+  raised = Versions { ..kept("b", 100), after: loss("b", 120, :named("storm")) }
+  expect causes([grouped("a", 10, "storm"), raised], [policies[0]])
+    == ["customer: incident_limit of alpha"]
+}
+
+// Claim c gets a deductible of 10, and alpha has 10 less for it, so just as much is uncovered.
+test "a deductible isn't blamed for what the customer would pay without it" {
+  claims = [
+    Versions { ..kept("a", 10), before: loss("a", 10, :named("storm")) },
+    revised("b", 40, 50),
+    Versions { ..kept("c", 100), before: loss("c", 100, :named("storm")) },
+  ]
+  expect causes(claims, [policies[0]])
+    == ["alpha: year_limit of alpha", "customer: year_limit of alpha"]
+}
