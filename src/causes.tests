@@ -1,6 +1,9 @@
+import random
 import ./changes { find_changes, Versions }
 import ./examples { added, grouped, kept, loss, policies, revised }
+import ./settlement { Room, settle }
 import ./tower { Policy }
+import ./values { Amount }
 
 // Gives the cause of each share that moves in the last claim.
 fn causes(claims: [Versions], stack: [Policy] = policies) -> List<Text> {
@@ -78,4 +81,57 @@ test "a deductible isn't blamed for what the customer would pay without it" {
   ]
   expect causes(claims, [policies[0]])
     == ["alpha: year_limit of alpha", "customer: year_limit of alpha"]
+}
+
+// The sizes are a loss, and then what's left of each layer's deductible and limit.
+fn settled(sizes: [Int]) -> Settlement {
+  rooms = sizes[1..].chunks(2)
+    .map(terms => Room { deductible: Amount(terms[0]), incident: Amount(terms[1]), year: 1000 })
+
+  settle(loss("a", Amount(sizes[0])), rooms)
+}
+
+// Whether changing only sizes[term], from low's to high's, can raise the party's share. Each other
+// size from `at` on is tried at every value between the two.
+fn can_raise(party: Party, term: Int, low: [Int], high: [Int], at: Int = 0) -> Bool {
+  if at == low.size {
+    return settled(low).share_of(party) < settled(high).share_of(party)
+  }
+
+  if at == term { return can_raise(party, term, low, high, at + 1) }
+  for size in min(low[at], high[at])..=max(low[at], high[at]) {
+    var (low_mix, high_mix) = (copy low, copy high)
+    low_mix[at] = size
+    high_mix[at] = size
+    if can_raise(party, term, low_mix, high_mix, at + 1) { return true }
+  }
+
+  false
+}
+
+// This asks "what if" of the shares, and knows nothing of how a cause is chosen.
+test "if the loss is the same, a change to the named term alone can move the share that way" (
+  seed: u32,
+) {
+  var rng = random.new(seed)
+  for _ in 0..20 {
+    before = List.filled_by(3 + 2 * rng.below(3), at => rng.below(if at == 0 { 12 } else { 4 }))
+    after = List.filled_by(before.size, at => if at == 0 or rng.below(2) == 0 {
+      before[at]
+    } else {
+      rng.below(4)
+    })
+
+    change = Change { is_new: false, before: settled(before), after: settled(after) }
+    for moved in change.moved_shares() {
+      term = match cause_of(change, moved.party) {
+        :deductible(layer) => 1 + 2 * layer
+        :limit(layer, _) => 2 + 2 * layer
+        :loss => 0
+      }
+
+      (low, high) = if moved.before < moved.after { (before, after) } else { (after, before) }
+      expect can_raise(moved.party, term, low, high)
+    }
+  }
 }

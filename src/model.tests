@@ -18,8 +18,12 @@ data Layer { deductible: Int, incident_limit: Int, year_limit: Int }
 data Entry { id: Text, day: Int, cents: Int, incident: Text }
 type Step = add(Entry) | revise(id: Text, cents: Int) | group(id: Text, incident: Text)
 
+// A place in the tower is a number. From 0, each layer has one for its deductible and one for its
+// limits, and what's uncovered comes last. So the customer pays at the even ones.
 data Outcome {
   entry: Entry,
+  places: List<Int>,     // where each cent went
+  terms: List<Text>,     // a cause's words for each place below the top
   shares: List<Int>,     // each layer's, and then the customer's
   used: Map<Text, Int>,  // how much of each term earlier claims had used, by a cause's words
 }
@@ -41,7 +45,7 @@ fn outcomes(layers: [Layer], entries: [Entry]) -> List<Outcome> {
   var year = List<Outcome>(), used = Map<Text, Int>()
   for entry in entries.sorted_by(entry => entry.day) {
     incident = if entry.incident == "-" { entry.id } else { entry.incident }
-    var outcome = Outcome { entry, shares: List.filled(layers.size + 1, 0), used: Map() }
+    var outcome = nothing_paid(entry, layers.size + 1)
     for at in 0..layers.size {
       for term in ["deductible", "incident-limit"] {
         outcome.used["{term} i{at}"] = used.get("{term} {at} {incident}") else 0
@@ -51,7 +55,15 @@ fn outcomes(layers: [Layer], entries: [Entry]) -> List<Outcome> {
     }
 
     for _ in 0..entry.cents {
-      outcome.shares[payer_of_cent(layers, incident, edit used)] += 1
+      place = place_of_cent(layers, incident, edit used)
+      outcome.places.push(place)
+      outcome.shares[if place % 2 == 0 { layers.size } else { place / 2 }] += 1
+    }
+
+    for at, layer in layers {
+      is_year_spent = (used.get("year-limit {at}") else 0) == layer.year_limit
+      outcome.terms.push("deductible i{at}")
+      outcome.terms.push(if is_year_spent { "year-limit i{at}" } else { "incident-limit i{at}" })
     }
 
     year.push(outcome)
@@ -60,12 +72,16 @@ fn outcomes(layers: [Layer], entries: [Entry]) -> List<Outcome> {
   year
 }
 
-fn payer_of_cent(layers: [Layer], incident: Str, edit used: Map<Text, Int>) -> Int {
+fn nothing_paid(entry: Entry, parties: Int) -> Outcome {
+  Outcome { entry, places: [], terms: [], shares: List.filled(parties, 0), used: Map() }
+}
+
+fn place_of_cent(layers: [Layer], incident: Str, edit used: Map<Text, Int>) -> Int {
   for at, layer in layers {
     deductible = "deductible {at} {incident}"
     if (used.get(deductible) else 0) < layer.deductible {
       used.increment(deductible)
-      return layers.size
+      return 2 * at
     }
 
     (in_incident, in_year) = ("incident-limit {at} {incident}", "year-limit {at}")
@@ -73,11 +89,45 @@ fn payer_of_cent(layers: [Layer], incident: Str, edit used: Map<Text, Int>) -> I
         and (used.get(in_year) else 0) < layer.year_limit {
       used.increment(in_incident)
       used.increment(in_year)
-      return at
+      return 2 * at + 1
     }
   }
 
-  layers.size
+  2 * layers.size
+}
+
+fn Outcome.cents_at(self, place: Int) -> Int { @places.count(other => other == place) }
+fn Outcome.end(self) -> Int { @places.last() else 0 }
+
+// The cause of a share that has moved, by the rules in NOTES.md.
+fn cause(was: Outcome, now: Outcome, payer: Int) -> Text {
+  top = now.terms.size
+  is_customer = payer == now.shares.size - 1
+  own = if is_customer { top } else { 2 * payer + 1 }
+  has_grown = now.shares[payer] > was.shares[payer]
+  (less, more) = if has_grown { (was, now) } else { (now, was) }
+  for place in reverse 0..min(own + 1, top) {
+    // A party pays more when its own term has more room, or someone else's has less.
+    is_own = if is_customer { place % 2 == 0 } else { place == own }
+    (tight, roomy) = if is_own { (less, more) } else { (more, less) }
+    is_tighter = tight.end() > place and tight.cents_at(place) < roomy.cents_at(place)
+
+    // What a tighter term turns away is paid at the top of the loss.
+    changes_sides = (tight.places + roomy.places).any(other => {
+      other > place and other >= roomy.end() and other % 2 != place % 2
+    })
+
+    if is_tighter and (changes_sides or not is_customer) { return tight.terms[place] }
+  }
+
+  if not has_grown { return "loss -" }
+  if is_customer and now.end() < top {
+    grown = now.places.filter(place => place % 2 == 0 and now.cents_at(place) > was.cents_at(place))
+    return now.terms[grown.last() else panic("the customer pays no more")]
+  }
+
+  if is_customer { return now.terms[top - 1] }
+  if now.end() > own { now.terms[own] } else if payer > 0 { now.terms[own - 2] } else { "loss -" }
 }
 
 fn dollars(cents: Int) -> Text { "{cents / 100}.{(cents % 100).zero_pad(2)}" }
@@ -93,33 +143,26 @@ fn claim_row(outcome: Outcome) -> Text {
   row
 }
 
-// A row without its cause, and the causes that could have brought it about.
-data Expected { start: Text, causes: List<Text> }
-
-fn expected_rows(before: [Outcome], after: [Outcome]) -> List<Expected> {
-  var expected = List<Expected>()
+fn expected_rows(before: [Outcome], after: [Outcome]) -> List<Text> {
+  var expected = List<Text>()
   for now in after {
     Entry { id, day, cents, incident } = now.entry
-    was = before.first_where(outcome => outcome.entry.id == id)
-    if was?.entry != now.entry {
-      old_amount: Text = if was is some(found) { dollars(found.entry.cents) } else { "-" }
-      amounts_and_incidents =
-        "{old_amount} {dollars(cents)} {was?.entry.incident else "-"} {incident}"
-      start = "LOSS {id} 2026-01-0{day} {amounts_and_incidents}"
-      expected.push(Expected { start, causes: [] })
-    }
-
-    // If the amount is the same, only a term that has more or less left can be the cause.
-    causes = if was is some(found) and found.entry.cents == cents {
-      now.used.keys().filter(term => now.used.get(term) != found.used.get(term))
-    } else {
-      now.used.keys() + ["loss -"]
+    found = before.first_where(outcome => outcome.entry.id == id)
+    was = found else nothing_paid(Entry { id, day, cents: 0, incident: "-" }, now.shares.size)
+    if found?.entry != now.entry {
+      old_amount: Text = if found is none { "-" } else { dollars(was.entry.cents) }
+      amounts_and_incidents = "{old_amount} {dollars(cents)} {was.entry.incident} {incident}"
+      expected.push("LOSS {id} 2026-01-0{day} {amounts_and_incidents}")
     }
 
     for at, share in now.shares {
-      old_share = if was is some(found) { found.shares[at] } else { 0 }
-      start = "SHARE {id} {party(now.shares, at)} {dollars(old_share)} {dollars(share)}"
-      if share != old_share { expected.push(Expected { start, causes }) }
+      if share == was.shares[at] { continue }
+
+      // If the amount is the same, only a term that has more or less left can be the cause.
+      term = cause(was, now, at)
+      if was.entry.cents == cents { expect now.used.get(term) != was.used.get(term) }
+      amounts = "{dollars(was.shares[at])} {dollars(share)}"
+      expected.push("SHARE {id} {party(now.shares, at)} {amounts} {term}")
     }
   }
 
@@ -182,12 +225,7 @@ fn Office.take_step(self, edit desk: Desk, step: Step) {
 fn Office.check_preview(self, steps: [Step], changes: [Change]) {
   shown = changes.flat_map(change => rows.of_change(@policies, change))
   after = outcomes(@layers, after_steps(@committed, steps))
-  expected = expected_rows(outcomes(@layers, @committed), after)
-  expect shown.size == expected.size
-  for at, row in expected {
-    expect shown[at] == row.start or row.causes.any(cause => shown[at] == "{row.start} {cause}")
-    expect shown[at].words().count() == 7
-  }
+  expect shown == expected_rows(outcomes(@layers, @committed), after)
 }
 
 fn Office.preview(self, edit desk: Desk) {
