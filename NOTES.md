@@ -11,7 +11,8 @@ SPEC.md is a short brief. These are the readings that I chose, and the owner may
    doesn't count toward the layer's limits, and still applies once they have run out.
 3. **What has a preview "relied on"?** Here it's every share, before and after, of every claim that
    it changes. Someone else's commit refuses mine if mine would now do anything else. If there's
-   enough coverage for both, both go through.
+   enough coverage for both, both go through, with one exception: mine is also refused if a row
+   would now name another cause for the same amounts, since rule 5 covers all that a preview showed.
 
 ## What must always hold
 1. The insurers' shares and the customer's share add up to each loss, to the cent.

@@ -3,6 +3,7 @@
 // A draft holds only the edits, and no copy of the year. So each preview starts from the latest
 // commit, and a refused commit needs just another preview.
 import time
+import ./agreement { still_holds }
 import ./changes { Change, find_changes, Versions }
 import ./rejection { Rejection }
 import ./settlement { Incident, Loss }
@@ -98,16 +99,15 @@ fn Draft.versions(self, before: Loss, is_new: Bool) -> Versions {
   Versions { is_new, before, after }
 }
 
-// Saves the edits, if they'd still make exactly the changes that were previewed. Those hold each
-// affected claim's whole settlement, so they differ if anyone has used coverage that they rely on.
+// Saves the edits, if they'd still make the changes that were previewed.
 pub fn Draft.commit(self, edit state: State, previewed: [Change]) {
-  claim if succeeds { @preview(old state) == previewed }
+  claim if succeeds { still_holds(previewed, @preview(old state)) }
 
   // This fails if someone else has added one of the same claims, or has filled the tower.
   current = @preview(state) catch _ { fail Rejection.stale }
-  if current != previewed { fail Rejection.stale }
+  if not still_holds(previewed, current) { fail Rejection.stale }
 
-  for change in previewed {
+  for change in current {
     if change.is_edit() { state.save_claim(@tower, change.after.loss) }
   }
 }

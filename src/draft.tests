@@ -1,13 +1,15 @@
 import ./examples { loss, policies }
-import ./tower { Tower }
+import ./tower { Policy, Tower }
 
 fn day(text: Str) -> time.Date { time.Date.read(text) else panic("that isn't a date") }
 
-fn on(date: Str, id: Name, amount: Amount) -> Loss { Loss { ..loss(id, amount), date: day(date) } }
+fn on(date: Str, id: Name, amount: Amount, incident: Incident = :alone) -> Loss {
+  Loss { ..loss(id, amount, incident), date: day(date) }
+}
 
-fn state_with(losses: [Loss]) -> State {
+fn state_with(losses: [Loss], stack: [Policy] = policies) -> State {
   var state = State.new()
-  state.load("acme", Tower { starts: day("2026-01-01"), policies })
+  state.load("acme", Tower { starts: day("2026-01-01"), policies: copy stack })
   commit_now(edit state, adding(state, losses))
   state
 }
@@ -54,6 +56,35 @@ test "two commits go through if there's enough coverage for both" {
   state = state_with([])
   theirs = adding(state, [on(each("2026-02-01", "2026-09-01"), "b", 40)])
   expect commits_after(state, adding(state, [on("2026-06-01", "a", 60)]), theirs)
+}
+
+// The other commit leaves p 50 for the year, which is just what its incident limit allows anyway.
+test "a commit isn't refused over which limit capped a share, unless its preview named that" {
+  state = state_with(
+    [on("2026-06-01", "a", 90)],
+    [
+      Policy { insurer: "p", deductible: 0, incident_limit: 50, year_limit: 150 },
+      Policy { insurer: "q", deductible: 0, incident_limit: 100, year_limit: 1000 },
+    ],
+  )
+  theirs = adding(state, [on("2026-02-01", "b", 50), on("2026-02-01", "c", 50)])
+  expect commits_after(state, revising(state, "a", 80), theirs)
+  expect not commits_after(state, revising(state, "a", 95), theirs)
+}
+
+// Alpha's deductible is paid either way, first as a deductible and then as uncovered loss.
+test "a commit isn't refused over how the customer's share is made up" {
+  state = state_with([on("2026-06-01", "a", 90, :named("storm"))], [policies[0]])
+  theirs = adding(state, [on("2026-02-01", "b", 10, :named("storm"))])
+  expect commits_after(state, revising(state, "a", 80), theirs)
+}
+
+test "a commit is refused if a share of a claim that it changes has moved, even one with no row" {
+  state = state_with([on("2026-06-01", "a", 90)])
+  var mine = Draft.begin(state, "acme")
+  mine.group(state, ["a"], :named("storm"))
+  expect commits_after(state, mine, adding(state, [on("2026-02-01", "b", 40)]))
+  expect not commits_after(state, mine, adding(state, [on("2026-02-01", "b", 40.01)]))
 }
 
 test "a commit is refused if someone else has used the limit or the deductible of its incident" {

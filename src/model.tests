@@ -169,13 +169,21 @@ fn expected_rows(before: [Outcome], after: [Outcome]) -> List<Text> {
   expected
 }
 
+// What a preview relies on: its rows, and every share of each claim in them, before and after.
+fn relied_on(before: [Outcome], after: [Outcome]) -> List<Text> {
+  shown = expected_rows(before, after)
+  listed =
+    (before + after).filter(outcome => shown.any(row => row.words().get(1) == outcome.entry.id))
+  shown + listed.map(outcome => claim_row(outcome))
+}
+
 // ## The comparison
 
 type Desk {
   draft: Draft,
   steps: List<Step> = [],
   preview: List<Change>? = none,
-  commits_at_preview: Int = 0,
+  relied_on: List<Text> = [],
 }
 
 type Office {
@@ -183,7 +191,6 @@ type Office {
   policies: List<Policy>,
   state: State,
   committed: List<Entry> = [],
-  commits: Int = 0,
 }
 
 fn Office.new(layers: [Layer]) -> Office {
@@ -228,24 +235,30 @@ fn Office.check_preview(self, steps: [Step], changes: [Change]) {
   expect shown == expected_rows(outcomes(@layers, @committed), after)
 }
 
+fn Office.relied_on(self, steps: [Step]) -> List<Text> {
+  relied_on(outcomes(@layers, @committed), outcomes(@layers, after_steps(@committed, steps)))
+}
+
 fn Office.preview(self, edit desk: Desk) {
   changes = desk.draft.preview(@state)
   @check_preview(desk.steps, changes)
   desk.preview = changes
-  desk.commits_at_preview = @commits
+  desk.relied_on = @relied_on(desk.steps)
 }
 
 fn Office.commit(edit self, edit desk: Desk) {
   previewed = desk.preview else return
+  is_stale = @relied_on(desk.steps) != desk.relied_on
   desk.draft.commit(edit @state, previewed) catch :stale {
-    expect @commits > desk.commits_at_preview
+    expect is_stale
     return
   }
+
+  expect not is_stale
 
   // Whatever was committed in between, the preview still has to be true.
   @check_preview(desk.steps, previewed)
   @committed = after_steps(@committed, desk.steps)
-  @commits += 1
   desk = @new_desk()
 
   year = replay(@policies, @state.losses("acme"))
