@@ -1,5 +1,5 @@
-// Two people edit, preview and commit at random, and each row is compared with a slow model that
-// hands out a loss one cent at a time. The model calls none of the code that it checks.
+// Two people edit, undo, preview and commit at random, and each row is compared with a slow model
+// that hands out a loss one cent at a time. The model calls none of the code that it checks.
 import random
 import time
 import ./changes { Change }
@@ -26,6 +26,18 @@ data Outcome {
   terms: List<Text>,     // a cause's words for each place below the top
   shares: List<Int>,     // each layer's, and then the customer's
   used: Map<Text, Int>,  // how much of each term earlier claims had used, by a cause's words
+}
+
+fn Step.id(self) -> Text {
+  match self {
+    :add(entry) => entry.id
+    :revise(id, _) | :group(id, _) => id
+  }
+}
+
+// Whether someone else has committed a claim that these steps add.
+fn clashes(committed: [Entry], steps: [Step]) -> Bool {
+  steps.any(step => step is :add(_) and committed.any(entry => entry.id == step.id()))
 }
 
 fn after_steps(committed: [Entry], steps: [Step]) -> List<Entry> {
@@ -228,6 +240,12 @@ fn Office.take_step(self, edit desk: Desk, step: Step) {
   desk.preview = none
 }
 
+fn Desk.undo(edit self, id: Str) {
+  @draft.undo(id)
+  @steps.retain(step => step.id() != id)
+  @preview = none
+}
+
 // Checks that these changes are what the steps would do to the year as it is now.
 fn Office.check_preview(self, steps: [Step], changes: [Change]) {
   shown = changes.flat_map(change => rows.of_change(@policies, change))
@@ -240,7 +258,13 @@ fn Office.relied_on(self, steps: [Step]) -> List<Text> {
 }
 
 fn Office.preview(self, edit desk: Desk) {
-  changes = desk.draft.preview(@state)
+  changes = desk.draft.preview(@state) catch :claim_exists(id) {
+    expect clashes(@committed, desk.steps.filter(step => step.id() == id))
+    desk.undo(id)
+    return
+  }
+
+  expect not clashes(@committed, desk.steps)
   @check_preview(desk.steps, changes)
   desk.preview = changes
   desk.relied_on = @relied_on(desk.steps)
@@ -248,7 +272,7 @@ fn Office.preview(self, edit desk: Desk) {
 
 fn Office.commit(edit self, edit desk: Desk) {
   previewed = desk.preview else return
-  is_stale = @relied_on(desk.steps) != desk.relied_on
+  is_stale = clashes(@committed, desk.steps) or @relied_on(desk.steps) != desk.relied_on
   desk.draft.commit(edit @state, previewed) catch :stale {
     expect is_stale
     return
@@ -276,18 +300,24 @@ test "previews and commits agree with a model that counts each cent" (seed: u32)
   }))
 
   var desks = [office.new_desk(), office.new_desk()]
-  for turn in 0..40 {
+  for _ in 0..50 {
     edit desk = desks[rng.below(2)]
     (cents, incident) = (rng.below(14), ["-", "storm", "fire"][rng.below(3)])
     known = after_steps(office.committed, desk.steps)
-    match (rng.below(8), rng.choice(known)) {
+    match (rng.below(10), rng.choice(known)) {
       (0 | 1, _) => office.commit(edit desk)
       (2 | 3 | 4, _) => office.preview(edit desk)
       (5, some(entry)) => office.take_step(edit desk, :revise(entry.id, cents))
       (6, some(entry)) => office.take_step(edit desk, :group(entry.id, incident))
+      (7, some(entry)) if desk.steps.any(step => step.id() == entry.id) => desk.undo(entry.id)
       else => {
-        entry = Entry { id: "c{turn}", day: 1 + rng.below(3), cents, incident }
-        office.take_step(edit desk, :add(entry))
+        // The ids are in no order, and both people sometimes add the same one.
+        entry = Entry { id: "c{rng.below(20)}", day: 1 + rng.below(3), cents, incident }
+        if known.any(other => other.id == entry.id) {
+          expect office.take_step(edit desk, :add(entry)) fails :claim_exists(_)
+        } else {
+          office.take_step(edit desk, :add(entry))
+        }
       }
     }
   }
