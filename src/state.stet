@@ -44,6 +44,10 @@ pub State is saved_state.Stored {
       },
     )
     tx.guard_rule("a claim keeps its place in its tower's year", claims_keep_place)
+
+    if not tx.skips_proof {
+      proved require if before.is_numbered() { after.is_numbered() }
+    }
   }
 }
 
@@ -63,18 +67,143 @@ pub fn State.claim_count(self, tower: Name) -> Size { @claims.count_under(tower)
 
 // Returns a tower's losses in the order of the replay.
 pub fn State.losses(self, tower: Name) -> List<Loss> {
+  claim @is_year(tower, result)
+
   var rows = @claims.all().under(tower).to_list()
+  prove every (key, row) in rows { key.0 == tower and @claims.row(key) == row }
+  prove every id: Name {
+    if @is_saved(tower, id) {
+      any (key, _) in rows { key.1 == id }
+    }
+  }
+
+  prove rows.all_distinct(row => row.0)
   rows.sort_by(((_, row)) => (row.date, row.number))
-  rows.map((((_, id), row)) => Loss {
+  prove every (key, row) in rows { key.0 == tower and @claims.row(key) == row }
+  prove every id: Name {
+    if @is_saved(tower, id) {
+      any (key, _) in rows { key.1 == id }
+    }
+  }
+
+  prove rows.all_distinct(row => row.0)
+  prove every later in 0..rows.size {
+    every earlier in 0..later {
+      rows[earlier].1.date < rows[later].1.date
+        or (rows[earlier].1.date == rows[later].1.date
+          and rows[earlier].1.number <= rows[later].1.number)
+    }
+  }
+
+  losses = rows.map((((_, id), row)) => Loss {
     id,
     date: row.date,
     amount: row.amount,
     incident: row.incident,
   })
+
+  prove every loss in losses { @holds(tower, loss) }
+  prove every id: Name {
+    if @is_saved(tower, id) {
+      any loss in losses { loss.id == id }
+    }
+  }
+
+  losses
+}
+
+// **The committed year.** The losses are this tower's saved claims, each once, by date and then by
+// number.
+pub spec fn State.is_year(self, tower: Name, losses: [Loss]) -> Bool {
+  every loss in losses { @holds(tower, loss) }
+    and every id: Name {
+      if @is_saved(tower, id) {
+        any loss in losses { loss.id == id }
+      }
+    }
+    and every later in 0..losses.size {
+      every earlier in 0..later { @goes_before(tower, losses[earlier], losses[later]) }
+    }
+}
+
+pub spec fn State.is_saved(self, tower: Name, id: Name) -> Bool {
+  @claims.row((tower, id)) is not none
+}
+
+pub spec fn State.holds(self, tower: Name, loss: Loss) -> Bool {
+  @claims.row((tower, loss.id)) is some(row)
+    and row.date == loss.date
+    and row.amount == loss.amount
+    and row.incident == loss.incident
+}
+
+pub spec fn State.number(self, tower: Name, id: Name) -> Int {
+  @claims.row((tower, id))?.number else -1
+}
+
+pub spec fn State.goes_before(self, tower: Name, a: Loss, b: Loss) -> Bool {
+  a.id != b.id
+    and (a.date < b.date or (a.date == b.date and @number(tower, a.id) <= @number(tower, b.id)))
+}
+
+pub spec fn State.has_same_claim(self, other: State, tower: Name, id: Name) -> Bool {
+  @claims.row((tower, id)) == other.claims.row((tower, id))
+}
+
+pub spec fn State.has_same_towers(self, other: State) -> Bool { identical(@towers, other.towers) }
+
+// A tower's claims have different numbers, all below the one that its next claim will get. A new
+// server starts out so, and `rules` has every change prove that it stays so.
+pub spec fn State.is_numbered(self) -> Bool {
+  every tower: Name {
+    every id: Name {
+      if @is_saved(tower, id) {
+        @number(tower, id) < @claims.count_in(:under(tower)) and every other: Name {
+          other == id or not @is_saved(tower, other) or @number(tower, other) != @number(tower, id)
+        }
+      }
+    }
+  }
+}
+
+pub proof fn new_state_is_numbered() { claim State.new().is_numbered() }
+
+// So there's only one list that is a tower's year.
+pub proof fn year_is_unique(state: State, tower: Name, a: [Loss], b: [Loss]) {
+  require state.is_numbered(), state.is_year(tower, a), state.is_year(tower, b)
+  claim a == b
+
+  prove every loss in a { b.has(loss) }
+  prove every loss in b { a.has(loss) }
+
+  same_members_sorted(
+    a,
+    b,
+    (x, y) => x.date < y.date
+      or (x.date == y.date and state.number(tower, x.id) < state.number(tower, y.id)),
+  )
 }
 
 // Adds a claim, or replaces the one with this id.
 pub fn State.save_claim(edit self, tower: Name, loss: Loss) {
+  claim @holds(tower, loss) and @has_same_towers(old self)
+  claim every other: Name {
+    every id: Name {
+      (other == tower and id == loss.id) or @has_same_claim(old self, other, id)
+    }
+  }
+
+  // A claim keeps its number, and a new one's is the highest.
+  claim if (old self).is_saved(tower, loss.id) {
+    @number(tower, loss.id) == (old self).number(tower, loss.id)
+  }
+
+  claim if (old self).is_numbered() {
+    @is_numbered() and every id: Name {
+      (old self).is_saved(tower, loss.id) or (old self).number(tower, id) < @number(tower, loss.id)
+    }
+  }
+
   number = @claims.get((tower, loss.id))?.number else @claim_count(tower)
   row = Claim { date: loss.date, number, amount: loss.amount, incident: loss.incident }
   @claims.put((tower, loss.id), row)
