@@ -52,6 +52,8 @@ pub State is saved_state.Stored {
 }
 
 pub fn State.tower(self, name: Name) -> Tower {
+  claim if @towers.row(name) is some(saved) { succeeds and result == saved } else { fails }
+
   @towers.get(name) else fail Rejection.no_tower(name)
 }
 
@@ -125,6 +127,8 @@ pub spec fn State.is_year(self, tower: Name, losses: [Loss]) -> Bool {
       every earlier in 0..later { @goes_before(tower, losses[earlier], losses[later]) }
     }
 }
+
+pub spec fn State.has_tower(self, name: Name) -> Bool { @towers.row(name) is not none }
 
 pub spec fn State.is_saved(self, tower: Name, id: Name) -> Bool {
   @claims.row((tower, id)) is not none
