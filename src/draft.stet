@@ -26,6 +26,15 @@ pub fn Draft.begin(state: State, tower: Name) -> Draft {
 // ## Edits
 
 pub fn Draft.add(edit self, state: State, loss: Loss) {
+  claim if fails { identical(self, old self) }
+  claim if succeeds {
+    @edits.get(loss.id)
+        == Edit { added_on: loss.date, amount: loss.amount, incident: loss.incident }
+      and @keeps_others(old self, [loss.id])
+      and @edits.keys() == (old @edits).keys() + [loss.id]
+      and not state.is_saved(@tower, loss.id)
+  }
+
   if @has_claim(state, loss.id) { fail Rejection.claim_exists(loss.id) }
   tower = state.tower(@tower)
   if not tower.covers(loss.date) { fail Rejection.outside_year(tower.starts) }
@@ -34,17 +43,45 @@ pub fn Draft.add(edit self, state: State, loss: Loss) {
 }
 
 pub fn Draft.revise(edit self, state: State, id: Name, amount: Amount) {
+  claim if fails { identical(self, old self) }
+  claim if succeeds {
+    @edits.get(id) == Edit { ..(old self).edit_of(id), amount }
+      and @keeps_others(old self, [id])
+      and (old @edits).keys().is_prefix_of(@edits.keys())
+  }
+
   @check_editable(state, [id])
   @edits.get_or_insert(id, Edit {}).amount = amount
 }
 
 pub fn Draft.group(edit self, state: State, ids: [Name], incident: Incident) {
+  claim if fails { identical(self, old self) }
+  claim if succeeds {
+    every id in ids {
+      @edits.get(id) == Edit { ..(old self).edit_of(id), incident }
+    }
+      and @keeps_others(old self, ids)
+      and (old @edits).keys().is_prefix_of(@edits.keys())
+  }
+
   @check_editable(state, ids)
-  for id in ids { @edits.get_or_insert(id, Edit {}).incident = incident }
+  for at, id in ids {
+    invariant every done in ids[..at] {
+      @edits.get(done) == Edit { ..(old self).edit_of(done), incident }
+    }
+
+    invariant @keeps_others(old self, ids[..at]) and (old @edits).keys().is_prefix_of(@edits.keys())
+
+    @edits.get_or_insert(id, Edit {}).incident = incident
+  }
 }
 
 // Forgets all of this draft's edits to a claim, including adding it.
 pub fn Draft.undo(edit self, id: Name) {
+  claim if (old @edits).has(id) { succeeds } else { fails and identical(self, old self) }
+  claim @keeps_others(old self, [id])
+  claim @edits.keys() == (old @edits).keys().filter(other => other != id)
+
   if not @edits.has(id) { fail Rejection.not_edited(id) }
   @edits.retain((other, _) => other != id)  // This keeps the order in which claims were added.
 }
@@ -169,6 +206,12 @@ pub fn Draft.commit(self, edit state: State, previewed: [Change]) {
 }
 
 // ## What the claims mean
+
+spec fn Draft.edit_of(self, id: Name) -> Edit { @edits.get(id) else Edit {} }
+
+spec fn Draft.keeps_others(self, was: Draft, ids: [Name]) -> Bool {
+  @tower == was.tower and every id: Name { ids.has(id) or @edits.get(id) == was.edits.get(id) }
+}
 
 spec fn Draft.adds(self, id: Name) -> Bool { @edits.get(id)?.added_on is not none }
 
