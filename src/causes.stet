@@ -195,7 +195,10 @@ fn limit_met(before: Settlement, after: Settlement, party: Party) -> Cause? {
     :insurer(0) => cap_at(after, 0)
     :insurer(layer) => cap_at(after, layer) else cap_at(after, layer - 1)
     :customer => {
-      if cap_at(after, after.layers.size - 1) is some(cause) { return cause }
+      if after.layers.last()?.capped_by is some(limit) {
+        return :limit(after.layers.size - 1, limit)
+      }
+
       for layer in reverse 0..after.layers.size {
         if after.layers[layer].deductible > before.layers[layer].deductible {
           return :deductible(layer)
@@ -299,6 +302,7 @@ spec fn is_met_by_growth(
     } else {
       cause is :loss
     }
+    :customer if after.layers.is_empty() => cause is :loss
     :customer => if after.uncovered > 0 {
       is_cap(cause, after, after.layers.size - 1)
     } else {

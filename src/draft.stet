@@ -7,7 +7,7 @@ import ./agreement { still_holds }
 import ./changes { Change, find_changes, Versions }
 import ./rejection { Rejection }
 import ./settlement { Incident, Loss }
-import ./state { max_claims, State }
+import ./state { max_claims, State, year_is_unique }
 import ./values { Amount, Name }
 
 // Other writers wait for a commit, which saves a row for each of these.
@@ -194,14 +194,76 @@ fn Draft.versions(self, before: Loss, is_new: Bool) -> Versions {
 
 // Saves the edits, if they'd still make the changes that were previewed.
 pub fn Draft.commit(self, edit state: State, previewed: [Change]) {
-  claim if succeeds { still_holds(previewed, @preview(old state)) }
+  // **Refused only if it's stale,** and then nothing is saved.
+  claim succeeds == (@preview(old state) returns current and still_holds(previewed, current))
+  claim if fails { identical(state, old state) }
+
+  // **The year that's saved** is the one that the preview replayed, in the same order.
+  claim if succeeds and (old state).is_numbered() and state.losses(@tower) returns saved {
+    saved == @line_up(old state).map(versions => versions.after)
+  }
+
+  claim if (old state).is_numbered() { state.is_numbered() }
+  claim state.differs_only_in(old state, @tower)
 
   // This fails if someone else has added one of the same claims, or has filled the tower.
-  current = @preview(state) catch _ { fail Rejection.stale }
+  claims = @line_up(state) catch _ { fail Rejection.stale }
+  current = find_changes(state.tower(@tower).policies, claims)
   if not still_holds(previewed, current) { fail Rejection.stale }
 
-  for change in current {
-    if change.is_edit() { state.save_claim(@tower, change.after.loss) }
+  @save(edit state, claims)
+  proof if (old state).is_numbered() and state.losses(@tower) returns saved {
+    year_is_unique(state, @tower, saved, claims.map(versions => versions.after))
+  }
+}
+
+// New claims are numbered as they're saved, so this has to go in the order of the replay.
+fn Draft.save(self, edit state: State, claims: [Versions]) {
+  proved require @is_line_up(state, claims)
+  claim state.differs_only_in(old state, @tower)
+  claim if (old state).is_numbered() {
+    state.is_numbered() and state.is_year(@tower, claims.map(versions => versions.after))
+  }
+
+  for at, versions in claims {
+    invariant state.differs_only_in(old state, @tower)
+    invariant if (old state).is_numbered() { state.is_numbered() }
+    invariant every done in 0..at { state.holds(@tower, claims[done].after) }
+    invariant every left in at..claims.size {
+      state.has_same_claim(old state, @tower, claims[left].after.id)
+    }
+
+    invariant every id: Name {
+      if state.is_saved(@tower, id) { lists(claims, id) }
+    }
+
+    invariant every other in claims {
+      other.is_new
+        or state.number(@tower, other.after.id) == (old state).number(@tower, other.after.id)
+    }
+
+    invariant if (old state).is_numbered() {
+      every later in 0..at {
+        every earlier in 0..later {
+          if claims[later].is_new {
+            state.number(@tower, claims[earlier].after.id)
+              < state.number(@tower, claims[later].after.id)
+          }
+        }
+      }
+    }
+
+    if versions.is_new or versions.before != versions.after {
+      state.save_claim(@tower, versions.after)
+    }
+  }
+
+  spec saved = claims.map(versions => versions.after)
+  prove every loss in saved { state.holds(@tower, loss) }
+  prove every id: Name {
+    if state.is_saved(@tower, id) {
+      any loss in saved { loss.id == id }
+    }
   }
 }
 

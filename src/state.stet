@@ -156,6 +156,13 @@ pub spec fn State.has_same_claim(self, other: State, tower: Name, id: Name) -> B
 
 pub spec fn State.has_same_towers(self, other: State) -> Bool { identical(@towers, other.towers) }
 
+// Every tower has the same policies, and every other tower has the same claims.
+pub spec fn State.differs_only_in(self, was: State, tower: Name) -> Bool {
+  @has_same_towers(was) and every other: Name {
+    every id: Name { other == tower or @has_same_claim(was, other, id) }
+  }
+}
+
 // A tower's claims have different numbers, all below the one that its next claim will get. A new
 // server starts out so, and `rules` has every change prove that it stays so.
 pub spec fn State.is_numbered(self) -> Bool {
