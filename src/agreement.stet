@@ -5,6 +5,7 @@
 import ./causes { cause_of }
 import ./changes { Change }
 import ./settlement { Settlement }
+import ./values { Name }
 
 pub fn still_holds(previewed: [Change], current: [Change]) -> Bool {
   claim result
@@ -27,6 +28,39 @@ pub spec fn agrees(shown: Change, current: Change) -> Bool {
     and every moved in shown.moved_shares() {
       cause_of(shown, moved.party) == cause_of(current, moved.party)
     }
+}
+
+// **A true preview.** It's the whole difference between two years, each of which is replayed from
+// its own claims alone.
+pub spec fn shows_difference(changes: [Change], was: [Settlement], now: [Settlement]) -> Bool {
+  every change in changes { is_true(change, was, now) }
+    and every settled in now {
+      is_listed(changes, settled.loss.id) or has_shares(was, settled)
+    }
+    and every settled in was { has_claim(now, settled.loss.id) }
+}
+
+pub spec fn is_true(change: Change, was: [Settlement], now: [Settlement]) -> Bool {
+  Change { is_new, before, after } = change
+  before.loss.id == after.loss.id
+    and has_shares(now, after)
+    and if is_new {
+      before.loss.amount == 0 and not has_claim(was, after.loss.id)
+    } else {
+      has_shares(was, before) and not same_shares(before, after)
+    }
+}
+
+pub spec fn is_listed(changes: [Change], id: Name) -> Bool {
+  any change in changes { change.after.loss.id == id }
+}
+
+pub spec fn has_claim(year: [Settlement], id: Name) -> Bool {
+  any settled in year { settled.loss.id == id }
+}
+
+pub spec fn has_shares(year: [Settlement], wanted: Settlement) -> Bool {
+  any settled in year { same_shares(settled, wanted) }
 }
 
 pub spec fn same_shares(a: Settlement, b: Settlement) -> Bool {

@@ -37,7 +37,7 @@ pub fn find_changes(policies: [Policy], claims: [Versions]) -> List<Change> {
   changes
 }
 
-spec fn lists_affected(
+pub spec fn lists_affected(
   changes: [Change],
   claims: [Versions],
   before: [Settlement],
@@ -59,7 +59,7 @@ spec fn lists_affected(
 }
 
 // Each settlement adds up, so the customer's share can't move unless one of these does.
-spec fn is_unchanged(before: Settlement, after: Settlement) -> Bool {
+pub spec fn is_unchanged(before: Settlement, after: Settlement) -> Bool {
   before.loss == after.loss
     and every layer, share in before.layers { after.layers.get(layer)?.paid == share.paid }
 }

@@ -2,12 +2,18 @@
 //
 // A draft holds only the edits, and no copy of the year. So each preview starts from the latest
 // commit, and a refused commit needs just another preview.
+part proofs/draft
+
 import time
-import ./agreement { still_holds }
-import ./changes { Change, find_changes, Versions }
+import ./agreement {
+  has_claim, has_shares, is_listed, is_true, same_shares, shows_difference, still_holds,
+}
+import ./changes { Change, find_changes, is_unchanged, lists_affected, Versions }
 import ./rejection { Rejection }
-import ./settlement { Incident, Loss }
+import ./replay { empty_losses_change_nothing, is_replay, replay }
+import ./settlement { Incident, Loss, Settlement }
 import ./state { max_claims, State, year_is_unique }
+import ./tower { Policy }
 import ./values { Amount, Name }
 
 // Other writers wait for a commit, which saves a row for each of these.
@@ -116,8 +122,32 @@ pub fn Draft.preview(self, state: State) -> List<Change> {
     result == find_changes(state.tower(@tower).policies, @line_up(state))
   }
 
+  // It's the difference between the committed year, as CLAIMS lists it, and the edited one.
+  claim if succeeds and state.is_numbered() and state.year(@tower) returns was {
+    shows_difference(
+      result,
+      was,
+      replay(state.tower(@tower).policies, @line_up(state).map(versions => versions.after)),
+    )
+  }
+
   claims = @line_up(state)
-  find_changes(state.tower(@tower).policies, claims)
+  policies = state.tower(@tower).policies
+  changes = find_changes(policies, claims)
+  proof if state.is_numbered() and state.year(@tower) returns was {
+    changes_are_true(
+      self,
+      state,
+      policies,
+      claims,
+      changes,
+      was,
+      replay(policies, claims.map(versions => versions.before)),
+      replay(policies, claims.map(versions => versions.after)),
+    )
+  }
+
+  changes
 }
 
 // Returns the tower's claims and the new ones, in the order of the replay.

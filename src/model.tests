@@ -4,7 +4,6 @@ import random
 import time
 import ./changes { Change }
 import ./draft { Draft }
-import ./replay { replay }
 import ./rows
 import ./settlement { Incident, Loss }
 import ./state { State }
@@ -285,7 +284,7 @@ fn Office.commit(edit self, edit desk: Desk) {
   @committed = after_steps(@committed, desk.steps)
   desk = @new_desk()
 
-  year = replay(@policies, @state.losses("acme"))
+  year = @state.year("acme")
   expect year.map(settled => rows.of_claim(@policies, settled))
     == outcomes(@layers, @committed).map(outcome => claim_row(outcome))
 }

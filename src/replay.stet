@@ -34,6 +34,65 @@ pub fn replay(policies: [Policy], losses: [Loss]) -> List<Settlement> {
   take year.settlements
 }
 
+// Each settlement is what the terms and the ones before it call for.
+pub spec fn is_replay(policies: [Policy], year: [Settlement]) -> Bool {
+  every at, settled in year { gets_what_is_left(policies, year[..at], settled) }
+}
+
+// **A loss of nothing uses nothing.** Leaving such losses out changes no other settlement.
+pub proof fn empty_losses_change_nothing(
+  policies: [Policy],
+  padded: [Settlement],
+  year: [Settlement],
+  is_kept: fn(Loss) -> Bool,
+) {
+  require is_replay(policies, padded), is_replay(policies, year)
+  require every settled in padded { is_kept(settled.loss) or settled.loss.amount == 0 }
+  require year.map(settled => settled.loss) == padded.map(settled => settled.loss).filter(is_kept)
+  claim year == padded.filter(settled => is_kept(settled.loss))
+  claim uses_the_same(padded, year)
+
+  last = padded.last() else return
+  earlier = padded[..padded.size - 1]
+  prove is_replay(policies, earlier)
+  prove padded.map(settled => settled.loss) == earlier.map(settled => settled.loss) + [last.loss]
+  if is_kept(last.loss) {
+    prove year.size > 0
+    rest = year[..year.size - 1]
+    prove year.map(settled => settled.loss)
+      == rest.map(settled => settled.loss) + [year[year.size - 1].loss]
+    prove is_replay(policies, rest)
+    empty_losses_change_nothing(policies, earlier, rest, is_kept)
+    one_settlement_fits(policies, earlier, rest, last, year[year.size - 1])
+  } else {
+    empty_losses_change_nothing(policies, earlier, year, is_kept)
+    prove every share in last.layers { share.paid == 0 and share.deductible == 0 }
+  }
+}
+
+spec fn uses_the_same(a: [Settlement], b: [Settlement]) -> Bool {
+  every layer: Size {
+    paid_in_year(a, layer) == paid_in_year(b, layer) and every incident: Incident {
+      paid_in_incident(a, layer, incident) == paid_in_incident(b, layer, incident)
+        and deducted_in_incident(a, layer, incident) == deducted_in_incident(b, layer, incident)
+    }
+  }
+}
+
+proof fn one_settlement_fits(
+  policies: [Policy],
+  before_a: [Settlement],
+  before_b: [Settlement],
+  a: Settlement,
+  b: Settlement,
+) {
+  require uses_the_same(before_a, before_b), a.loss == b.loss
+  require gets_what_is_left(policies, before_a, a), gets_what_is_left(policies, before_b, b)
+  claim a == b
+
+  prove every layer in 0..=policies.size { a.layers[..layer] == b.layers[..layer] }
+}
+
 spec fn paid(settled: Settlement, layer: Int) -> Money { settled.layers.get(layer)?.paid else 0 }
 
 spec fn deducted(settled: Settlement, layer: Int) -> Money {

@@ -6,7 +6,6 @@ import ./draft { Draft }
 import ./pacing { compute_in_turn, in_turn }
 import ./protocol { Edit, FetchCount, Request }
 import ./rejection { Rejection }
-import ./replay { replay }
 import ./rows
 import ./settlement { Settlement }
 import ./state { database }
@@ -71,9 +70,7 @@ fn reply(take lines: List<Text>, status: Str) -> Text {
 fn committed_year(name: Name) -> (Tower, Frozen<List<Settlement>>) {
   state = database.state()
   tower = state.tower(name)
-  year = compute_in_turn(state.claim_count(name), () => {
-    Frozen.of(replay(tower.policies, state.losses(name)))
-  })
+  year = compute_in_turn(state.claim_count(name), () => { Frozen.of(state.year(name)) })
 
   (tower, year)
 }

@@ -4,7 +4,8 @@ import time
 import server/saved_state
 import server/store
 import ./rejection { Rejection }
-import ./settlement { Incident, Loss }
+import ./replay { is_replay, replay }
+import ./settlement { Incident, Loss, Settlement }
 import ./tower { Tower }
 import ./values { Amount, Name }
 
@@ -112,6 +113,17 @@ pub fn State.losses(self, tower: Name) -> List<Loss> {
   }
 
   losses
+}
+
+// Returns the shares of each of a tower's committed claims.
+pub fn State.year(self, tower: Name) -> List<Settlement> {
+  claim succeeds == @has_tower(tower)
+  claim if succeeds {
+    is_replay(@tower(tower).policies, result)
+      and result.map(settled => settled.loss) == @losses(tower)
+  }
+
+  replay(@tower(tower).policies, @losses(tower))
 }
 
 // **The committed year.** The losses are this tower's saved claims, each once, by date and then by

@@ -1,0 +1,119 @@
+// Why a preview is true of the committed year, though it's worked out from a padded one.
+part of draft
+
+// `padded` is the committed year with a loss of nothing in the place of each new claim.
+proof fn changes_are_true(
+  draft: Draft,
+  state: State,
+  policies: [Policy],
+  claims: [Versions],
+  changes: [Change],
+  was: [Settlement],
+  padded: [Settlement],
+  now: [Settlement],
+) {
+  require state.is_numbered(), draft.is_line_up(state, claims)
+  require is_replay(policies, was), state.is_year(draft.tower, was.map(settled => settled.loss))
+  require is_replay(policies, padded),
+    padded.map(settled => settled.loss) == claims.map(versions => versions.before)
+  require is_replay(policies, now),
+    now.map(settled => settled.loss) == claims.map(versions => versions.after)
+  require lists_affected(changes, claims, padded, now)
+  claim shows_difference(changes, was, now)
+
+  saved_claims_are_the_year(draft, state, claims, was.map(settled => settled.loss))
+  prove padded.size == claims.size and now.size == claims.size
+  prove every at, versions in claims {
+    padded[at].loss == versions.before and now[at].loss == versions.after
+  }
+
+  empty_losses_change_nothing(policies, padded, was, loss => state.is_saved(draft.tower, loss.id))
+  prove every at, versions in claims {
+    if versions.is_new { not has_claim(was, versions.after.id) } else { was.has(padded[at]) }
+  }
+
+  prove every at in 0..claims.size {
+    is_unchanged(padded[at], now[at]) == same_shares(padded[at], now[at])
+  } by {
+    unchanged_is_same(padded[at], now[at])
+  }
+
+  lists_by_position(changes, claims, padded, now)
+  prove every change in changes { is_true(change, was, now) }
+  prove every settled in now {
+    is_listed(changes, settled.loss.id) or has_shares(was, settled)
+  }
+
+  prove every settled in was { has_claim(now, settled.loss.id) }
+}
+
+proof fn unchanged_is_same(a: Settlement, b: Settlement) {
+  require a.layers.size == b.layers.size
+  claim is_unchanged(a, b) == same_shares(a, b)
+}
+
+proof fn saved_claims_are_the_year(draft: Draft, state: State, claims: [Versions], losses: [Loss]) {
+  require state.is_numbered(), draft.is_line_up(state, claims), state.is_year(draft.tower, losses)
+  claim losses
+    == claims.map(versions => versions.before).filter(loss => state.is_saved(draft.tower, loss.id))
+
+  padded = claims.map(versions => versions.before)
+  saved = padded.filter(loss => state.is_saved(draft.tower, loss.id))
+  prove every loss in saved { state.holds(draft.tower, loss) }
+  prove every id: Name {
+    if state.is_saved(draft.tower, id) {
+      any loss in padded { loss.id == id }
+    }
+  }
+
+  prove every id: Name {
+    if state.is_saved(draft.tower, id) {
+      any loss in saved { loss.id == id }
+    }
+  }
+
+  prove every later in 0..padded.size {
+    every earlier in 0..later {
+      if state.is_saved(draft.tower, padded[earlier].id)
+          and state.is_saved(draft.tower, padded[later].id) {
+        state.goes_before(draft.tower, padded[earlier], padded[later])
+      }
+    }
+  }
+
+  year_is_unique(state, draft.tower, losses, saved)
+}
+
+proof fn lists_by_position(
+  changes: [Change],
+  claims: [Versions],
+  before: [Settlement],
+  after: [Settlement],
+) {
+  require claims.size <= before.size, claims.size <= after.size
+  require lists_affected(changes, claims, before, after)
+  decreases claims.size
+  claim every change in changes {
+    any at, versions in claims {
+      change.is_new == versions.is_new
+        and change.before == before[at]
+        and change.after == after[at]
+        and (versions.is_new or not is_unchanged(before[at], after[at]))
+    }
+  }
+
+  claim every at, versions in claims {
+    (not versions.is_new and is_unchanged(before[at], after[at]))
+      or any change in changes { change.after == after[at] }
+  }
+
+  versions = claims.last() else return
+  at = claims.size - 1
+  is_skipped = not versions.is_new and is_unchanged(before[at], after[at])
+  lists_by_position(
+    if is_skipped { changes } else { changes[..changes.size - 1] },
+    claims[..at],
+    before,
+    after,
+  )
+}
