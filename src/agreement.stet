@@ -21,13 +21,16 @@ pub fn still_holds(previewed: [Change], current: [Change]) -> Bool {
 }
 
 // The same claim with the same shares, before and after, and the same cause for each that moves.
-pub spec fn agrees(shown: Change, current: Change) -> Bool {
+spec fn agrees(shown: Change, current: Change) -> Bool {
+  has_same_amounts(shown, current) and every moved in shown.moved_shares() {
+    cause_of(shown, moved.party) == cause_of(current, moved.party)
+  }
+}
+
+pub spec fn has_same_amounts(shown: Change, current: Change) -> Bool {
   shown.is_new == current.is_new
     and same_shares(shown.before, current.before)
     and same_shares(shown.after, current.after)
-    and every moved in shown.moved_shares() {
-      cause_of(shown, moved.party) == cause_of(current, moved.party)
-    }
 }
 
 // **A true preview.** It's the whole difference between two years, each of which is replayed from

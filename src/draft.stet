@@ -6,7 +6,8 @@ part proofs/draft
 
 import time
 import ./agreement {
-  has_claim, has_shares, is_listed, is_true, same_shares, shows_difference, still_holds,
+  has_claim, has_same_amounts, has_shares, is_listed, is_true, same_shares, shows_difference,
+  still_holds,
 }
 import ./changes { Change, find_changes, is_unchanged, lists_affected, Versions }
 import ./rejection { Rejection }
@@ -233,6 +234,15 @@ pub fn Draft.commit(self, edit state: State, previewed: [Change]) {
     saved == @line_up(old state).map(versions => versions.after)
   }
 
+  // **Exactly what was shown.** However long ago the preview was made, it's the whole difference
+  // between the committed year just before this and just after.
+  claim if succeeds
+      and (old state).is_numbered()
+      and (old state).year(@tower) returns was
+      and state.year(@tower) returns now {
+    shows_difference(previewed, was, now)
+  }
+
   claim if (old state).is_numbered() { state.is_numbered() }
   claim state.differs_only_in(old state, @tower)
 
@@ -244,6 +254,23 @@ pub fn Draft.commit(self, edit state: State, previewed: [Change]) {
   @save(edit state, claims)
   proof if (old state).is_numbered() and state.losses(@tower) returns saved {
     year_is_unique(state, @tower, saved, claims.map(versions => versions.after))
+  }
+
+  proof if (old state).is_numbered()
+      and (old state).year(@tower) returns was
+      and state.year(@tower) returns now {
+    policies = state.tower(@tower).policies
+    changes_are_true(
+      self,
+      old state,
+      policies,
+      claims,
+      current,
+      was,
+      replay(policies, claims.map(versions => versions.before)),
+      now,
+    )
+    agreeing_changes_are_true(previewed, current, was, now)
   }
 }
 

@@ -47,6 +47,23 @@ proof fn changes_are_true(
   prove every settled in was { has_claim(now, settled.loss.id) }
 }
 
+proof fn agreeing_changes_are_true(
+  previewed: [Change],
+  current: [Change],
+  was: [Settlement],
+  now: [Settlement],
+) {
+  require previewed.size == current.size
+  require every at, shown in previewed { has_same_amounts(shown, current[at]) }
+  require shows_difference(current, was, now)
+  claim shows_difference(previewed, was, now)
+
+  prove every shown in previewed { is_true(shown, was, now) }
+  prove every id: Name {
+    if is_listed(current, id) { is_listed(previewed, id) }
+  }
+}
+
 proof fn unchanged_is_same(a: Settlement, b: Settlement) {
   require a.layers.size == b.layers.size
   claim is_unchanged(a, b) == same_shares(a, b)
