@@ -9,8 +9,14 @@ import tasks
 import server/config
 import server/listener
 import server/saved_state
-import ./state { database }
+import ./draft { Draft }
+import ./session { Session }
+import ./state { database, State }
 import ./talk
+
+// Only a session's requests write, and only a commit saves a claim.
+claim never uses saved_state.Database.change except [Session.run]
+claim never uses State.save_claim except [Draft.commit]
 
 data Options is cli.Cli {
   listen: net.Address,  // where clients connect

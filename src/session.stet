@@ -1,5 +1,6 @@
 // One connection's open session, and the commands that act on it.
 import server/rules
+import server/saved_state
 import ./changes { Change }
 import ./cursor { Cursor }
 import ./draft { Draft }
@@ -24,6 +25,20 @@ pub fn Session.new(user: Str) -> Session { Session { user } }
 
 // Returns the reply. A write gets one only once it's on disk.
 pub fn Session.run(edit self, request: Request) -> Text {
+  // **Nobody sees a revision until it's committed.** No other request writes anything.
+  claim if request is not (:load(_, _) | :commit) { saved_state.Database.change never called }
+  claim if request is not :commit { Draft.commit never called }
+
+  // COMMIT offers this session's own draft and preview, and says OK only if the store took them.
+  claim before Draft.commit(draft, _, previewed) {
+    old @draft is some(open)
+      and identical(draft, open)
+      and old @preview is some(shown)
+      and previewed == shown
+  }
+
+  claim if request is :commit and succeeds { saved_state.Database.change returned _ }
+
   match request {
     :load(name, tower) => {
       database.change(rules.no_caller(), (state, _) => state.load(name, tower))
