@@ -182,6 +182,43 @@ test "towers don't share claims or coverage, even if one's name begins with the 
   })
 }
 
+test "a power failure keeps each commit and the order of a day's claims, but no open session" {
+  with_server(() => {
+    send_all("ann", [load_acme, "BEGIN acme", "ADD z 2026-02-01 30", "ADD y 2026-02-01 40"])
+    send_all("ann", ["PREVIEW", "COMMIT", "BEGIN acme", "ADD lost 2026-01-01 60", "PREVIEW"])
+    send_all("bob", ["BEGIN acme", "REVISE z 60", "GROUP storm y", "PREVIEW", "COMMIT"])
+
+    power_loss()
+    start([])
+    sign_in("later", "bob")
+    send_all("later", ["BEGIN acme", "ADD a 2026-02-01 20", "PREVIEW", "COMMIT", "CLAIMS acme"])
+    expect send("later", "FETCH 4") == """
+      CLAIM z 2026-02-01 60.00 - alpha=50.00 beta=0.00 customer=10.00
+      CLAIM y 2026-02-01 40.00 storm alpha=30.00 beta=0.00 customer=10.00
+      CLAIM a 2026-02-01 20.00 - alpha=0.00 beta=10.00 customer=10.00
+      OK end
+      """
+  })
+}
+
+test "a rejected preview discards the one before it, and keeps the session's edits" {
+  with_server(() => {
+    send_all("ann", [
+      load_acme,
+      "BEGIN acme",
+      "ADD a 2026-01-01 1",
+      "ADD b 2026-01-01 1",
+      "PREVIEW",
+    ])
+    send_all("bob", ["BEGIN acme", "ADD a 2026-01-01 2", "PREVIEW", "COMMIT"])
+    expect send("ann", "PREVIEW").starts_with("ERR claim-exists ")
+    expect send("ann", "FETCH 1").starts_with("ERR no-cursor ")
+    expect send("ann", "COMMIT").starts_with("ERR no-preview ")
+    send_all("ann", ["UNDO a", "PREVIEW", "COMMIT"])
+    expect send("bob", "CLAIMS acme") == "OK 2"
+  })
+}
+
 // This runs many times, each with a crash, a power loss, a full disk or a failed sync at a
 // different step.
 test "whatever fails, a commit is saved whole or not at all, and a confirmed one is kept" {
