@@ -192,7 +192,6 @@ fn Draft.line_up(self, state: State) -> List<Versions> {
   if claims.size > max_claims { fail Rejection.too_many(max_claims, "claims in a tower") }
 
   // The sort is stable, so a new claim comes after those that its day already has.
-  spec unsorted = claims
   claims.sort_by_int(versions => versions.after.date.day_number())
   prove every versions in claims { @is_version(state, versions) }
   prove every id: Name {

@@ -80,39 +80,16 @@ pub fn State.losses(self, tower: Name) -> List<Loss> {
     }
   }
 
-  prove rows.all_distinct(row => row.0)
   rows.sort_by(((_, row)) => (row.date, row.number))
   prove every (key, row) in rows { key.0 == tower and @claims.row(key) == row }
-  prove every id: Name {
-    if @is_saved(tower, id) {
-      any (key, _) in rows { key.1 == id }
-    }
-  }
-
   prove rows.all_distinct(row => row.0)
-  prove every later in 0..rows.size {
-    every earlier in 0..later {
-      rows[earlier].1.date < rows[later].1.date
-        or (rows[earlier].1.date == rows[later].1.date
-          and rows[earlier].1.number <= rows[later].1.number)
-    }
-  }
 
-  losses = rows.map((((_, id), row)) => Loss {
+  rows.map((((_, id), row)) => Loss {
     id,
     date: row.date,
     amount: row.amount,
     incident: row.incident,
   })
-
-  prove every loss in losses { @holds(tower, loss) }
-  prove every id: Name {
-    if @is_saved(tower, id) {
-      any loss in losses { loss.id == id }
-    }
-  }
-
-  losses
 }
 
 // Returns the shares of each of a tower's committed claims.
@@ -195,9 +172,6 @@ pub proof fn new_state_is_numbered() { claim State.new().is_numbered() }
 pub proof fn year_is_unique(state: State, tower: Name, a: [Loss], b: [Loss]) {
   require state.is_numbered(), state.is_year(tower, a), state.is_year(tower, b)
   claim a == b
-
-  prove every loss in a { b.has(loss) }
-  prove every loss in b { a.has(loss) }
 
   same_members_sorted(
     a,

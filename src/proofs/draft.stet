@@ -76,16 +76,9 @@ proof fn saved_claims_are_the_year(draft: Draft, state: State, claims: [Versions
 
   padded = claims.map(versions => versions.before)
   saved = padded.filter(loss => state.is_saved(draft.tower, loss.id))
-  prove every loss in saved { state.holds(draft.tower, loss) }
   prove every id: Name {
     if state.is_saved(draft.tower, id) {
       any loss in padded { loss.id == id }
-    }
-  }
-
-  prove every id: Name {
-    if state.is_saved(draft.tower, id) {
-      any loss in saved { loss.id == id }
     }
   }
 
