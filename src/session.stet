@@ -28,6 +28,10 @@ pub fn Session.run(edit self, request: Request) -> Text {
   // **Nobody sees a revision until it's committed.** No other request writes anything.
   claim if request is not (:load(_, _) | :commit) { saved_state.Database.change never called }
   claim if request is not :commit { Draft.commit never called }
+  claim never uses saved_state.Store except [
+    saved_state.Database.state,
+    saved_state.Database.change,
+  ]
 
   // COMMIT offers this session's own draft and preview, and says OK only if the store took them.
   claim before Draft.commit(draft, _, previewed) {
