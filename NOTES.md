@@ -40,8 +40,8 @@ SPEC.md is a short brief. These are the readings that I chose, and the owner may
   deductibles and uncovered loss count as one share, which is at the top. A term that only shifts
   money between those parts, or between two insurers, hasn't moved it.
 - If no term moved a share, the loss did. A share that grew with it names the insurer's own limit if
-  the loss passes that, and otherwise the limit just below. The customer's names the top limit if
-  the loss passes that, and otherwise the highest deductible that takes more.
+  the loss passes that, and otherwise the limit just below, if there is one. The customer's names
+  the top limit if the loss passes that, and otherwise the highest deductible that takes more.
 - A preview starts from the latest commit, and not from the one at BEGIN. A commit needs a preview
   since the last edit, but its cursor doesn't have to be read.
 - A rejected request changes nothing and leaves the session open, with its other edits. The one

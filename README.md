@@ -83,7 +83,7 @@ The rows are these, with `-` for nothing:
     SHARE claim party old-share new-share cause insurer
 
 A SHARE's cause is the `deductible`, `incident-limit` or `year-limit` of the insurer that's named
-last. It's `loss -` if the loss itself shrank, or grew without meeting a limit.
+last. It's `loss -` if no term moved the share, and the loss shrank or grew without meeting a limit.
 
 `ERR stale` means that someone else's commit has changed what your preview relied on. Your edits are
 kept, so PREVIEW again. After `ERR busy` or `ERR not-saved`, try again later. After `ERR unsure` or
@@ -92,24 +92,57 @@ it's full or stopping, or if a client is idle or sends too long a line. NOTES.md
 
 ## What's proved
 
-For any policies and any list of losses:
+**Shares,** for any policies and any list of losses:
 
 - The insurers' shares and the customer's add up to each loss, to the cent.
 - No layer pays more than its limit for an incident, or its limit for the year.
 - At each layer, a loss first meets what's left of its incident's deductible. The insurer then pays
   all of the rest that the losses before it have left room for.
-- Comparing two versions of a year finds every share that differs, with its old and new amounts, and
-  no other share.
-- A deductible or limit that's named as a cause did apply to that claim, before or after. A claim
-  whose amount is unchanged never gets `loss` as its cause.
 
-**Checked on every commit:** the edits are replayed on the latest data, and are saved only if they
-make exactly the changes that were previewed. The store also refuses to change a tower, or to remove
-a claim or move it in its year.
+**Previews,** for any saved claims and any edits:
 
-**Only tested:** putting the saved claims in date order and applying a session's edits to them,
-which of the limits that applied is named, parsing, the text of the rows, the cursor, sign-in, and
-that a commit saves its edits whole and survives a crash. Random sessions of two people are compared
-with a model that hands out each cent, and commits are simulated with races, crashes and bad disks.
-test/largest.py runs 100,000 claims through 16 layers, where a preview or a commit takes about half
-a second.
+- An edit that's accepted records just what was asked, and one that's rejected records nothing.
+- A preview replays each of the tower's claims and each new one once, with the edits, by date.
+  Within a day the saved claims keep their order, and the new ones follow as they were added.
+- It lists each claim that's new, is edited to something else or has a share that moves, and no
+  other. It finds each of those shares, and the old amounts are those of the committed year.
+- It's rejected only if someone else has added one of the same claims, or the tower would be too
+  full.
+
+**Causes:**
+
+- If any term moved a share, the nearest one that did is named. Such a term ran out in one version
+  of the claim, and took more than that in the other. For the customer's share, it also shifted
+  money to or from the insurers.
+- Otherwise the loss moved the same way as the share. The cause is then `loss`, or the term that a
+  larger loss ran into, by the rule in NOTES.md.
+- If a claim's amount is the same, its cause is a term that earlier claims left a different amount
+  of, and never `loss`.
+
+**Commits,** whatever has been committed since the preview:
+
+- A commit goes through exactly when a new preview would list the same claims, with the same losses,
+  shares and causes. Otherwise it saves nothing.
+- The preview is then the whole difference between the committed year just before and just after.
+  The claims are saved in the order that was replayed, and no policy or other tower changes.
+- No request but LOAD and COMMIT writes, and only a commit saves a claim. COMMIT uses the session's
+  own edits and preview, and succeeds only if the store accepted the change.
+
+**Where the proofs stop.** They cover calls that return, from a session's edits to its list of
+changes and the rows that it saves, and take the store's word for what its tables do. A request can
+still get `busy`, and a write can still fail on the disk. Those about the committed year need a
+tower's claims to have different numbers, all below their count. That's proved of a new server and
+kept by every change, but isn't checked of data that's read from disk.
+
+**Checked on every write:** the store refuses to change a tower, to remove a claim or move it in its
+year, or to add one outside that year.
+
+**Only tested:** parsing, which edits are accepted, passing each request to the right edit, the text
+of the rows, the cursor, that an edit discards the preview, sign-in, `busy`, and that commits take
+turns and survive a crash. The quotas for a tower's layers and claims, a session and a line are
+tested too, but the one for towers and the hour's idle limit aren't.
+
+Random sessions of two people are compared with a model that hands out each cent, and that says
+exactly which cause is named and which commit is stale. Commits are simulated with races, crashes
+and bad disks. test/largest.py runs 100,000 claims through 16 layers, where a preview or a commit
+takes about half a second.
