@@ -283,3 +283,13 @@ test "a shutdown doesn't wait for an idle client" {
     expect checkpoint().at - since.at < 1000
   })
 }
+
+test "a commit is confirmed at once, even if a slow request was sent along with it" {
+  with_server(() => {
+    send_all("ann", [load_acme, "BEGIN acme", "ADD a 2026-01-01 1", "PREVIEW"])
+    set_disk_fault(:slow(4s))
+    replies = write_bytes("ann", "COMMIT\nLOAD other 2026-01-01 alpha 0 1 1\n", 6s)
+    expect send("bob", "CLAIMS acme") == "OK 1"
+    expect replies.bytes() == "OK\n"
+  })
+}
