@@ -22,6 +22,7 @@ pub fn handle_connection(edit connection: listener.Connection, tokens: config.To
   connection.send("OK {user}\n")
   var session = Session(user)
   loop {
+    connection.flush()      // Otherwise a reply would wait for the requests that arrived behind it.
     connection.mark_idle()  // A shutdown doesn't wait for a connection that is between requests.
     line = connection.read_line(max_line_size)
     reply = session.run(protocol.parse(line)) catch e {
