@@ -293,3 +293,29 @@ test "a commit is confirmed at once, even if a slow request was sent along with 
     expect replies.bytes() == "OK\n"
   })
 }
+
+// Loads acme with enough claims that its replays have to take turns.
+fn load_large_acme() {
+  send_all("ann", [load_acme, "BEGIN acme"])
+  adds = List.filled_by(1_001, i => "ADD c{i} 2026-06-01 0")
+  expect send("ann", adds.join("\n")).lines().count(line => line == "OK") == adds.size
+  send_all("ann", ["PREVIEW", "COMMIT"])
+}
+
+test "a preview that waits for a commit to end starts from that commit" {
+  with_server(() => {
+    load_large_acme()
+    send_all("ann", ["BEGIN acme", "ADD fire 2026-02-01 60", "PREVIEW"])
+    send_all("bob", ["BEGIN acme", "ADD flood 2026-05-01 60"])
+    set_disk_fault(:slow(4s))
+    expect write_bytes("ann", "COMMIT\n", 1s).bytes().is_empty()
+    expect send("bob", "PREVIEW") == "OK 1"
+    expect write_bytes("ann", "", 1s).bytes() == "OK\n"
+    expect send("bob", "FETCH 2") == """
+      LOSS flood 2026-05-01 - 60.00 - -
+      SHARE flood alpha 0.00 30.00 year-limit alpha
+      OK more
+      """
+    expect send("bob", "COMMIT") == "OK"
+  })
+}
