@@ -319,3 +319,17 @@ test "a preview that waits for a commit to end starts from that commit" {
     expect send("bob", "COMMIT") == "OK"
   })
 }
+
+test "a read that has waited for its turn shows the same as one that's made afterward" {
+  request = each("PREVIEW", "CLAIMS acme", "POLICIES acme")
+  revision = each("ADD fire 2026-02-01 60", "REVISE c0 60")
+  with_server(() => {
+    load_large_acme()
+    send_all("ann", ["BEGIN acme", revision, "PREVIEW"])
+    send_all("bob", ["BEGIN acme", "ADD flood 2026-07-01 60"])
+    set_disk_fault(:slow(4s))
+    expect write_bytes("ann", "COMMIT\n", 1s).bytes().is_empty()
+    waited = (send("bob", request), send("bob", "FETCH 5"))
+    expect waited == (send("bob", request), send("bob", "FETCH 5"))
+  })
+}
