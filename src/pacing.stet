@@ -3,6 +3,7 @@ import cores
 import server/config
 import server/slots
 import ./rejection { Rejection }
+import ./state { database, State }
 
 const max_quick_claims = 1_000  // A replay of this many takes a few milliseconds.
 const max_wait = 30s
@@ -25,9 +26,13 @@ pub fn in_turn<R, E>(claims: Size, work: fn() -> R fails E) -> R {
   finished else fail Rejection.busy
 }
 
-// The same for work that only reads, which lets other clients be served while it runs.
-pub fn compute_in_turn<R: Copy + Owned>(claims: Size, work: pure fn() -> R fails Rejection) -> R {
-  in_turn(claims, () => cores.compute(() => work()) else fail Rejection.busy)
+// The same for work that only reads, which lets other clients be served while it runs. It's given
+// the state as it is when its turn comes, since it may have waited behind a commit.
+pub fn read_in_turn<R: Copy + Owned>(claims: Size, work: pure fn(State) -> R fails Rejection) -> R {
+  in_turn(claims, () => {
+    state = database.state()
+    cores.compute(() => work(state)) else fail Rejection.busy
+  })
 }
 
 // Cursors stay in memory while they're open. Refusing more work is better than running out, which

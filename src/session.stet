@@ -4,7 +4,7 @@ import server/saved_state
 import ./changes { Change }
 import ./cursor { Cursor }
 import ./draft { Draft }
-import ./pacing { compute_in_turn, in_turn }
+import ./pacing { in_turn, read_in_turn }
 import ./protocol { Edit, FetchCount, Request }
 import ./rejection { Rejection }
 import ./rows
@@ -87,9 +87,8 @@ fn reply(take lines: List<Text>, status: Str) -> Text {
 }
 
 fn committed_year(name: Name) -> (Tower, Frozen<List<Settlement>>) {
-  state = database.state()
-  tower = state.tower(name)
-  year = compute_in_turn(state.claim_count(name), () => { Frozen.of(state.year(name)) })
+  tower = database.state().tower(name)
+  year = read_in_turn(database.state().claim_count(name), state => Frozen.of(state.year(name)))
 
   (tower, year)
 }
@@ -111,9 +110,9 @@ fn Session.apply(edit self, step: Edit) {
 fn Session.make_preview(edit self) -> Size {
   @discard_preview()
   draft = @draft else fail Rejection.no_session
-  state = database.state()
-  changes = compute_in_turn(draft.replay_size(state), () => Frozen.of(draft.preview(state)))
-  @cursor = Cursor(state.tower(draft.tower).policies, :preview(changes))
+  claims = draft.replay_size(database.state())
+  changes = read_in_turn(claims, state => Frozen.of(draft.preview(state)))
+  @cursor = Cursor(database.state().tower(draft.tower).policies, :preview(changes))
   @preview = changes
   changes.size
 }
