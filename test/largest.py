@@ -1,69 +1,12 @@
 #!/usr/bin/env python3
 """Runs the largest tower through the built server: 16 layers and 100,000 claims, with the longest
 names, and a session of 10,000 edits that takes all the coverage from 10,000 other claims."""
-import os
 import signal
-import socket
-import subprocess
-import time
 from concurrent.futures import ThreadPoolExecutor
 
+from client import Client, name, start_server
+
 LAYERS, CLAIMS, EDITS = 16, 100_000, 10_000
-PORT = int(os.environ["PORT"])
-TOKEN = "0123456789abcdef"
-
-
-def start_server():
-    server = subprocess.Popen(
-        [os.environ["PROGRAM"], "--listen", f"127.0.0.1:{PORT}"],
-        env={**os.environ, "TOKENS": f"ann:{TOKEN}", "STET_MEMORY": "1G"},
-        stdout=subprocess.PIPE,
-    )
-    assert server.stdout.readline().startswith(b"listening on ")
-    return server
-
-
-class Client:
-    def __init__(self):
-        self.socket = socket.create_connection(("127.0.0.1", PORT), timeout=120)
-        self.lines = self.socket.makefile()
-        self.ok(f"AUTH {TOKEN}")
-
-    def reply(self):
-        rows = []
-        while not (line := self.lines.readline()).startswith(("OK", "ERR")):
-            assert line, "the server closed the connection"
-            rows.append(line.split())
-        return rows, line.strip()
-
-    def ask(self, request):
-        self.socket.sendall(f"{request}\n".encode())
-        return self.reply()
-
-    def ok(self, *requests):
-        for at in range(0, len(requests), 200):
-            batch = requests[at : at + 200]
-            self.socket.sendall("".join(f"{request}\n" for request in batch).encode())
-            for request in batch:
-                status = self.reply()[1]
-                assert status.startswith("OK"), (request, status)
-
-    def timed(self, request):
-        began = time.monotonic()
-        reply = self.ask(request)
-        print(f"{request.split()[0]} took {time.monotonic() - began:.2f} s")
-        return reply
-
-    def fetch_all(self):
-        status = "OK more"
-        while status == "OK more":
-            rows, status = self.ask("FETCH 1000")
-            yield from rows
-        assert status == "OK end", status
-
-
-def name(kind, number):
-    return f"{kind}{number}".ljust(64, "x")
 
 
 def fill(client):
@@ -103,7 +46,7 @@ def crowd():
         assert client.ask("ROLLBACK")[1].startswith("ERR no-session ")
 
 
-server = start_server()
+server = start_server("1G")
 try:
     ann = Client()
     fill(ann)
@@ -111,7 +54,7 @@ try:
     server.kill()
     server.wait()
 
-    server = start_server()
+    server = start_server("1G")
     ann = Client()
     policies, _ = ann.timed("POLICIES acme")
     assert [row[-1] for row in policies] == [f"{CLAIMS - EDITS}.00"] * LAYERS

@@ -1,0 +1,61 @@
+"""Starts the built server and talks to it, for the scripts in this folder."""
+import os
+import socket
+import subprocess
+import time
+
+PORT = int(os.environ["PORT"])
+TOKEN = "0123456789abcdef"
+
+
+def start_server(memory):
+    server = subprocess.Popen(
+        [os.environ["PROGRAM"], "--listen", f"127.0.0.1:{PORT}"],
+        env={**os.environ, "TOKENS": f"ann:{TOKEN}", "STET_MEMORY": memory},
+        stdout=subprocess.PIPE,
+    )
+    assert server.stdout.readline().startswith(b"listening on ")
+    return server
+
+
+class Client:
+    def __init__(self):
+        self.socket = socket.create_connection(("127.0.0.1", PORT), timeout=120)
+        self.lines = self.socket.makefile()
+        self.ok(f"AUTH {TOKEN}")
+
+    def reply(self):
+        rows = []
+        while not (line := self.lines.readline()).startswith(("OK", "ERR")):
+            assert line, "the server closed the connection"
+            rows.append(line.split())
+        return rows, line.strip()
+
+    def ask(self, request):
+        self.socket.sendall(f"{request}\n".encode())
+        return self.reply()
+
+    def ok(self, *requests):
+        for at in range(0, len(requests), 200):
+            batch = requests[at : at + 200]
+            self.socket.sendall("".join(f"{request}\n" for request in batch).encode())
+            for request in batch:
+                status = self.reply()[1]
+                assert status.startswith("OK"), (request, status)
+
+    def timed(self, request):
+        began = time.monotonic()
+        reply = self.ask(request)
+        print(f"{request.split()[0]} took {time.monotonic() - began:.2f} s")
+        return reply
+
+    def fetch_all(self):
+        status = "OK more"
+        while status == "OK more":
+            rows, status = self.ask("FETCH 1000")
+            yield from rows
+        assert status == "OK end", status
+
+
+def name(kind, number):
+    return f"{kind}{number}".ljust(64, "x")
