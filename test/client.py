@@ -31,14 +31,17 @@ class Client:
             rows.append(line.split())
         return rows, line.strip()
 
+    def send(self, *requests):
+        self.socket.sendall("".join(f"{request}\n" for request in requests).encode())
+
     def ask(self, request):
-        self.socket.sendall(f"{request}\n".encode())
+        self.send(request)
         return self.reply()
 
     def ok(self, *requests):
         for at in range(0, len(requests), 200):
             batch = requests[at : at + 200]
-            self.socket.sendall("".join(f"{request}\n" for request in batch).encode())
+            self.send(*batch)
             for request in batch:
                 status = self.reply()[1]
                 assert status.startswith("OK"), (request, status)
