@@ -46,6 +46,10 @@ class Client:
                 status = self.reply()[1]
                 assert status.startswith("OK"), (request, status)
 
+    def leave(self):
+        self.socket.shutdown(socket.SHUT_WR)
+        assert self.lines.read() == ""
+
     def timed(self, request):
         began = time.monotonic()
         reply = self.ask(request)

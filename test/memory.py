@@ -1,6 +1,7 @@
 #!/usr/bin/env python3
 """Asks a server with little memory for more than it can hold. It may say busy, but it mustn't close
 a connection, since that loses the session's edits."""
+import random
 import shutil
 from concurrent.futures import ThreadPoolExecutor
 
@@ -23,12 +24,15 @@ def change_every_share(claims):
     return f"REVISE {name('claim', 0)} {claims}"
 
 
+def is_accepted(status):
+    assert status.startswith(("OK", "ERR busy ")), status
+    return status.startswith("OK")
+
+
 def accepted(client, *requests):
     """Sends the requests together, and returns how many weren't refused as busy."""
     client.send(*requests)
-    statuses = [client.reply()[1] for _ in requests]
-    assert all(status.startswith(("OK", "ERR busy ")) for status in statuses), statuses
-    return sum(status.startswith("OK") for status in statuses)
+    return sum(is_accepted(client.reply()[1]) for _ in requests)
 
 
 def full_session():
@@ -62,7 +66,47 @@ def preview_beside_sessions():
     assert others
 
 
-for check in [full_sessions, small_listings_at_once, preview_beside_sessions]:
+def any_requests():
+    """A crowd edits, previews and reads at random. Whatever is refused, nobody is cut off, and
+    once the others have left, the last one can commit just the edits that were accepted."""
+
+    def work(seed):
+        rng, client = random.Random(seed), clients[seed]
+        tower, added = f"own{seed}", set()
+        client.ok(f"BEGIN {tower}")
+        for _ in range(40):
+            match rng.randrange(8):
+                case 0 | 1 | 2:
+                    numbers = range(max(added, default=0) + 1, max(added, default=0) + 201)
+                    client.send(*[add(number) for number in numbers])
+                    added |= {number for number in numbers if is_accepted(client.reply()[1])}
+                case 3:
+                    accepted(client, "PREVIEW")
+                case 4:
+                    accepted(client, f"POLICIES {rng.choice(['small', 'large'])}")
+                case 5 | 6:
+                    if accepted(client, f"CLAIMS {rng.choice(['small', 'large'])}"):
+                        client.ok("FETCH 900")
+                case 7 if added:
+                    number = rng.choice(sorted(added))
+                    accepted(client, f"GROUP storm {name('claim', number)}")
+                    client.ok(f"UNDO {name('claim', number)}")
+                    added.remove(number)
+        return added
+
+    clients = [Client() for _ in range(100)]
+    for seed, client in enumerate(clients):
+        client.ok(f"LOAD own{seed} 2026-01-01 alpha 0 1 1")
+    with ThreadPoolExecutor(len(clients)) as pool:
+        edits = list(pool.map(work, range(len(clients))))
+
+    for client in clients[1:]:
+        client.leave()
+    assert clients[0].ask("PREVIEW")[1] == f"OK {len(edits[0])}"
+    clients[0].ok("COMMIT")
+
+
+for check in [full_sessions, small_listings_at_once, preview_beside_sessions, any_requests]:
     print(check.__name__, flush=True)
     server = start_server("100M")
     try:
