@@ -53,5 +53,7 @@ SPEC.md is a short brief. These are the readings that I chose, and the owner may
 - A session isn't saved. It's lost at a restart, or after an hour of silence.
 - The quotas are 100,000 towers, 16 layers and 100,000 claims in a tower, 10,000 claims edited in a
   session, and 65,536 bytes in a line.
-- Replays of over 1,000 claims run one at a time. A request gets `busy` if it waits 30 seconds for
-  its turn, or if memory is short.
+- Replays of over 1,000 claims run one at a time, and smaller reads take turns beside them. A
+  request gets `busy` if it waits 30 seconds for its turn.
+- A replay or an edit also gets `busy` if it could take the server past 60% of its memory, counting
+  everyone's edits and cursors. UNDO and ROLLBACK still work, and FETCH gives 10 rows at a time.

@@ -1,6 +1,6 @@
-// Keeps the replays of large towers from stalling other clients or using up the server's memory.
+// Keeps requests from stalling other clients or using up the server's memory.
 import cores
-import server/config
+import runtime
 import server/slots
 import ./rejection { Rejection }
 import ./state { database, State }
@@ -8,35 +8,54 @@ import ./state { database, State }
 const max_quick_claims = 1_000  // A replay of this many takes a few milliseconds.
 const max_wait = 30s
 
-// The most memory that a preview takes for one claim: two settlements, and a copy of each.
-const bytes_per_claim = 3_000
+// A preview that changes every claim of a 16-layer tower takes about 4,000 bytes for each.
+const bytes_per_claim = 4_200
 
-// Runs work that replays this many claims, or fails with `busy`. Large replays go one at a time.
-pub fn in_turn<R, E>(claims: Size, work: fn() -> R fails E) -> R {
-  if claims <= max_quick_claims {
-    check_memory(claims)
-    return work()
-  }
+// From about 65% of the memory limit, the runtime closes the connections that are using the most,
+// which loses their edits.
+const max_memory_percent = 60
 
-  finished = slots.run_when_free("replays", () => 1, max_wait, () => {
-    check_memory(claims)
-    work()
-  })
-
-  finished else fail Rejection.busy
-}
-
-// The same for work that only reads, which lets other clients be served while it runs. It's given
-// the state as it is when its turn comes, since it may have waited behind a commit.
-pub fn read_in_turn<R: Copy + Owned>(claims: Size, work: pure fn(State) -> R fails Rejection) -> R {
-  in_turn(claims, () => {
+// Runs a replay that only reads, and lets other clients be served meanwhile. It's given the state
+// as it is when its turn comes, since it may have waited behind a commit.
+pub fn read_in_turn<R: Copy + Owned>(
+  claims: fn(State) -> Size,
+  work: pure fn(State) -> R fails Rejection,
+) -> R {
+  // Quick ones take turns too, or they could all find the same memory free.
+  queue: Str = if is_quick(claims(database.state())) { "quick replays" } else { "replays" }
+  in_turn(queue, () => {
     state = database.state()
+    check_memory(claims(state) * bytes_per_claim)
     cores.compute(() => work(state)) else fail Rejection.busy
   })
 }
 
-// Cursors stay in memory while they're open. Refusing more work is better than running out, which
-// would close connections and lose their edits.
-fn check_memory(claims: Size) {
-  if not config.has_memory_for_growth(claims * bytes_per_claim) { fail Rejection.busy }
+// Runs a commit. A quick one doesn't hold up any reads, since the store runs one change at a time.
+pub fn commit_in_turn<E>(claims: fn(State) -> Size, work: fn() fails E) {
+  if is_quick(claims(database.state())) {
+    check_memory(claims(database.state()) * bytes_per_claim)
+    return work()
+  }
+
+  in_turn("replays", () => {
+    check_memory(claims(database.state()) * bytes_per_claim)
+    work()
+  })
+}
+
+fn is_quick(claims: Size) -> Bool { claims <= max_quick_claims }
+
+fn in_turn<R, E>(queue: Str, work: fn() -> R fails E) -> R {
+  slots.run_when_free(queue, () => 1, max_wait, work) else fail Rejection.busy
+}
+
+// This counts all memory. config.has_memory_for_growth would leave out edits and unsent replies.
+pub fn has_memory(bytes: Int) -> Bool {
+  limit = runtime.read(:memory_limit) else return true
+  used = runtime.read(:memory) else return true
+  used + bytes <= limit / 100 * max_memory_percent
+}
+
+pub fn check_memory(bytes: Int) {
+  if not has_memory(bytes) { fail Rejection.busy }
 }

@@ -4,7 +4,7 @@ import server/saved_state
 import ./changes { Change }
 import ./cursor { Cursor }
 import ./draft { Draft }
-import ./pacing { in_turn, read_in_turn }
+import ./pacing { check_memory, commit_in_turn, has_memory, read_in_turn }
 import ./protocol { Edit, FetchCount, Request }
 import ./rejection { Rejection }
 import ./rows
@@ -12,6 +12,10 @@ import ./settlement { Settlement }
 import ./state { database }
 import ./tower { Tower }
 import ./values { Name }
+
+const bytes_per_edit = 2 << 20  // A GROUP can edit thousands of claims.
+const bytes_per_row = 5_000     // The longest CLAIM row, and its copies on the way to the client.
+const few_rows = 10
 
 // A preview is always of the draft as it is now, since an edit discards it.
 pub type Session {
@@ -88,13 +92,15 @@ fn reply(take lines: List<Text>, status: Str) -> Text {
 
 fn committed_year(name: Name) -> (Tower, Frozen<List<Settlement>>) {
   tower = database.state().tower(name)
-  year = read_in_turn(database.state().claim_count(name), state => Frozen.of(state.year(name)))
+  year = read_in_turn(state => state.claim_count(name), state => Frozen.of(state.year(name)))
 
   (tower, year)
 }
 
 fn Session.apply(edit self, step: Edit) {
   edit draft = @draft else fail Rejection.no_session
+  if step is not :undo(_) { check_memory(bytes_per_edit) }
+
   state = database.state()
   match step {
     :add(loss) => draft.add(state, loss)
@@ -110,8 +116,8 @@ fn Session.apply(edit self, step: Edit) {
 fn Session.make_preview(edit self) -> Size {
   @discard_preview()
   draft = @draft else fail Rejection.no_session
-  claims = draft.replay_size(database.state())
-  changes = read_in_turn(claims, state => Frozen.of(draft.preview(state)))
+  changes =
+    read_in_turn(state => draft.replay_size(state), state => Frozen.of(draft.preview(state)))
   @cursor = Cursor(database.state().tower(draft.tower).policies, :preview(changes))
   @preview = changes
   changes.size
@@ -119,7 +125,10 @@ fn Session.make_preview(edit self) -> Size {
 
 fn Session.fetch(edit self, count: FetchCount) -> Text {
   edit cursor = @cursor else fail Rejection.no_cursor
-  fetched = cursor.fetch(count)
+
+  // This is never refused, since reading a cursor to its end is how a client frees its memory.
+  affordable = if has_memory(count * bytes_per_row) { count } else { min(count, few_rows) }
+  fetched = cursor.fetch(affordable)
   if cursor.has_more() { return reply(fetched, "OK more") }
 
   @cursor = none  // This frees its listing.
@@ -131,9 +140,10 @@ fn Session.fetch(edit self, count: FetchCount) -> Text {
 fn Session.commit(edit self) {
   draft = @draft else fail Rejection.no_session
   previewed = @preview else fail Rejection.no_preview
-  in_turn(draft.replay_size(database.state()), () => {
-    database.change(rules.no_caller(), (state, _) => draft.commit(edit state, previewed))
-  })
+  commit_in_turn(
+    state => draft.replay_size(state),
+    () => database.change(rules.no_caller(), (state, _) => draft.commit(edit state, previewed)),
+  )
 
   Log.line("{@user} committed changes to {previewed.size} claims of {draft.tower}")
   @end()
