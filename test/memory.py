@@ -66,6 +66,14 @@ def preview_beside_sessions():
     assert others
 
 
+def commit_beside_cursors():
+    ann, readers = Client(), [Client()]
+    ann.ok("BEGIN large", f"REVISE {name('claim', LARGE - 1)} 0", "PREVIEW")
+    while accepted(readers[-1], "CLAIMS large"):
+        readers.append(Client())
+    ann.ok("COMMIT")
+
+
 def any_requests():
     """A crowd edits, previews and reads at random. Whatever is refused, nobody is cut off, and
     once the others have left, the last one can commit just the edits that were accepted."""
@@ -106,7 +114,13 @@ def any_requests():
     clients[0].ok("COMMIT")
 
 
-for check in [full_sessions, small_listings_at_once, preview_beside_sessions, any_requests]:
+for check in [
+    full_sessions,
+    small_listings_at_once,
+    preview_beside_sessions,
+    commit_beside_cursors,
+    any_requests,
+]:
     print(check.__name__, flush=True)
     server = start_server("100M")
     try:
