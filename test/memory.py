@@ -74,6 +74,26 @@ def commit_beside_cursors():
     ann.ok("COMMIT")
 
 
+def commit_beside_any_cursors():
+    """Whichever of a tower's cursors were let in, even its own, a preview can still be committed."""
+    for seed in range(10):
+        rng, ann, others = random.Random(seed), Client(), []
+        revision = change_every_share(LARGE if seed % 2 == 0 else 1)
+        for _ in range(rng.randrange(8)):  # These vary how much memory is left.
+            others.append(Client())
+            others[-1].ok("CLAIMS small")
+
+        ann.ok("BEGIN large", revision, "PREVIEW")
+        for _ in range(rng.randrange(6)):
+            others.append(Client())
+            others[-1].ok("BEGIN large", rng.choice([revision, f"UNGROUP {name('claim', 1)}"]))
+            accepted(others[-1], rng.choice(["CLAIMS large", "PREVIEW"]))
+
+        ann.ok("COMMIT")
+        for client in [ann, *others]:
+            client.leave()
+
+
 def any_requests():
     """A crowd edits, previews and reads at random. Whatever is refused, nobody is cut off, and
     once the others have left, the last one can commit just the edits that were accepted."""
@@ -119,6 +139,7 @@ for check in [
     small_listings_at_once,
     preview_beside_sessions,
     commit_beside_cursors,
+    commit_beside_any_cursors,
     any_requests,
 ]:
     print(check.__name__, flush=True)
