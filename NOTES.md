@@ -57,3 +57,4 @@ SPEC.md is a short brief. These are the readings that I chose, and the owner may
   request gets `busy` if it waits 30 seconds for its turn.
 - A replay or an edit also gets `busy` if it could take the server past 60% of its memory, counting
   everyone's edits and cursors. UNDO and ROLLBACK still work, and FETCH gives 10 rows at a time.
+  A cursor opens only if it leaves room for a commit that replays as many claims.

@@ -8,8 +8,13 @@ import ./state { database, State }
 const max_quick_claims = 1_000  // A replay of this many takes a few milliseconds.
 const max_wait = 30s
 
-// A preview that changes every claim of a 16-layer tower takes about 4,000 bytes for each.
-const bytes_per_claim = 4_200
+// Bytes for each claim, with some to spare, when every claim of a 16-layer tower changes.
+const commit_bytes = 3_300
+const cursor_bytes = 1_400
+
+// A read replays no more than a commit does, and may keep a cursor. So what it keeps leaves room
+// for a commit of the same size.
+const read_bytes = commit_bytes + cursor_bytes
 
 // From about 65% of the memory limit, the runtime closes the connections that are using the most,
 // which loses their edits.
@@ -25,7 +30,7 @@ pub fn read_in_turn<R: Copy + Owned>(
   queue: Str = if is_quick(claims(database.state())) { "quick replays" } else { "replays" }
   in_turn(queue, () => {
     state = database.state()
-    check_memory(claims(state) * bytes_per_claim)
+    check_memory(claims(state) * read_bytes)
     cores.compute(() => work(state)) else fail Rejection.busy
   })
 }
@@ -33,12 +38,12 @@ pub fn read_in_turn<R: Copy + Owned>(
 // Runs a commit. A quick one doesn't hold up any reads, since the store runs one change at a time.
 pub fn commit_in_turn<E>(claims: fn(State) -> Size, work: fn() fails E) {
   if is_quick(claims(database.state())) {
-    check_memory(claims(database.state()) * bytes_per_claim)
+    check_memory(claims(database.state()) * commit_bytes)
     return work()
   }
 
   in_turn("replays", () => {
-    check_memory(claims(database.state()) * bytes_per_claim)
+    check_memory(claims(database.state()) * commit_bytes)
     work()
   })
 }
