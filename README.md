@@ -125,8 +125,9 @@ it's full or stopping, or if a client is idle or sends too long a line. NOTES.md
   shares and causes. Otherwise it saves nothing.
 - The preview is then the whole difference between the committed year just before and just after.
   The claims are saved in the order that was replayed, and no policy or other tower changes.
-- No request but LOAD and COMMIT writes, and only a commit saves a claim. COMMIT uses the session's
-  own edits and preview, and succeeds only if the store accepted the change.
+- No request but LOAD and COMMIT writes. Loading a tower changes no claim and no other tower. COMMIT
+  uses the session's own edits and preview, and succeeds only if they passed that comparison and
+  the store accepted the change.
 
 **Where the proofs stop.** They cover calls that return, from a session's edits to its list of
 changes and the rows that it saves, and take the store's word for what its tables do. A request can
@@ -145,4 +146,4 @@ tested too, but the one for towers and the hour's idle limit aren't.
 Random sessions of two people are compared with a model that hands out each cent, and that says
 exactly which cause is named and which commit is stale. Commits are simulated with races, crashes
 and bad disks. test/largest.py runs 100,000 claims through 16 layers, where a preview or a commit
-takes about half a second.
+takes about half a second. test/memory.py crowds a server that has too little memory.

@@ -37,7 +37,7 @@ pub fn Session.run(edit self, request: Request) -> Text {
     saved_state.Database.change,
   ]
 
-  // COMMIT offers this session's own draft and preview, and says OK only if the store took them.
+  // COMMIT offers this session's own draft and preview, and says OK only if they were committed.
   claim before Draft.commit(draft, _, previewed) {
     old @draft is some(open)
       and identical(draft, open)
@@ -45,7 +45,9 @@ pub fn Session.run(edit self, request: Request) -> Text {
       and previewed == shown
   }
 
-  claim if request is :commit and succeeds { saved_state.Database.change returned _ }
+  claim if request is :commit and succeeds {
+    Draft.commit returned _ and saved_state.Database.change returned _
+  }
 
   match request {
     :load(name, tower) => {

@@ -38,10 +38,20 @@ pub Settlement is Equal
 pub type Party = insurer(layer: Size) | customer
 
 pub fn Settlement.parties(self) -> List<Party> {
+  claim result.size == @layers.size + 1 and every at, party in result {
+    if party is :insurer(layer) { layer == at and at < @layers.size } else { at == @layers.size }
+  }
+
   List.filled_by(@layers.size, layer => Party.insurer(layer)) + [:customer]
 }
 
 pub fn Settlement.share_of(self, party: Party) -> Money {
+  // Rows show these amounts, so it's these that have to add up to the loss.
+  claim match party {
+    :insurer(layer) => result == @layers[layer].paid
+    :customer => @layers.sum(share => share.paid) + result == @loss.amount
+  }
+
   match party {
     :insurer(layer) => @layers[layer].paid
     :customer => @customer_share()

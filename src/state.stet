@@ -59,6 +59,15 @@ pub fn State.tower(self, name: Name) -> Tower {
 }
 
 pub fn State.load(edit self, name: Name, tower: Tower) {
+  claim identical(@claims, old @claims)
+  claim if succeeds {
+    not (old self).has_tower(name) and @towers.row(name) == tower
+  }
+
+  claim every other: Name {
+    (succeeds and other == name) or @towers.row(other) == (old @towers).row(other)
+  }
+
   if @towers.has(name) { fail Rejection.tower_exists(name) }
   if @towers.size() >= max_towers { fail Rejection.too_many(max_towers, "towers") }
   @towers.insert(name, tower)
