@@ -140,8 +140,7 @@ year, or to add one outside that year.
 
 **Only tested:** parsing, which edits are accepted, passing each request to the right edit, the text
 of the rows, the cursor, that an edit discards the preview, sign-in, `busy`, and that commits take
-turns and survive a crash. The quotas for a tower's layers and claims, a session and a line are
-tested too, but the one for towers and the hour's idle limit aren't.
+turns and survive a crash. So are the quotas and the hour's idle limit.
 
 Random sessions of two people are compared with a model that hands out each cent, and that says
 exactly which cause is named and which commit is stale. Commits are simulated with races, crashes

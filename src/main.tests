@@ -1,6 +1,8 @@
 // These tests run the real main on a simulated network, disk and clock.
 import tasks
-import server/scenarios { checkpoint, power_loss, send_sigterm, set_disk_fault, start, write_bytes }
+import server/scenarios {
+  checkpoint, power_loss, send_sigterm, set_disk_fault, start, wait, write_bytes,
+}
 
 with scenarios
 
@@ -141,6 +143,21 @@ test "a cursor lists what a revision does to later claims, as they were at the p
   })
 }
 
+test "UNGROUP takes each claim out of its incident, and UNDO leaves one as it's committed" {
+  with_server(() => {
+    send_all("ann", three_losses)
+    send_all("ann", ["BEGIN acme", "GROUP storm fire flood theft", "PREVIEW", "COMMIT"])
+    send_all("ann", ["BEGIN acme", "UNGROUP fire flood theft", "UNDO flood", "PREVIEW", "COMMIT"])
+    send_all("ann", ["CLAIMS acme"])
+    expect send("ann", "FETCH 3") == """
+      CLAIM fire 2026-02-01 30.00 - alpha=20.00 beta=0.00 customer=10.00
+      CLAIM flood 2026-05-01 60.00 storm alpha=50.00 beta=0.00 customer=10.00
+      CLAIM theft 2026-09-01 20.00 - alpha=10.00 beta=0.00 customer=10.00
+      OK end
+      """
+  })
+}
+
 test "a preview's cursor closes when the preview no longer applies" {
   request = each("REVISE fire 1", "COMMIT", "ROLLBACK")
   with_server(() => {
@@ -271,6 +288,19 @@ test "a commit that can't be saved can be tried again" {
 test "a line that's too long closes the connection" {
   with_server(() => {
     expect send("ann", "POLICIES {"a".repeat(65_536)}") == "BYE too-long"
+  })
+}
+
+test "a session lasts through 59 minutes of silence, but not an hour" {
+  with_server(() => {
+    send_all("ann", [load_acme, "BEGIN acme", "ADD a 2026-01-01 1"])
+    send_all("bob", ["BEGIN acme"])
+    wait(59m, jumps: 10)
+    expect send("ann", "PREVIEW") == "OK 1"
+    wait(2m)
+    goodbye = write_bytes("bob", "", 1s)
+    expect goodbye.bytes() == "BYE idle\n" and goodbye.is_closed()
+    expect send("ann", "COMMIT") == "OK"
   })
 }
 

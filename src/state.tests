@@ -1,8 +1,16 @@
-// These tests break each rule in `State.rules` on purpose, which the commands never do.
 import ./examples { loss, policies }
 
 const new_year = time.Date { year: 2026, month: 1, day: 1 }
 
+test "a server holds 100,000 towers, and no more" {
+  set_time_limit(120s)
+  var state = State.new()
+  tower = Tower { starts: new_year, policies }
+  for i in 0..100_000 { state.load("t{i}", tower) }
+  expect state.load("more", tower) fails :too_many(100_000, _)
+}
+
+// The tests below break each rule in `State.rules` on purpose, which the commands never do.
 fn is_allowed(make_edit: fn(edit State)) -> Bool {
   var before = State.new()
   before.load("acme", Tower { starts: new_year, policies })
@@ -15,6 +23,11 @@ fn is_allowed(make_edit: fn(edit State)) -> Bool {
 }
 
 test "a tower can't be removed" { expect not is_allowed(state => state.towers.remove("acme")) }
+
+test "a tower's policies can't be changed" {
+  lower = Tower { starts: new_year, policies: [policies[0]] }
+  expect not is_allowed(state => state.towers.put("acme", lower))
+}
 
 test "a claim can be revised, but not moved or removed" {
   expect is_allowed(state => state.save_claim("acme", loss("fire", 30, :named("storm"))))
