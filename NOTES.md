@@ -13,6 +13,10 @@ SPEC.md is a short brief. These are the readings that I chose, and the owner may
    it changes. Someone else's commit refuses mine if mine would now do anything else. If there's
    enough coverage for both, both go through, with one exception: mine is also refused if a row
    would now name another cause for the same amounts, since rule 5 covers all that a preview showed.
+4. **Should each person have a share of the server's memory?** Here nobody has a quota, and a cursor
+   that isn't read to its end stays open while its client does. So a few idle cursors on a very
+   large tower can make its previews `busy` for everyone, and open edits or other towers' cursors
+   can do that to its commits. The alternatives are a quota, or closing idle cursors sooner.
 
 ## What must always hold
 1. The insurers' shares and the customer's share add up to each loss, to the cent.

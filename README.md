@@ -13,6 +13,10 @@ TOKENS lists the staff, as comma-separated `name:token` pairs. Make real tokens 
 bytes. All staff may do everything. The connection isn't encrypted, so beyond one machine, put it in
 a tunnel.
 
+The server may use all of its machine's or container's memory, or as much as STET_MEMORY says. Give
+it at least 100M, and 1G for a tower of 100,000 claims. That's enough for two or three people on
+such a tower, so add 250M for each further one.
+
 Connect with a line client such as `nc 127.0.0.1 9000`, and type the lines that are marked `>`. Here
 the customer pays the first 10 of an incident. Alpha pays up to 50 more, and 80 in the year, and
 beta covers the layer above. Raising the fire from 30 to 70 leaves alpha too little for the flood.
@@ -133,7 +137,8 @@ it's full or stopping, or if a client is idle or sends too long a line. NOTES.md
 changes and the rows that it saves, and take the store's word for what its tables do. A request can
 still get `busy`, and a write can still fail on the disk. Those about the committed year need a
 tower's claims to have different numbers, all below their count. That's proved of a new server and
-kept by every change, but isn't checked of data that's read from disk.
+kept by every change, but isn't checked of data that's read from disk, beyond the store's own check
+for damaged files.
 
 **Checked on every write:** the store refuses to change a tower, to remove a claim or move it in its
 year, or to add one outside that year.
