@@ -1,34 +1,35 @@
 # Notes
 
 ## Open questions
-SPEC.md is a short brief. These are the readings that I chose, and the owner may want others.
-
-1. **When a layer's limit for the year runs out, does the layer above drop down?** Here it does: a
-   layer is offered whatever the one below didn't take. With fixed attachment points, the customer
-   would pay that gap instead.
-2. **Whose is the deductible?** Here each policy has its own, which the customer pays once for each
-   incident, out of what reaches that layer. Give the upper layers 0 for a single deductible. It
-   doesn't count toward the layer's limits, and still applies once they have run out.
-3. **What has a preview "relied on"?** Here it's every share, before and after, of every claim that
-   it changes. Someone else's commit refuses mine if mine would now do anything else. If there's
-   enough coverage for both, both go through, with one exception: mine is also refused if a row
-   would now name another cause for the same amounts, since rule 5 covers all that a preview showed.
-4. **Should each person have a share of the server's memory?** Here nobody has a quota, and a cursor
-   that isn't read to its end stays open while its client does. So a few idle cursors on a very
-   large tower can make its previews `busy` for everyone, and open edits or other towers' cursors
-   can do that to its commits. The alternatives are a quota, or closing idle cursors sooner.
+1. **Does a payment rely on all of its claim's shares, or only on its own insurer's?** Here it's all
+   of them. A preview relies on every share of each claim that it changes, and a claim with a new
+   payment counts as changed. So if someone revises or regroups that claim first, the commit is
+   `stale`, even where a new preview would print the same rows. Another PREVIEW clears it.
 
 ## What must always hold
 1. The insurers' shares and the customer's share add up to each loss, to the cent.
-2. No insurer pays more than its limit for one incident, or more than its limit for the year.
+2. No insurer's shares come to more than its limit for one incident, or its limit for the year.
 3. The customer isn't left with a cent that a layer has room for, apart from deductibles, and an
    earlier loss gets the coverage before a later one.
 4. A preview lists every share that would change, with the limit behind it, and no other share.
 5. A commit does exactly what its preview showed, or nothing. So it's refused if someone else has
    since used coverage that the preview relied on.
 6. Nobody sees a revision until it's committed, and a confirmed commit is never lost.
+7. However many people commit at once, no insurer's total paid passes its year limit, no paid is
+   below 0, and none is raised above its share or its incident limit.
+8. A commit saves the payments that its preview showed, each once, together with its other edits, or
+   saves nothing. A committed payment never changes or goes away.
+9. Each insurer's shares equal its paid, plus owed, less overpaid, to the cent.
 
 ## Other rules
+- A layer is offered whatever the one below didn't take, so it drops down when that one's limit for
+  the year runs out.
+- Each policy has its own deductible, which the customer pays once for each incident, out of what
+  reaches that layer. It doesn't count toward the layer's limits, and still applies once they have
+  run out.
+- A preview relies on its rows, causes included, and on the loss and every share, before and after,
+  of each claim that it changes. It doesn't rely on a paid that has no BALANCE row, unless that
+  would now get it rejected.
 - A tower's year runs from its first day to the day before its anniversary. A loss outside it is
   rejected, and dates aren't compared with today's.
 - Claims are replayed by their own dates, even within an incident. Claims of one day go in the order
@@ -51,14 +52,21 @@ SPEC.md is a short brief. These are the readings that I chose, and the owner may
 - A rejected request changes nothing and leaves the session open, with its other edits. The one
   exception is that a rejected PREVIEW still discards the one before it.
 - If two sessions add the same claim, the second's commit is refused, and so are its previews until
-  it says UNDO for that claim.
+  it says UNDO for that claim. The same goes for a payment's reference, which UNDO frees.
+- A session raises a paid if its PAYs for that claim and insurer come to more than its REFUNDs. If
+  they cancel out, they're still listed and saved. Payments' dates don't affect any sum or order.
+- A payment is checked for `payment-exists`, then `no-claim`, `bad-payment` and the session's quota.
+- PREVIEW checks for `claim-exists`, `payment-exists` and the tower's quotas before it judges any
+  paid. If several paids break the same rule, it names the first in replay order, lowest layer first.
 - A connection has one session and one cursor. A cursor shows the moment when it was opened, and
   closes at its end or when another opens. A preview's also closes at an edit or the session's end.
 - A session isn't saved. It's lost at a restart, or after an hour of silence.
 - The quotas are 100,000 towers, 16 layers and 100,000 claims in a tower, 10,000 claims edited in a
-  session, and 65,536 bytes in a line.
+  session, and 65,536 bytes in a line. Payments have their own, of 10,000 in a session and 200,000
+  in a tower, and don't count as claims edited. A tower's quotas are checked at PREVIEW.
 - Replays of over 1,000 claims run one at a time, and smaller reads take turns beside them. A
   request gets `busy` if it waits 30 seconds for its turn.
 - A replay or an edit also gets `busy` if it could take the server past 60% of its memory, counting
   everyone's edits and cursors. UNDO and ROLLBACK still work, and FETCH gives 10 rows at a time.
-  A cursor opens only if it leaves room for a commit that replays as many claims.
+  A cursor opens only if it leaves room for a commit that replays as many claims. Nobody has a
+  memory quota, so one person's idle cursors or open edits can make others' requests `busy`.
