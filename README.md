@@ -81,10 +81,12 @@ A request is one line of words, over TCP. A reply is any number of rows, and the
 
 The rows are these, with `-` for nothing:
 
-    POLICY insurer deductible incident-limit year-limit paid-this-year
+    POLICY insurer deductible incident-limit year-limit coverage-used
     CLAIM claim date amount incident insurer=share... customer=share
     LOSS claim date old-amount new-amount old-incident new-incident
     SHARE claim party old-share new-share cause insurer
+
+A POLICY's `coverage-used` is the sum of that insurer's shares for the year. It isn't money paid.
 
 A SHARE's cause is the `deductible`, `incident-limit` or `year-limit` of the insurer that's named
 last. It's `loss -` if no term moved the share, and the loss shrank or grew without meeting a limit.

@@ -4,12 +4,12 @@ import ./changes { Change }
 import ./settlement { Incident, Party, Settlement }
 import ./tower { customer_name, Policy }
 
-// Returns a POLICY row for each layer, which ends with what the layer has paid this year.
+// Returns a POLICY row for each layer, which ends with the coverage that its shares have used.
 pub fn of_policies(policies: [Policy], year: [Settlement]) -> List<Text> {
   List.filled_by(policies.size, layer => {
     Policy { insurer, deductible, incident_limit, year_limit } = policies[layer]
-    paid = year.sum(settled => settled.layers[layer].paid)
-    "POLICY {insurer} {deductible} {incident_limit} {year_limit} {paid}"
+    used = year.sum(settled => settled.layers[layer].paid)
+    "POLICY {insurer} {deductible} {incident_limit} {year_limit} {used}"
   })
 }
 
