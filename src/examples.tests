@@ -1,6 +1,7 @@
 // A small tower and its losses, for the tests of several modules.
 import time
 import ./changes { Versions }
+import ./payment { Layer, Payment, SignedAmount }
 import ./settlement { Incident, Loss }
 import ./tower { Policy }
 import ./values { Amount, Name }
@@ -26,4 +27,10 @@ pub fn added(id: Name, amount: Amount) -> Versions {
 
 pub fn grouped(id: Name, amount: Amount, incident: Name) -> Versions {
   Versions { ..kept(id, amount), after: loss(id, amount, :named(incident)) }
+}
+
+// A payment by alpha, unless another layer is given.
+pub fn payment(reference: Name, claim_id: Name, amount: SignedAmount, layer: Layer = 0) -> Payment {
+  date = time.Date { year: 2026, month: 1, day: 1 }
+  Payment { reference, claim_id, layer, date, amount, entered_by: "ann" }
 }

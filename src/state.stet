@@ -3,6 +3,7 @@
 import time
 import server/saved_state
 import server/store
+import ./payment { Payment }
 import ./rejection { Rejection }
 import ./replay { is_replay, replay }
 import ./settlement { Incident, Loss, Settlement }
@@ -19,9 +20,20 @@ data Claim {
   incident: Incident,
 }
 
+data PaymentIndexes { reference: store.Index<(Name, Name)> }  // by tower, and then by reference
+
+PaymentIndexes is store.Indexes<(Name, Int), Payment> {
+  fn add_keys(edit self, key: (Name, Int), payment: Payment) {
+    @reference.add_unique((key.0, payment.reference))
+  }
+}
+
 pub type State {
   towers: store.Table<Name, Tower> = store.Table(max_rows: max_towers),
   claims: store.Table<(Name, Name), Claim> = store.Table(),  // by tower, and then by id
+
+  // By tower, and then by how many payments it had before this one.
+  payments: store.Table<(Name, Int), Payment, store.InMemory, PaymentIndexes> = store.Table(),
 }
 
 pub State is store.Tables
@@ -46,10 +58,31 @@ pub State is saved_state.Stored {
     )
     tx.guard_rule("a claim keeps its place in its tower's year", claims_keep_place)
 
+    payments_are_fixed = after.payments.all_old_rows(before.payments, _ => false)
+    tx.guard_rule("a payment never changes or goes away", payments_are_fixed)
+
+    payments_fit = after.payments.all_changes(
+      before.payments,
+      ((tower, _), _, saved) => if saved is some(payment) {
+        after.can_hold(tower, payment)
+      } else {
+        true
+      },
+    )
+    tx.guard_rule("a payment fits one of its tower's claims and insurers", payments_fit)
+
     if not tx.skips_proof {
       proved require if before.is_numbered() { after.is_numbered() }
     }
   }
+}
+
+fn State.can_hold(self, tower: Name, payment: Payment) -> Bool {
+  @towers.get(tower) is some(found)
+    and payment.layer < found.policies.size
+    and @claims.get((tower, payment.claim_id)) is some(row)
+    and row.date <= payment.date
+    and payment.amount != 0
 }
 
 pub fn State.tower(self, name: Name) -> Tower {
@@ -213,4 +246,24 @@ pub fn State.save_claim(edit self, tower: Name, loss: Loss) {
   number = @claims.get((tower, loss.id))?.number else @claim_count(tower)
   row = Claim { date: loss.date, number, amount: loss.amount, incident: loss.incident }
   @claims.put((tower, loss.id), row)
+}
+
+// ## Payments
+
+pub fn State.payment_count(self, tower: Name) -> Size { @payments.count_under(tower) }
+
+pub fn State.has_payment(self, tower: Name, reference: Name) -> Bool {
+  @payments.find(it => it.reference, (tower, reference)) is not none
+}
+
+// Returns a tower's payments by commit, and then as they were entered. Summed in that order, they
+// stay within a session's worth of the limits. In another, they could overflow.
+pub fn State.payments_of(self, tower: Name) -> List<Payment> {
+  List.filled_by(@payment_count(tower), number => {
+    @payments.get((tower, number)) else panic("a tower's payments are numbered from 0")
+  })
+}
+
+pub fn State.save_payment(edit self, tower: Name, payment: Payment) {
+  @payments.insert((tower, @payment_count(tower)), payment)
 }

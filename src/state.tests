@@ -1,4 +1,4 @@
-import ./examples { loss, policies }
+import ./examples { loss, payment, policies }
 
 const new_year = time.Date { year: 2026, month: 1, day: 1 }
 
@@ -10,11 +10,21 @@ test "a server holds 100,000 towers, and no more" {
   expect state.load("more", tower) fails :too_many(100_000, _)
 }
 
+test "each tower has its own references, and keeps its payments in the order that they were saved" {
+  var state = State.new()
+  state.save_payment("acme", payment("z", "fire", 1))
+  state.save_payment("acme2", payment("m", "fire", 1))
+  state.save_payment("acme", payment("a", "fire", -1))
+  expect state.payments_of("acme") == [payment("z", "fire", 1), payment("a", "fire", -1)]
+  expect state.has_payment("acme", "a") and not state.has_payment("acme", "m")
+}
+
 // The tests below break each rule in `State.rules` on purpose, which the commands never do.
 fn is_allowed(make_edit: fn(edit State)) -> Bool {
   var before = State.new()
   before.load("acme", Tower { starts: new_year, policies })
   before.save_claim("acme", loss("fire", 20))
+  before.save_payment("acme", payment("p1", "fire", 5))
 
   var after = copy before, tx = saved_state.fake_tx("", Moment.epoch())
   make_edit(edit after)
@@ -46,4 +56,20 @@ test "a new claim has to be in its tower's year" {
       date: time.Date { ..new_year, year: 2027 },
     })
   })
+}
+
+test "a payment can't be changed or removed" {
+  expect not is_allowed(state => state.payments.put(("acme", 0), payment("p1", "fire", 6)))
+  expect not is_allowed(state => state.payments.remove(("acme", 0)))
+}
+
+test "a new payment needs a claim, an insurer, an amount and a date that isn't before the claim's" {
+  expect is_allowed(state => state.save_payment("acme", payment("p2", "fire", 1, layer: 1)))
+  unfit = each(
+    payment("p2", "flood", 1),
+    payment("p2", "fire", 1, layer: 2),
+    payment("p2", "fire", 0),
+    Payment { ..payment("p2", "fire", 1), date: time.Date { year: 2025, month: 12, day: 31 } },
+  )
+  expect not is_allowed(state => state.save_payment("acme", unfit))
 }

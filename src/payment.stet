@@ -1,0 +1,19 @@
+// Money that has changed hands between an insurer and the customer. It never moves a share.
+import time
+import ./tower { max_layers }
+import ./values { Money, Name }
+
+// An insurer is known by its layer, counting from the lowest.
+pub type Layer = Int where 0 <= it < max_layers
+
+// It's above 0 if the insurer paid, and below 0 for a refund.
+pub type SignedAmount = Money where -1_000_000_000_000 <= it <= 1_000_000_000_000
+
+pub data Payment {
+  reference: Name,
+  claim_id: Name,
+  layer: Layer,
+  date: time.Date,
+  amount: SignedAmount,
+  entered_by: Text,
+}
