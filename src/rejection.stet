@@ -17,6 +17,9 @@ pub type Rejection =
   | claim_exists(Name)
   | not_edited(Name)
   | outside_year(starts: time.Date)
+  | over_refunded(claim_id: Name, insurer: Name)
+  | over_share(claim_id: Name, insurer: Name)
+  | over_limit(claim_id: Name, insurer: Name)
   | no_session
   | in_session(tower: Name)
   | no_preview
@@ -41,6 +44,9 @@ pub fn Rejection.explain(self) -> Text {
     :claim_exists(id) => "claim-exists {id} has been added already"
     :not_edited(id) => "not-edited {id} hasn't been edited in this session"
     :outside_year(starts) => "outside-year this tower covers one year from {starts}"
+    :over_refunded(id, insurer) => "over-refunded {id} {insurer} would get back more than it paid"
+    :over_share(id, insurer) => "over-share {id} {insurer} would have paid more than its share"
+    :over_limit(id, insurer) => "over-limit {id} {insurer} would have paid more than its limit"
     :no_session => "no-session BEGIN one first"
     :in_session(tower) => "in-session COMMIT or ROLLBACK the session on {tower} first"
     :no_preview => "no-preview PREVIEW after the last edit"
