@@ -21,6 +21,7 @@ pub fn still_holds(previewed: [Change], current: [Change]) -> Bool {
 }
 
 // The same claim with the same shares, before and after, and the same cause for each that moves.
+// Its new payments and its balances are the same too.
 spec fn agrees(shown: Change, current: Change) -> Bool {
   has_same_amounts(shown, current) and every moved in shown.moved_shares() {
     cause_of(shown, moved.party) == cause_of(current, moved.party)
@@ -31,6 +32,8 @@ pub spec fn has_same_amounts(shown: Change, current: Change) -> Bool {
   shown.is_new == current.is_new
     and same_shares(shown.before, current.before)
     and same_shares(shown.after, current.after)
+    and shown.payments == current.payments
+    and shown.balances == current.balances
 }
 
 // **A true preview.** It's the whole difference between two years, each of which is replayed from
@@ -44,7 +47,7 @@ pub spec fn shows_difference(changes: [Change], was: [Settlement], now: [Settlem
 }
 
 pub spec fn is_true(change: Change, was: [Settlement], now: [Settlement]) -> Bool {
-  Change { is_new, before, after } = change
+  Change { is_new, before, after, .. } = change
   before.loss.id == after.loss.id
     and has_shares(now, after)
     and if is_new {
@@ -79,6 +82,8 @@ fn shows_same(shown: Change, current: Change) -> Bool {
   shown.is_new == current.is_new
     and has_same_shares(shown.before, current.before)
     and has_same_shares(shown.after, current.after)
+    and shown.payments == current.payments
+    and shown.balances == current.balances
     and shown.moved_shares()
       .all(moved => cause_of(shown, moved.party) == cause_of(current, moved.party))
 }

@@ -1,4 +1,6 @@
 // Compares a year before and after a revision, to find every share that it changes.
+import ./ledger { ByLayer, Ledger }
+import ./payment { Layer, Payment }
 import ./replay { replay }
 import ./settlement { Loss, Party, Settlement }
 import ./tower { Policy }
@@ -8,33 +10,75 @@ import ./values { Money }
 // counts as a loss of nothing, so the two years line up claim by claim.
 pub data Versions { is_new: Bool, before: Loss, after: Loss }
 
-// A claim that a revision edits, or whose shares it moves.
-pub data Change { is_new: Bool, before: Settlement, after: Settlement }
-  where before.layers.size == after.layers.size
+// A claim that a revision edits or pays, or whose shares it moves.
+pub data Change {
+  is_new: Bool,
+  before: Settlement,
+  after: Settlement,
+  payments: List<Payment> = [],  // the new ones, as they were entered
+  balances: List<Balance> = [],  // from the lowest layer up
+} where before.layers.size == after.layers.size
 
 pub data MovedShare { party: Party, before: Money, after: Money }
 
+// What an insurer has paid on a claim, and what's left of its share.
+pub data Balance { layer: Layer, old_paid: Money, new_paid: Money, old_due: Money, new_due: Money }
+
 // The claims have to be in the order of the replay, and the changes are returned in that order.
-pub fn find_changes(policies: [Policy], claims: [Versions]) -> List<Change> {
+// This fails if the revised year doesn't allow the ledger's new payments.
+pub fn find_changes(
+  policies: [Policy],
+  claims: [Versions],
+  ledger: Ledger = Ledger([], []),
+) -> List<Change> {
   spec old_year = replay(policies, claims.map(versions => versions.before))
   spec new_year = replay(policies, claims.map(versions => versions.after))
 
   // **Every change, and no other.** A claim is listed if it's new, is edited or has a share that
   // moves, with what the two replays give it.
-  claim lists_affected(result, claims, old_year, new_year)
+  claim if succeeds { lists_affected(result, claims, old_year, new_year) }
 
   before = replay(policies, claims.map(versions => versions.before))
   after = replay(policies, claims.map(versions => versions.after))
+  ledger.check(policies, after)
+
   var changes = List<Change>()
   for at, versions in claims {
     invariant lists_affected(changes, claims[..at], before, after)
 
-    if versions.is_new or differs(before[at], after[at]) {
-      changes.push(Change { is_new: versions.is_new, before: before[at], after: after[at] })
+    id = versions.after.id
+    payments = ledger.entered_on(id)
+    if versions.is_new or differs(before[at], after[at]) or not payments.is_empty() {
+      changes.push(Change {
+        is_new: versions.is_new,
+        before: before[at],
+        after: after[at],
+        payments,
+        balances: find_balances(before[at], after[at], ledger.old_paid(id), ledger.new_paid(id)),
+      })
     }
   }
 
   changes
+}
+
+// A balance is shown if the paid changes, or if the share changes and the paid isn't 0.
+fn find_balances(
+  before: Settlement,
+  after: Settlement,
+  was: ByLayer,
+  now: ByLayer,
+) -> List<Balance> {
+  var balances = List<Balance>()
+  for layer, share in after.layers {
+    (old_share, old_paid, new_paid) = (before.layers[layer].paid, was[layer], now[layer])
+    if new_paid != old_paid or (share.paid != old_share and new_paid != 0) {
+      (old_due, new_due) = (old_share - old_paid, share.paid - new_paid)
+      balances.push(Balance { layer, old_paid, new_paid, old_due, new_due })
+    }
+  }
+
+  balances
 }
 
 pub spec fn lists_affected(

@@ -1,4 +1,5 @@
-import ./examples { added, grouped, kept, policies, revised }
+import ./examples { added, grouped, kept, payment, policies, revised }
+import ./rows
 
 fn moves(claims: [Versions]) -> List<Text> {
   find_changes(policies, claims).flat_map(change => change.moved_shares().map(moved => {
@@ -25,4 +26,32 @@ test "an edit is a change even if no share moves" {
 
 test "a year that isn't revised has no changes" {
   expect find_changes(policies, [kept("a", 500), revised("b", 7, 7)]).is_empty()
+}
+
+fn payment_rows(claims: [Versions], saved: [Payment], entered: [Payment]) -> List<Text> {
+  find_changes(policies, claims, Ledger(saved, entered))
+    .flat_map(change => rows.of_change(policies, change))
+    .filter(row => row.starts_with("PAYMENT ") or row.starts_with("BALANCE "))
+}
+
+test "a claim's new payments come as they were entered, and then its balances from the lowest up" {
+  entered = [payment("z", "a", 10, layer: 1), payment("y", "a", -0.5)]
+  expect payment_rows([kept("a", 70)], [payment("p", "a", 50)], entered) == [
+    "PAYMENT z a beta 2026-01-01 10.00 ann",
+    "PAYMENT y a alpha 2026-01-01 -0.50 ann",
+    "BALANCE a alpha 50.00 49.50 0.00 0.50",
+    "BALANCE a beta 0.00 10.00 10.00 0.00",
+  ]
+}
+
+test "a share that moves has a balance only if something has been paid on it" {
+  saved = [payment("p", "a", 20), payment("q", "a", 5, layer: 1), payment("r", "a", -5, layer: 1)]
+  expect payment_rows([revised("a", 70, 65)], saved, []).is_empty()
+  expect payment_rows([revised("a", 70, 25)], saved, [])
+    == ["BALANCE a alpha 20.00 20.00 30.00 -5.00"]
+}
+
+test "payments that cancel out are listed, with no balance" {
+  expect payment_rows([kept("a", 0)], [], [payment("p", "a", 5), payment("r", "a", -5)])
+    == ["PAYMENT p a alpha 2026-01-01 5.00 ann", "PAYMENT r a alpha 2026-01-01 -5.00 ann"]
 }

@@ -1,6 +1,7 @@
 // The lines of a listing. Each begins with a word that says what it is, and "-" stands for nothing.
 import ./causes { Cause, cause_of }
-import ./changes { Change }
+import ./changes { Balance, Change }
+import ./payment { Payment }
 import ./settlement { Incident, Party, Settlement }
 import ./tower { customer_name, Policy }
 
@@ -24,6 +25,7 @@ pub fn of_claim(policies: [Policy], settled: Settlement) -> Text {
 }
 
 // Returns a LOSS row if the claim itself is edited, and then a SHARE row for each share that moves.
+// Its new payments and its balances follow.
 pub fn of_change(policies: [Policy], change: Change) -> List<Text> {
   (before, after) = (change.before.loss, change.after.loss)
   var rows = List<Text>()
@@ -39,7 +41,18 @@ pub fn of_change(policies: [Policy], change: Change) -> List<Text> {
     rows.push("SHARE {after.id} {party} {moved.before} {moved.after} {cause}")
   }
 
+  for payment in change.payments { rows.push(of_payment(policies, payment)) }
+  for Balance { layer, old_paid, new_paid, old_due, new_due } in change.balances {
+    insurer = policies[layer].insurer
+    rows.push("BALANCE {after.id} {insurer} {old_paid} {new_paid} {old_due} {new_due}")
+  }
+
   rows
+}
+
+pub fn of_payment(policies: [Policy], payment: Payment) -> Text {
+  Payment { reference, claim_id, layer, date, amount, entered_by } = payment
+  "PAYMENT {reference} {claim_id} {policies[layer].insurer} {date} {amount} {entered_by}"
 }
 
 fn describe(policies: [Policy], cause: Cause) -> Text {
