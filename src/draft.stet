@@ -1,4 +1,4 @@
-// A session's edits to one tower's claims, which nobody else sees until they're committed.
+// A session's edits and payments in one tower, which nobody else sees until they're committed.
 //
 // A draft holds only the edits, and no copy of the year. So each preview starts from the latest
 // commit, and a refused commit needs just another preview.
@@ -10,20 +10,27 @@ import ./agreement {
   still_holds,
 }
 import ./changes { Change, find_changes, is_unchanged, lists_affected, Versions }
+import ./ledger { Ledger }
+import ./payment { Entry, Payment }
 import ./rejection { Rejection }
 import ./replay { empty_losses_change_nothing, is_replay, replay }
 import ./settlement { Incident, Loss, Settlement }
-import ./state { max_claims, State, year_is_unique }
+import ./state { max_claims, max_payments, State, year_is_unique }
 import ./tower { Policy }
 import ./values { Amount, Name }
 
 // Other writers wait for a commit, which saves a row for each of these.
 const max_edited_claims = 10_000
+const max_entered_payments = 10_000
 
 // A field that's none is left as it's committed.
 data Edit { added_on: time.Date? = none, amount: Amount? = none, incident: Incident? = none }
 
-pub type Draft { pub readonly tower: Name, edits: Map<Name, Edit> = Map() }
+pub type Draft {
+  pub readonly tower: Name,
+  edits: Map<Name, Edit> = Map(),
+  payments: Map<Name, Payment> = Map(),  // by reference, as they were entered
+}
 
 pub fn Draft.begin(state: State, tower: Name) -> Draft {
   _ = state.tower(tower)
@@ -83,14 +90,47 @@ pub fn Draft.group(edit self, state: State, ids: [Name], incident: Incident) {
   }
 }
 
-// Forgets all of this draft's edits to a claim, including adding it.
+// Whether it fits the share and the limits is left to the preview, since other edits may change
+// that.
+pub fn Draft.pay(edit self, state: State, entry: Entry, entered_by: Str) {
+  Entry { reference, claim_id, insurer, date, amount } = entry
+  if @payments.has(reference) or state.has_payment(@tower, reference) {
+    fail Rejection.payment_exists(reference)
+  }
+
+  claim_date = @claim_date(state, claim_id) else fail Rejection.no_claim(claim_id)
+  layer = state.tower(@tower).policies.find_where(policy => policy.insurer == insurer)
+    else fail Rejection.bad_payment("{insurer} isn't one of this tower's insurers")
+  if amount == 0 { fail Rejection.bad_payment("the amount can't be 0") }
+  if date < claim_date {
+    fail Rejection.bad_payment("the date is before the claim's, {claim_date}")
+  }
+
+  if @payments.size >= max_entered_payments {
+    fail Rejection.too_many(max_entered_payments, "payments in a session")
+  }
+
+  @payments[reference] = Payment { reference, claim_id, layer, date, amount, entered_by }
+}
+
+// Forgets all of this draft's edits to a claim, including adding it and its payments.
 pub fn Draft.undo(edit self, id: Name) {
-  claim if (old @edits).has(id) { succeeds } else { fails and identical(self, old self) }
+  claim succeeds == ((old @edits).has(id) or (old @payments).any((_, paid) => paid.claim_id == id))
+  claim if fails { identical(self, old self) }
   claim @keeps_others(old self, [id])
   claim @edits.keys() == (old @edits).keys().filter(other => other != id)
 
-  if not @edits.has(id) { fail Rejection.not_edited(id) }
-  @edits.retain((other, _) => other != id)  // This keeps the order in which claims were added.
+  if not @edits.has(id) and not @payments.any((_, payment) => payment.claim_id == id) {
+    fail Rejection.not_edited(id)
+  }
+
+  // These keep the order in which claims were added, and payments entered.
+  @edits.retain((other, _) => other != id)
+  @payments.retain((_, payment) => payment.claim_id != id)
+}
+
+fn Draft.claim_date(self, state: State, id: Name) -> time.Date? {
+  @edits.get(id)?.added_on else state.claim_date(@tower, id)
 }
 
 fn Draft.has_claim(self, state: State, id: Name) -> Bool {
@@ -134,7 +174,7 @@ pub fn Draft.preview(self, state: State) -> List<Change> {
 
   claims = @line_up(state)
   policies = state.tower(@tower).policies
-  changes = find_changes(policies, claims)
+  changes = find_changes(policies, claims, @ledger(state))
   proof if state.is_numbered() and state.year(@tower) returns was {
     changes_are_true(
       self,
@@ -211,6 +251,19 @@ fn Draft.line_up(self, state: State) -> List<Versions> {
   claims
 }
 
+// Returns the tower's payments with the new ones.
+fn Draft.ledger(self, state: State) -> Ledger {
+  for reference, _ in @payments {
+    if state.has_payment(@tower, reference) { fail Rejection.payment_exists(reference) }
+  }
+
+  if state.payment_count(@tower) + @payments.size > max_payments {
+    fail Rejection.too_many(max_payments, "payments in a tower")
+  }
+
+  Ledger(state.payments_of(@tower), @payments.values())
+}
+
 fn Draft.versions(self, before: Loss, is_new: Bool) -> Versions {
   pending = @edits.get(before.id) else Edit {}
   after = Loss {
@@ -245,12 +298,16 @@ pub fn Draft.commit(self, edit state: State, previewed: [Change]) {
   claim if (old state).is_numbered() { state.is_numbered() }
   claim state.differs_only_in(old state, @tower)
 
-  // This fails if someone else has added one of the same claims, or has filled the tower.
+  // If a new preview would be rejected, it's someone else's commit that has made the difference.
   claims = @line_up(state) catch _ { fail Rejection.stale }
-  current = find_changes(state.tower(@tower).policies, claims)
+  current = find_changes(state.tower(@tower).policies, claims, @ledger(state)) catch _ {
+    fail Rejection.stale
+  }
+
   if not still_holds(previewed, current) { fail Rejection.stale }
 
   @save(edit state, claims)
+  for _, payment in @payments { state.save_payment(@tower, payment) }
   proof if (old state).is_numbered() and state.losses(@tower) returns saved {
     year_is_unique(state, @tower, saved, claims.map(versions => versions.after))
   }

@@ -135,3 +135,91 @@ test "a full draft can still edit the claims that it has" {
   expect draft.add(state, loss("more", 1)) fails :too_many(10_000, _)
   draft.revise(state, "c1", 2)
 }
+
+// ## Payments
+
+fn entry(reference: Name, claim_id: Name, amount: Amount, insurer: Name = "alpha") -> Entry {
+  Entry { reference, claim_id, insurer, date: day("2026-12-31"), amount }
+}
+
+fn refund(reference: Name, claim_id: Name, amount: Amount) -> Entry {
+  Entry { ..entry(reference, claim_id, amount), amount: 0 - amount }
+}
+
+fn paying(state: State, entries: [Entry]) -> Draft {
+  var draft = Draft.begin(state, "acme")
+  for entered in entries { draft.pay(state, entered, "ann") }
+  draft
+}
+
+fn references(state: State) -> Text {
+  state.payments_of("acme").map(saved => saved.reference).join(" ")
+}
+
+test "UNDO forgets one claim's payments and frees their references, and the rest keep their order" {
+  var state = state_with([loss("a", 20), loss("b", 20)])
+  var draft = paying(state, [entry("z", "a", 1), entry("y", "b", 1), entry("x", "b", 1)])
+  expect draft.pay(state, entry("z", "b", 1), "ann") fails :payment_exists("z")
+  draft.undo("a")
+  expect draft.undo("a") fails :not_edited("a")
+  draft.pay(state, entry("z", "b", 1), "ann")
+  commit_now(edit state, draft)
+  expect references(state) == "y x z"
+}
+
+test "a reference that two sessions use is saved once, and the second can go on without it" {
+  var state = state_with([loss("a", 20), loss("b", 20)])
+  var mine = paying(state, [entry("p", "a", 99), entry("q", "b", 1)])
+  theirs = paying(state, [entry("p", "b", 1)])
+  expect not commits_after(state, paying(state, [entry("p", "a", 1)]), theirs)
+
+  commit_now(edit state, theirs)
+  expect mine.preview(state) fails :payment_exists("p")
+  mine.undo("a")
+  commit_now(edit state, mine)
+  expect references(state) == "p q"
+}
+
+// Each payment is within its share, and neither changes a row of the other's preview.
+test "a commit is refused if someone else has paid out the rest of the year's limit" {
+  var state = state_with([loss("a", 60), loss("b", 40), loss("c", 40)])
+  commit_now(edit state, paying(state, [entry("p", "a", 50)]))
+  commit_now(edit state, revising(state, "a", 0))
+  mine = paying(state, [entry("q", "b", 20)])
+  expect commits_after(state, mine, paying(state, [entry("r", "c", 10)]))
+  expect not commits_after(state, mine, paying(state, [entry("r", "c", 10.01)]))
+}
+
+test "a commit isn't refused over a paid that its preview wouldn't show" {
+  state = state_with([loss("a", 70)])
+  mine = each(revising(state, "a", 65), paying(state, [entry("p", "a", 1, "beta")]))
+  expect commits_after(state, mine, paying(state, [entry("q", "a", 50)]))
+  expect not commits_after(state, mine, paying(state, [entry("q", "a", 1, "beta")]))
+}
+
+test "a payment relies on every share of its claim, as an edit does" {
+  state = state_with([loss("a", 70)])
+  expect not commits_after(state, paying(state, [entry("p", "a", 1)]), revising(state, "a", 75))
+}
+
+test "a session holds 10,000 payments, beside its 10,000 claims" {
+  state = state_with([loss("old", 20)])
+  var draft = adding(state, List.filled_by(10_000, i => loss("c{i}", 1)))
+  for i in 0..10_000 { draft.pay(state, entry("p{i}", "old", 1), "ann") }
+  expect draft.pay(state, entry("more", "old", 1), "ann") fails :too_many(10_000, _)
+}
+
+// Taken by reference, the 100,000 PAYs would come first, and their sum doesn't fit in 64 bits.
+test "a tower holds 200,000 payments, and the largest don't overflow" {
+  set_time_limit(120s)
+  most: Amount = 1_000_000_000_000
+  var state = state_with([loss("a", 20)])
+  for first in 0..100_000 by 5_000 {
+    pays = List.filled_by(5_000, i => entry("p{first + i}", "a", most))
+    refunds = List.filled_by(5_000, i => refund("r{first + i}", "a", most))
+    commit_now(edit state, paying(state, pays + refunds))
+  }
+
+  expect paying(state, [entry("more", "a", 1)]).preview(state) fails :too_many(200_000, _)
+  expect revising(state, "a", 30).preview(state)[0].balances.is_empty()
+}

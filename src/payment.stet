@@ -17,3 +17,12 @@ pub data Payment {
   amount: SignedAmount,
   entered_by: Text,
 }
+
+// A payment as a PAY or a REFUND gives it, before it's checked against its tower.
+pub data Entry {
+  reference: Name,
+  claim_id: Name,
+  insurer: Name,
+  date: time.Date,
+  amount: SignedAmount,
+}

@@ -1,5 +1,6 @@
 // Parses a line into a request. README.md describes the commands.
 import time
+import ./payment { Entry }
 import ./rejection { Rejection }
 import ./settlement { Incident, Loss }
 import ./tower { is_valid_stack, Policy, Tower }
@@ -24,6 +25,7 @@ pub type Edit =
   | add(Loss)
   | revise(id: Name, amount: Amount)
   | group(ids: List<Name>, incident: Incident)
+  | pay(Entry)
   | undo(id: Name)
 
 const forms: List<Text> = [
@@ -36,6 +38,8 @@ const forms: List<Text> = [
   "REVISE claim amount",
   "GROUP incident claim...",
   "UNGROUP claim...",
+  "PAY reference claim insurer date amount",
+  "REFUND reference claim insurer date amount",
   "UNDO claim",
   "PREVIEW",
   "FETCH rows",
@@ -59,6 +63,13 @@ pub fn parse(line: [u8]) -> Request {
     ["GROUP", incident, _, ..] =>
       :draft(:group(words[2..].map(id => parse_name(id)), :named(parse_name(incident))))
     ["UNGROUP", _, ..] => :draft(:group(words[1..].map(id => parse_name(id)), :alone))
+    ["PAY" | "REFUND", reference, id, insurer, date, amount] => :draft(:pay(Entry {
+      reference: parse_name(reference),
+      claim_id: parse_name(id),
+      insurer: parse_name(insurer),
+      date: parse_date(date),
+      amount: if words[0] == "PAY" { parse_amount(amount) } else { 0 - parse_amount(amount) },
+    }))
     ["UNDO", id] => :draft(:undo(parse_name(id)))
     ["PREVIEW"] => :preview
     ["FETCH", count] => :fetch(parse_fetch_count(count))

@@ -41,3 +41,12 @@ test "a tower has 1 to 16 layers, whose insurers can be told apart" {
   expect parse("LOAD acme 2026-01-01 alpha 0 1 1 alpha 0 2 2") fails :bad_stack
   expect parse("LOAD acme 2026-01-01 customer 0 1 1") fails :bad_stack
 }
+
+test "a refund is a payment with a minus sign, which can't be typed" {
+  expect parse("PAY p fire alpha 2026-01-01 5") is :draft(:pay(entry)) and entry.amount == 5
+  expect parse("REFUND p fire alpha 2026-01-01 5") is :draft(:pay(refund)) and refund.amount == -5
+  expect parse("{each("PAY", "REFUND")} p fire alpha 2026-01-01 -5") fails :bad_amount
+  expect parse("PAY p fire alpha 2026-01-01") fails :usage(
+    "PAY reference claim insurer date amount"
+  )
+}

@@ -17,6 +17,8 @@ pub type Rejection =
   | claim_exists(Name)
   | not_edited(Name)
   | outside_year(starts: time.Date)
+  | payment_exists(Name)
+  | bad_payment(reason: Text)
   | over_refunded(claim_id: Name, insurer: Name)
   | over_share(claim_id: Name, insurer: Name)
   | over_limit(claim_id: Name, insurer: Name)
@@ -44,6 +46,8 @@ pub fn Rejection.explain(self) -> Text {
     :claim_exists(id) => "claim-exists {id} has been added already"
     :not_edited(id) => "not-edited {id} hasn't been edited in this session"
     :outside_year(starts) => "outside-year this tower covers one year from {starts}"
+    :payment_exists(reference) => "payment-exists {reference} has been used already"
+    :bad_payment(reason) => "bad-payment {reason}"
     :over_refunded(id, insurer) => "over-refunded {id} {insurer} would get back more than it paid"
     :over_share(id, insurer) => "over-share {id} {insurer} would have paid more than its share"
     :over_limit(id, insurer) => "over-limit {id} {insurer} would have paid more than its limit"

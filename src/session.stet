@@ -108,6 +108,7 @@ fn Session.apply(edit self, step: Edit) {
     :add(loss) => draft.add(state, loss)
     :revise(id, amount) => draft.revise(state, id, amount)
     :group(ids, incident) => draft.group(state, ids, incident)
+    :pay(entry) => draft.pay(state, entry, @user)
     :undo(id) => draft.undo(id)
   }
 

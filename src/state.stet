@@ -11,7 +11,8 @@ import ./tower { Tower }
 import ./values { Amount, Name }
 
 const max_towers = 100_000
-pub const max_claims = 100_000  // in each tower
+pub const max_claims = 100_000    // in each tower
+pub const max_payments = 200_000  // in each tower
 
 data Claim {
   date: time.Date,
@@ -107,6 +108,10 @@ pub fn State.load(edit self, name: Name, tower: Tower) {
 }
 
 pub fn State.has_claim(self, tower: Name, id: Name) -> Bool { @claims.has((tower, id)) }
+
+pub fn State.claim_date(self, tower: Name, id: Name) -> time.Date? {
+  @claims.get((tower, id))?.date
+}
 
 pub fn State.claim_count(self, tower: Name) -> Size { @claims.count_under(tower) }
 
