@@ -1,16 +1,21 @@
 // A position in a listing that's read a few rows at a time. Later commits don't change the listing,
 // and its rows are only written out as they're fetched.
 import ./changes { Change }
+import ./payment { Payment }
 import ./rows
 import ./settlement { Settlement }
 import ./tower { Policy }
 
-pub type Listing = preview(Frozen<List<Change>>) | claims(Frozen<List<Settlement>>)
+pub type Listing =
+  | preview(Frozen<List<Change>>)
+  | claims(Frozen<List<Settlement>>)
+  | payments(Frozen<List<Payment>>)
 
 fn Listing.size(self) -> Size {
   match self {
     :preview(changes) => changes.size
     :claims(year) => year.size
+    :payments(payments) => payments.size
   }
 }
 
@@ -18,6 +23,7 @@ fn Listing.rows_at(self, at: Size, policies: [Policy]) -> List<Text> {
   match self {
     :preview(changes) => rows.of_change(policies, changes[at])
     :claims(year) => [rows.of_claim(policies, year[at])]
+    :payments(payments) => [rows.of_payment(policies, payments[at])]
   }
 }
 

@@ -86,9 +86,16 @@ test "a session's commands have to come in order" {
 }
 
 test "an edit needs a new preview, unless it was rejected" {
-  request = each("ADD b 2026-01-01 1", "REVISE a 2", "GROUP storm a", "UNGROUP a", "UNDO a")
+  request = each(
+    "ADD b 2026-01-01 1",
+    "REVISE a 2",
+    "GROUP storm a",
+    "UNGROUP a",
+    "UNDO a",
+    "PAY p a alpha 2026-01-01 1",
+  )
   with_server(() => {
-    send_all("ann", [load_acme, "BEGIN acme", "ADD a 2026-01-01 1", "PREVIEW", request])
+    send_all("ann", [load_acme, "BEGIN acme", "ADD a 2026-01-01 11", "PREVIEW", request])
     expect send("ann", "COMMIT").starts_with("ERR no-preview ")
     send_all("ann", ["PREVIEW"])
     expect send("ann", "REVISE nothing 1").starts_with("ERR no-claim ")
@@ -361,5 +368,87 @@ test "a read that has waited for its turn shows the same as one that's made afte
     expect write_bytes("ann", "COMMIT\n", 1s).bytes().is_empty()
     waited = (send("bob", request), send("bob", "FETCH 5"))
     expect waited == (send("bob", request), send("bob", "FETCH 5"))
+  })
+}
+
+// ## Payments
+
+// Returns the answer to a request that opens a cursor, and then all of its rows.
+fn listing(connection: Str, request: Str) -> Text {
+  answer = send(connection, request)
+  fetched = send(connection, "FETCH 1000")
+  "{answer}\n{fetched.strip_suffix("OK end") else panic("{request}: {answer}")}".trim_end()
+}
+
+fn commit(connection: Str, tower: Str, edits: [Str]) {
+  send_all(connection, ["BEGIN {tower}"])
+  send_all(connection, edits)
+  send_all(connection, ["PREVIEW", "COMMIT"])
+}
+
+fn open_shop() {
+  send_all("ann", ["LOAD shop 2026-01-01 alpha 10 50 80 beta 0 100 100"])
+  commit("ann", "shop", ["ADD fire 2026-02-01 30", "ADD flood 2026-05-01 60"])
+}
+
+test "PAYMENTS lists what was committed when it opened, and who entered each" {
+  with_server(() => {
+    expect send("ann", "PAYMENTS shop").starts_with("ERR no-tower ")
+    open_shop()
+    expect listing("ann", "PAYMENTS shop fire") == "OK 0"
+    commit("ann", "shop", ["PAY z flood alpha 2026-07-01 5", "PAY y fire alpha 2026-06-01 2"])
+    commit("bob", "shop", ["REFUND a flood alpha 2026-06-01 0.01"])
+    expect send("ann", "PAYMENTS shop") == "OK 3"
+    commit("bob", "shop", ["PAY later fire alpha 2026-06-01 1"])
+    send_all("ann", ["BEGIN shop", "ADD hail 2026-01-01 1"])
+    expect send("ann", "PAYMENTS shop hail").starts_with("ERR no-claim ")
+    expect send("ann", "FETCH 4") == """
+      PAYMENT z flood alpha 2026-07-01 5.00 ann
+      PAYMENT y fire alpha 2026-06-01 2.00 ann
+      PAYMENT a flood alpha 2026-06-01 -0.01 bob
+      OK end
+      """
+    expect listing("ann", "PAYMENTS shop fire") == """
+      OK 2
+      PAYMENT y fire alpha 2026-06-01 2.00 ann
+      PAYMENT later fire alpha 2026-06-01 1.00 bob
+      """
+  })
+}
+
+test "whatever fails, a payment is saved once and with its claim, or neither is saved" {
+  with_server(() => {
+    send_all("ann", [load_acme, "BEGIN acme", "ADD a 2026-01-01 20", "PAY p a alpha 2026-01-01 5"])
+    send_all("ann", ["PREVIEW"])
+    reply = simulate(() => send("ann", "COMMIT"))
+    retried = send("ann", "COMMIT")
+
+    sign_in("later", "bob")
+    count = send("later", "CLAIMS acme")
+    expect count == "OK 1" or (count == "OK 0" and reply != "OK" and retried != "OK")
+    expect send("later", "PAYMENTS acme") == count
+  })
+}
+
+// Alpha has paid 50 on a claim that was then withdrawn, which leaves 30 of its 80 for the year.
+test "when three people pay at once, only as many succeed as the year's limit has room for" {
+  with_server(() => {
+    send_all("ann", [load_acme])
+    commit("ann", "acme", ["ADD old 2026-01-01 60", "PAY p old alpha 2026-01-01 50"])
+    commit("ann", "acme", ["REVISE old 0"])
+    for i in 0..3 {
+      sign_in("desk-{i}", "ann")
+      send_all("desk-{i}", ["BEGIN acme", "ADD c{i} 2026-02-01 25"])
+      send_all("desk-{i}", ["PAY p{i} c{i} alpha 2026-03-01 15", "PREVIEW"])
+    }
+
+    replies = simulate(only: [], () => tasks.map_index(3, i => send("desk-{i}", "COMMIT")))
+    expect replies.count(reply => reply == "OK") == 2
+    refused =
+      replies.find_where(reply => reply.starts_with("ERR stale ")) else panic("nobody was refused")
+
+    expect send("desk-{refused}", "PREVIEW").starts_with("ERR over-limit c{refused} alpha ")
+    expect send("bob", "PAYMENTS acme") == "OK 3"
+    expect send("bob", "CLAIMS acme") == "OK 3"
   })
 }

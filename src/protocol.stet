@@ -14,6 +14,7 @@ pub type Request =
   | load(name: Name, tower: Tower)
   | policies(tower: Name)
   | claims(tower: Name)
+  | payments(tower: Name, claim_id: Name?)
   | begin(tower: Name)
   | draft(Edit)
   | preview
@@ -33,6 +34,7 @@ const forms: List<Text> = [
   "LOAD tower first-day (insurer deductible incident-limit year-limit)...",
   "POLICIES tower",
   "CLAIMS tower",
+  "PAYMENTS tower [claim]",
   "BEGIN tower",
   "ADD claim date amount [incident]",
   "REVISE claim amount",
@@ -55,6 +57,8 @@ pub fn parse(line: [u8]) -> Request {
       :load(parse_name(name), parse_tower(starts, words[3..]))
     ["POLICIES", name] => :policies(parse_name(name))
     ["CLAIMS", name] => :claims(parse_name(name))
+    ["PAYMENTS", name] => :payments(parse_name(name), none)
+    ["PAYMENTS", name, id] => :payments(parse_name(name), parse_name(id))
     ["BEGIN", name] => :begin(parse_name(name))
     ["ADD", id, date, amount] => :draft(:add(parse_loss(id, date, amount, :alone)))
     ["ADD", id, date, amount, incident] =>

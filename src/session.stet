@@ -8,8 +8,7 @@ import ./pacing { check_memory, commit_in_turn, has_memory, read_in_turn }
 import ./protocol { Edit, FetchCount, Request }
 import ./rejection { Rejection }
 import ./rows
-import ./settlement { Settlement }
-import ./state { database }
+import ./state { database, State }
 import ./tower { Tower }
 import ./values { Name }
 
@@ -56,13 +55,18 @@ pub fn Session.run(edit self, request: Request) -> Text {
       "OK"
     }
     :policies(name) => {
-      (tower, year) = committed_year(name)
+      (tower, year) = read_tower(name, state => state.year(name))
       reply(rows.of_policies(tower.policies, year), "OK {tower.starts}")
     }
     :claims(name) => {
-      (tower, year) = committed_year(name)
+      (tower, year) = read_tower(name, state => state.year(name))
       @cursor = Cursor(tower.policies, :claims(year))
       "OK {year.size}"
+    }
+    :payments(name, claim_id) => {
+      (tower, payments) = read_tower(name, state => state.payments_on(name, claim_id))
+      @cursor = Cursor(tower.policies, :payments(payments))
+      "OK {payments.size}"
     }
     :begin(tower) => {
       if @draft is some(open) { fail Rejection.in_session(open.tower) }
@@ -92,11 +96,14 @@ fn reply(take lines: List<Text>, status: Str) -> Text {
   lines.join("\n")
 }
 
-fn committed_year(name: Name) -> (Tower, Frozen<List<Settlement>>) {
+fn read_tower<T: Copy + Owned>(
+  name: Name,
+  work: pure fn(State) -> T fails Rejection,
+) -> (Tower, Frozen<T>) {
   tower = database.state().tower(name)
-  year = read_in_turn(state => state.claim_count(name), state => Frozen.of(state.year(name)))
+  found = read_in_turn(state => state.claim_count(name), state => Frozen.of(work(state)))
 
-  (tower, year)
+  (tower, found)
 }
 
 fn Session.apply(edit self, step: Edit) {

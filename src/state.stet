@@ -269,6 +269,13 @@ pub fn State.payments_of(self, tower: Name) -> List<Payment> {
   })
 }
 
+// Returns the payments on one claim, or on all of them.
+pub fn State.payments_on(self, tower: Name, claim_id: Name?) -> List<Payment> {
+  id = claim_id else return @payments_of(tower)
+  if not @has_claim(tower, id) { fail Rejection.no_claim(id) }
+  @payments_of(tower).filter(payment => payment.claim_id == id)
+}
+
 pub fn State.save_payment(edit self, tower: Name, payment: Payment) {
   @payments.insert((tower, @payment_count(tower)), payment)
 }
