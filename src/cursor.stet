@@ -1,6 +1,7 @@
 // A position in a listing that's read a few rows at a time. Later commits don't change the listing,
 // and its rows are only written out as they're fetched.
 import ./changes { Change }
+import ./dues { Statement }
 import ./payment { Payment }
 import ./rows
 import ./settlement { Settlement }
@@ -10,12 +11,14 @@ pub type Listing =
   | preview(Frozen<List<Change>>)
   | claims(Frozen<List<Settlement>>)
   | payments(Frozen<List<Payment>>)
+  | dues(Frozen<Statement>)
 
 fn Listing.size(self) -> Size {
   match self {
     :preview(changes) => changes.size
     :claims(year) => year.size
     :payments(payments) => payments.size
+    :dues(statement) => statement.claims.size + 1  // The totals come last, as one item.
   }
 }
 
@@ -24,6 +27,8 @@ fn Listing.rows_at(self, at: Size, policies: [Policy]) -> List<Text> {
     :preview(changes) => rows.of_change(policies, changes[at])
     :claims(year) => [rows.of_claim(policies, year[at])]
     :payments(payments) => [rows.of_payment(policies, payments[at])]
+    :dues(statement) if at < statement.claims.size => rows.of_dues(policies, statement.claims[at])
+    :dues(statement) => rows.of_totals(policies, statement.totals)
   }
 }
 

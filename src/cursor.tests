@@ -1,5 +1,6 @@
 import ./changes { find_changes }
-import ./examples { added, grouped, kept, policies, revised }
+import ./examples { added, grouped, kept, loss, payment, policies, revised }
+import ./replay { replay }
 
 test "pages of any size give each row once, and the last says that it's the last" {
   claims = [grouped("a", 5, "storm"), revised("b", 30, 60), kept("c", 60), added("d", 0)]
@@ -20,5 +21,22 @@ test "pages of any size give each row once, and the last says that it's the last
     "SHARE c alpha 50.00 30.00 year-limit alpha",
     "SHARE c beta 0.00 20.00 year-limit alpha",
     "LOSS d 2026-01-01 - 0.00 - -",
+  ]
+}
+
+test "pages of any size give the dues that aren't 0, and then every insurer's total" {
+  year = replay(policies, [loss("a", 70), loss("b", 5), loss("c", 0)])
+  statement = Statement.of(policies.size, year, [payment("p", "a", 20), payment("q", "c", 0.01)])
+  var cursor = Cursor(policies, :dues(Frozen.of(statement))), all = List<Text>()
+  page_size = each(1..=6)
+  while cursor.has_more() { all.append(cursor.fetch(page_size)) }
+
+  expect statement.due_count() == 3
+  expect all == [
+    "DUE a alpha 50.00 20.00 30.00",
+    "DUE a beta 10.00 0.00 10.00",
+    "DUE c alpha 0.00 0.01 -0.01",
+    "TOTAL alpha 50.00 20.01 30.00 0.01",
+    "TOTAL beta 10.00 0.00 10.00 0.00",
   ]
 }

@@ -452,3 +452,15 @@ test "when three people pay at once, only as many succeed as the year's limit ha
     expect send("bob", "CLAIMS acme") == "OK 3"
   })
 }
+
+test "a tower with no claims has no dues, and a total for each insurer" {
+  with_server(() => {
+    expect send("ann", "DUES acme").starts_with("ERR no-tower ")
+    send_all("ann", [load_acme])
+    expect listing("ann", "DUES acme") == """
+      OK 0
+      TOTAL alpha 0.00 0.00 0.00 0.00
+      TOTAL beta 0.00 0.00 0.00 0.00
+      """
+  })
+}

@@ -15,6 +15,7 @@ pub type Request =
   | policies(tower: Name)
   | claims(tower: Name)
   | payments(tower: Name, claim_id: Name?)
+  | dues(tower: Name)
   | begin(tower: Name)
   | draft(Edit)
   | preview
@@ -35,6 +36,7 @@ const forms: List<Text> = [
   "POLICIES tower",
   "CLAIMS tower",
   "PAYMENTS tower [claim]",
+  "DUES tower",
   "BEGIN tower",
   "ADD claim date amount [incident]",
   "REVISE claim amount",
@@ -59,6 +61,7 @@ pub fn parse(line: [u8]) -> Request {
     ["CLAIMS", name] => :claims(parse_name(name))
     ["PAYMENTS", name] => :payments(parse_name(name), none)
     ["PAYMENTS", name, id] => :payments(parse_name(name), parse_name(id))
+    ["DUES", name] => :dues(parse_name(name))
     ["BEGIN", name] => :begin(parse_name(name))
     ["ADD", id, date, amount] => :draft(:add(parse_loss(id, date, amount, :alone)))
     ["ADD", id, date, amount, incident] =>

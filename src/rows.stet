@@ -1,6 +1,7 @@
 // The lines of a listing. Each begins with a word that says what it is, and "-" stands for nothing.
 import ./causes { Cause, cause_of }
 import ./changes { Balance, Change }
+import ./dues { Due, OpenClaim, Total }
 import ./payment { Payment }
 import ./settlement { Incident, Party, Settlement }
 import ./tower { customer_name, Policy }
@@ -53,6 +54,19 @@ pub fn of_change(policies: [Policy], change: Change) -> List<Text> {
 pub fn of_payment(policies: [Policy], payment: Payment) -> Text {
   Payment { reference, claim_id, layer, date, amount, entered_by } = payment
   "PAYMENT {reference} {claim_id} {policies[layer].insurer} {date} {amount} {entered_by}"
+}
+
+pub fn of_dues(policies: [Policy], open: OpenClaim) -> List<Text> {
+  open.dues.map((Due { layer, share, paid, due }) => {
+    "DUE {open.id} {policies[layer].insurer} {share} {paid} {due}"
+  })
+}
+
+pub fn of_totals(policies: [Policy], totals: [Total]) -> List<Text> {
+  List.filled_by(totals.size, layer => {
+    Total { share, paid, owed, overpaid } = totals[layer]
+    "TOTAL {policies[layer].insurer} {share} {paid} {owed} {overpaid}"
+  })
 }
 
 fn describe(policies: [Policy], cause: Cause) -> Text {

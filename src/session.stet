@@ -68,6 +68,11 @@ pub fn Session.run(edit self, request: Request) -> Text {
       @cursor = Cursor(tower.policies, :payments(payments))
       "OK {payments.size}"
     }
+    :dues(name) => {
+      (tower, statement) = read_tower(name, state => state.dues(name))
+      @cursor = Cursor(tower.policies, :dues(statement))
+      "OK {statement.due_count()}"
+    }
     :begin(tower) => {
       if @draft is some(open) { fail Rejection.in_session(open.tower) }
       @draft = Draft.begin(database.state(), tower)

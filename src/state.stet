@@ -3,6 +3,7 @@
 import time
 import server/saved_state
 import server/store
+import ./dues { Statement }
 import ./payment { Payment }
 import ./rejection { Rejection }
 import ./replay { is_replay, replay }
@@ -274,6 +275,10 @@ pub fn State.payments_on(self, tower: Name, claim_id: Name?) -> List<Payment> {
   id = claim_id else return @payments_of(tower)
   if not @has_claim(tower, id) { fail Rejection.no_claim(id) }
   @payments_of(tower).filter(payment => payment.claim_id == id)
+}
+
+pub fn State.dues(self, tower: Name) -> Statement {
+  Statement.of(@tower(tower).policies.size, @year(tower), @payments_of(tower))
 }
 
 pub fn State.save_payment(edit self, tower: Name, payment: Payment) {
