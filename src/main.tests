@@ -464,3 +464,159 @@ test "a tower with no claims has no dues, and a total for each insurer" {
       """
   })
 }
+
+// ## A year at the shop
+// Each step starts from where the one before it ended.
+
+test "a shop's claims are paid, revised, refunded and raced for" {
+  with_server(() => {
+    open_shop()
+    pay_both_claims()
+    revise_a_paid_claim()
+    refund_to_make_room()
+
+    power_loss()
+    start([])
+    sign_in("ann again", "ann")
+    sign_in("bob again", "bob")
+    find_the_refund_kept("ann again")
+    enter_bad_payments("ann again")
+    pay_the_same_due("ann again", "bob again")
+    pay_under_a_revision("ann again", "bob again")
+    pay_different_dues("ann again", "bob again")
+  })
+}
+
+fn pay_both_claims() {
+  send_all("ann", ["BEGIN shop", "PAY p2 flood alpha 2026-06-01 50"])
+  send_all("ann", ["PAY p1 fire alpha 2026-03-01 20"])
+  expect listing("ann", "PREVIEW") == """
+    OK 2
+    PAYMENT p1 fire alpha 2026-03-01 20.00 ann
+    BALANCE fire alpha 0.00 20.00 20.00 0.00
+    PAYMENT p2 flood alpha 2026-06-01 50.00 ann
+    BALANCE flood alpha 0.00 50.00 50.00 0.00
+    """
+  expect send("bob", "PAYMENTS shop") == "OK 0"
+  expect send("ann", "COMMIT") == "OK"
+  expect listing("bob", "PAYMENTS shop") == """
+    OK 2
+    PAYMENT p2 flood alpha 2026-06-01 50.00 ann
+    PAYMENT p1 fire alpha 2026-03-01 20.00 ann
+    """
+  expect listing("ann", "DUES shop") == """
+    OK 0
+    TOTAL alpha 70.00 70.00 0.00 0.00
+    TOTAL beta 0.00 0.00 0.00 0.00
+    """
+}
+
+fn revise_a_paid_claim() {
+  send_all("ann", ["BEGIN shop", "REVISE fire 70"])
+  expect listing("ann", "PREVIEW") == """
+    OK 2
+    LOSS fire 2026-02-01 30.00 70.00 - -
+    SHARE fire alpha 20.00 50.00 incident-limit alpha
+    SHARE fire beta 0.00 10.00 incident-limit alpha
+    BALANCE fire alpha 20.00 20.00 0.00 30.00
+    SHARE flood alpha 50.00 30.00 year-limit alpha
+    SHARE flood beta 0.00 20.00 year-limit alpha
+    BALANCE flood alpha 50.00 50.00 0.00 -20.00
+    """
+  expect send("ann", "COMMIT") == "OK"
+  expect listing("ann", "DUES shop") == """
+    OK 4
+    DUE fire alpha 50.00 20.00 30.00
+    DUE fire beta 10.00 0.00 10.00
+    DUE flood alpha 30.00 50.00 -20.00
+    DUE flood beta 20.00 0.00 20.00
+    TOTAL alpha 80.00 70.00 30.00 20.00
+    TOTAL beta 30.00 0.00 30.00 0.00
+    """
+}
+
+fn refund_to_make_room() {
+  send_all("ann", ["BEGIN shop", "PAY p3 fire alpha 2027-01-05 30"])
+  expect send("ann", "PREVIEW").starts_with("ERR over-limit fire alpha ")
+  send_all("ann", ["REFUND r1 flood alpha 2027-01-05 20"])
+  expect listing("ann", "PREVIEW") == """
+    OK 2
+    PAYMENT p3 fire alpha 2027-01-05 30.00 ann
+    BALANCE fire alpha 20.00 50.00 30.00 0.00
+    PAYMENT r1 flood alpha 2027-01-05 -20.00 ann
+    BALANCE flood alpha 50.00 30.00 -20.00 0.00
+    """
+  expect send("ann", "COMMIT") == "OK"
+}
+
+fn find_the_refund_kept(ann: Str) {
+  expect listing(ann, "PAYMENTS shop flood") == """
+    OK 2
+    PAYMENT p2 flood alpha 2026-06-01 50.00 ann
+    PAYMENT r1 flood alpha 2027-01-05 -20.00 ann
+    """
+  expect listing(ann, "DUES shop").lines().has("TOTAL alpha 80.00 80.00 0.00 0.00")
+}
+
+fn enter_bad_payments(ann: Str) {
+  send_all(ann, ["BEGIN shop"])
+  expect send(ann, "PAY p1 fire beta 2026-03-01 1").starts_with("ERR payment-exists ")
+  expect send(ann, "PAY p4 fire gamma 2026-03-01 1").starts_with("ERR bad-payment ")
+  expect send(ann, "PAY p4 fire beta 2026-03-01 0").starts_with("ERR bad-payment ")
+  expect send(ann, "PAY p4 fire beta 2026-01-31 1").starts_with("ERR bad-payment ")
+  expect send(ann, "PAY p4 hail beta 2026-03-01 1").starts_with("ERR no-claim ")
+  expect send(ann, "PAYMENTS shop hail").starts_with("ERR no-claim ")
+
+  send_all(ann, ["PAY p4 fire beta 2026-02-01 10.01"])
+  expect send(ann, "PREVIEW").starts_with("ERR over-share fire beta ")
+  send_all(ann, ["REFUND r2 flood beta 2026-06-01 0.01"])
+  expect send(ann, "PREVIEW").starts_with("ERR over-refunded flood beta ")
+  send_all(ann, ["UNDO fire", "UNDO flood"])
+  expect send(ann, "PREVIEW") == "OK 0"
+  send_all(ann, ["ROLLBACK"])
+}
+
+fn pay_the_same_due(ann: Str, bob: Str) {
+  send_all(ann, ["BEGIN shop", "PAY p4 flood beta 2026-07-01 15"])
+  send_all(bob, ["BEGIN shop", "PAY p5 flood beta 2026-07-01 15"])
+  expect send(ann, "PREVIEW") == "OK 1" and send(bob, "PREVIEW") == "OK 1"
+  expect send(bob, "COMMIT") == "OK"
+  expect send(ann, "COMMIT").starts_with("ERR stale ")
+  expect send(ann, "PREVIEW").starts_with("ERR over-share flood beta ")
+  send_all(ann, ["ROLLBACK"])
+}
+
+fn pay_under_a_revision(ann: Str, bob: Str) {
+  send_all(ann, ["BEGIN shop", "REVISE fire 65"])
+  shown = listing(ann, "PREVIEW")
+  expect shown.starts_with("OK 1\n") and not shown.contains("BALANCE")
+  commit(bob, "shop", ["PAY p6 fire beta 2026-07-01 10"])
+  expect send(ann, "COMMIT").starts_with("ERR stale ")
+  expect listing(ann, "PREVIEW") == "{shown}\nBALANCE fire beta 10.00 10.00 0.00 -5.00"
+  send_all(ann, ["ROLLBACK"])
+}
+
+fn pay_different_dues(ann: Str, bob: Str) {
+  send_all(ann, ["BEGIN shop", "PAY p7 flood beta 2026-08-01 5", "PREVIEW"])
+  send_all(bob, ["BEGIN shop", "REFUND r3 fire beta 2026-08-01 1", "PREVIEW"])
+  expect send(bob, "COMMIT") == "OK" and send(ann, "COMMIT") == "OK"
+  expect listing(ann, "DUES shop") == """
+    OK 1
+    DUE fire beta 10.00 9.00 1.00
+    TOTAL alpha 80.00 80.00 0.00 0.00
+    TOTAL beta 30.00 29.00 1.00 0.00
+    """
+}
+
+test "a new claim can be paid at once, and a grouping can use up an incident's limit" {
+  with_server(() => {
+    send_all("ann", ["LOAD yard 2026-01-01 alpha 0 50 500", "BEGIN yard"])
+    send_all("ann", ["ADD roof 2026-03-01 20", "ADD wall 2026-03-02 50"])
+    send_all("ann", ["PAY p1 wall alpha 2026-04-01 50"])
+    expect listing("ann", "PREVIEW").ends_with("\nBALANCE wall alpha 0.00 50.00 0.00 0.00")
+    send_all("ann", ["COMMIT", "BEGIN yard", "GROUP storm roof wall"])
+    expect listing("ann", "PREVIEW").ends_with("\nBALANCE wall alpha 50.00 50.00 0.00 -20.00")
+    send_all("ann", ["COMMIT", "BEGIN yard", "PAY p2 roof alpha 2026-04-02 20"])
+    expect send("ann", "PREVIEW").starts_with("ERR over-limit roof alpha ")
+  })
+}
