@@ -1,9 +1,11 @@
-// Two people edit, undo, preview and commit at random, and each row is compared with a slow model
-// that hands out a loss one cent at a time. The model calls none of the code that it checks.
+// Two people edit, pay, undo, preview and commit at random, and each row is compared with a slow
+// model that hands out a loss one cent at a time. The model calls none of the code that it checks.
 import random
 import time
 import ./changes { Change }
 import ./draft { Draft }
+import ./payment
+import ./rejection { Rejection }
 import ./rows
 import ./settlement { Incident, Loss }
 import ./state { State }
@@ -15,7 +17,13 @@ import ./values { Money }
 // Amounts are in cents, and an incident of "-" means none.
 data Layer { deductible: Int, incident_limit: Int, year_limit: Int }
 data Entry { id: Text, day: Int, cents: Int, incident: Text }
-type Step = add(Entry) | revise(id: Text, cents: Int) | group(id: Text, incident: Text)
+data Transfer { reference: Text, id: Text, layer: Int, cents: Int }  // below 0 for a refund
+
+type Step =
+  | add(Entry)
+  | revise(id: Text, cents: Int)
+  | group(id: Text, incident: Text)
+  | pay(Transfer)
 
 // A place in the tower is a number. From 0, each layer has one for its deductible and one for its
 // limits, and what's uncovered comes last. So the customer pays at the even ones.
@@ -31,6 +39,7 @@ fn Step.id(self) -> Text {
   match self {
     :add(entry) => entry.id
     :revise(id, _) | :group(id, _) => id
+    :pay(transfer) => transfer.id
   }
 }
 
@@ -141,7 +150,9 @@ fn cause(was: Outcome, now: Outcome, payer: Int) -> Text {
   if now.end() > own { now.terms[own] } else if payer > 0 { now.terms[own - 2] } else { "loss -" }
 }
 
-fn dollars(cents: Int) -> Text { "{cents / 100}.{(cents % 100).zero_pad(2)}" }
+fn dollars(cents: Int) -> Text {
+  if cents < 0 { "-{dollars(-cents)}" } else { "{cents / 100}.{(cents % 100).zero_pad(2)}" }
+}
 
 fn party(shares: [Int], at: Int) -> Text {
   if at == shares.size - 1 { "customer" } else { "i{at}" }
@@ -154,7 +165,12 @@ fn claim_row(outcome: Outcome) -> Text {
   row
 }
 
-fn expected_rows(before: [Outcome], after: [Outcome]) -> List<Text> {
+fn expected_rows(
+  before: [Outcome],
+  after: [Outcome],
+  saved: [Transfer],
+  new: [Transfer],
+) -> List<Text> {
   var expected = List<Text>()
   for now in after {
     Entry { id, day, cents, incident } = now.entry
@@ -175,17 +191,100 @@ fn expected_rows(before: [Outcome], after: [Outcome]) -> List<Text> {
       amounts = "{dollars(was.shares[at])} {dollars(share)}"
       expected.push("SHARE {id} {party(now.shares, at)} {amounts} {term}")
     }
+
+    expected.append(
+      new.filter(transfer => transfer.id == id).map(transfer => payment_row(transfer))
+    )
+    for at in 0..now.shares.size - 1 {
+      (old_paid, new_paid) = (paid(saved, id, at), paid(saved + new, id, at))
+      if old_paid == new_paid and (new_paid == 0 or was.shares[at] == now.shares[at]) { continue }
+      amounts = [old_paid, new_paid, was.shares[at] - old_paid, now.shares[at] - new_paid]
+      expected.push("BALANCE {id} i{at} {all_dollars(amounts)}")
+    }
   }
 
   expected
 }
 
 // What a preview relies on: its rows, and every share of each claim in them, before and after.
-fn relied_on(before: [Outcome], after: [Outcome]) -> List<Text> {
-  shown = expected_rows(before, after)
-  listed =
-    (before + after).filter(outcome => shown.any(row => row.words().get(1) == outcome.entry.id))
+fn relied_on(
+  before: [Outcome],
+  after: [Outcome],
+  saved: [Transfer],
+  new: [Transfer],
+) -> List<Text> {
+  shown = expected_rows(before, after, saved, new)
+  listed = (before + after).filter(outcome => shown.any(row => row.words().has(outcome.entry.id)))
   shown + listed.map(outcome => claim_row(outcome))
+}
+
+// ## The model's payments
+
+fn transfers(steps: [Step]) -> List<Transfer> {
+  steps.filter_map(step => if step is :pay(transfer) { transfer } else { none })
+}
+
+fn uses(made: [Transfer], reference: Str) -> Bool {
+  made.any(transfer => transfer.reference == reference)
+}
+
+fn paid(made: [Transfer], id: Str, layer: Int) -> Int {
+  made
+    .filter(transfer => transfer.id == id and transfer.layer == layer)
+    .sum(transfer => transfer.cents)
+}
+
+fn all_dollars(amounts: [Int]) -> Text { amounts.map(cents => dollars(cents)).join(" ") }
+
+fn payment_row(transfer: Transfer) -> Text {
+  Transfer { reference, id, layer, cents } = transfer
+  "PAYMENT {reference} {id} i{layer} 2026-01-03 {dollars(cents)} ann"
+}
+
+// The first words of the rejection, if these payments break a rule in this year.
+fn fault(layers: [Layer], year: [Outcome], saved: [Transfer], new: [Transfer]) -> Text? {
+  made = saved + new
+  for rule in ["over-refunded", "over-share", "over-limit"] {
+    for outcome in year {
+      Entry { id, incident, .. } = outcome.entry
+      together = year
+        .map(other => other.entry)
+        .filter(other => other.id == id or (incident != "-" and other.incident == incident))
+      for at, layer in layers {
+        is_raised = paid(new, id, at) > 0
+        is_broken = match rule {
+          "over-refunded" => paid(made, id, at) < 0
+          "over-share" => is_raised and paid(made, id, at) > outcome.shares[at]
+          else => is_raised
+            and (together.sum(other => paid(made, other.id, at)) > layer.incident_limit
+              or year.sum(other => paid(made, other.entry.id, at)) > layer.year_limit)
+        }
+
+        if is_broken { return "{rule} {id} i{at} " }
+      }
+    }
+  }
+
+  none
+}
+
+fn dues_rows(layers: Int, year: [Outcome], saved: [Transfer]) -> List<Text> {
+  var expected = List<Text>(), totals = List.filled(layers, [0, 0, 0, 0])
+  for outcome in year {
+    for at in 0..layers {
+      (share, cents) = (outcome.shares[at], paid(saved, outcome.entry.id, at))
+      if share != cents {
+        expected.push("DUE {outcome.entry.id} i{at} {all_dollars([share, cents, share - cents])}")
+      }
+
+      for column, amount in [share, cents, max(share - cents, 0), max(cents - share, 0)] {
+        totals[at][column] += amount
+      }
+    }
+  }
+
+  for at, total in totals { expected.push("TOTAL i{at} {all_dollars(total)}") }
+  expected
 }
 
 // ## The comparison
@@ -202,6 +301,7 @@ type Office {
   policies: List<Policy>,
   state: State,
   committed: List<Entry> = [],
+  saved: List<Transfer> = [],
 }
 
 fn Office.new(layers: [Layer]) -> Office {
@@ -233,6 +333,17 @@ fn Office.take_step(self, edit desk: Desk, step: Step) {
     }
     :revise(id, cents) => desk.draft.revise(@state, id, Money.units(cents))
     :group(id, incident) => desk.draft.group(@state, [id], incident_of(incident))
+    :pay(Transfer { reference, id, layer, cents }) => {
+      entry = payment.Entry {
+        reference,
+        claim_id: id,
+        insurer: "i{layer}",
+        date: date(3),
+        amount: Money.units(cents),
+      }
+
+      desk.draft.pay(@state, entry, "ann")
+    }
   }
 
   desk.steps.push(step)
@@ -249,21 +360,38 @@ fn Desk.undo(edit self, id: Str) {
 fn Office.check_preview(self, steps: [Step], changes: [Change]) {
   shown = changes.flat_map(change => rows.of_change(@policies, change))
   after = outcomes(@layers, after_steps(@committed, steps))
-  expect shown == expected_rows(outcomes(@layers, @committed), after)
+  expect shown == expected_rows(outcomes(@layers, @committed), after, @saved, transfers(steps))
 }
 
 fn Office.relied_on(self, steps: [Step]) -> List<Text> {
-  relied_on(outcomes(@layers, @committed), outcomes(@layers, after_steps(@committed, steps)))
+  after = outcomes(@layers, after_steps(@committed, steps))
+  relied_on(outcomes(@layers, @committed), after, @saved, transfers(steps))
+}
+
+// The first words of the rejection that a preview of these steps has to get, and the claim to undo.
+fn Office.rejection(self, steps: [Step]) -> (Text, Text)? {
+  if steps.first_where(step => clashes(@committed, [step])) is some(step) {
+    return ("claim-exists {step.id()} ", step.id())
+  }
+
+  new = transfers(steps)
+  if new.first_where(transfer => uses(@saved, transfer.reference)) is some(transfer) {
+    return ("payment-exists {transfer.reference} ", transfer.id)
+  }
+
+  words = try fault(@layers, outcomes(@layers, after_steps(@committed, steps)), @saved, new)
+  (words, words.words().list()[1])
 }
 
 fn Office.preview(self, edit desk: Desk) {
-  changes = desk.draft.preview(@state) catch :claim_exists(id) {
-    expect clashes(@committed, desk.steps.filter(step => step.id() == id))
+  changes = desk.draft.preview(@state) catch Rejection(reason) {
+    (words, id) = @rejection(desk.steps) else panic("rejected with {reason.explain()}")
+    expect reason.explain().starts_with(words)
     desk.undo(id)
     return
   }
 
-  expect not clashes(@committed, desk.steps)
+  expect @rejection(desk.steps) is none
   @check_preview(desk.steps, changes)
   desk.preview = changes
   desk.relied_on = @relied_on(desk.steps)
@@ -271,7 +399,7 @@ fn Office.preview(self, edit desk: Desk) {
 
 fn Office.commit(edit self, edit desk: Desk) {
   previewed = desk.preview else return
-  is_stale = clashes(@committed, desk.steps) or @relied_on(desk.steps) != desk.relied_on
+  is_stale = @rejection(desk.steps) is not none or @relied_on(desk.steps) != desk.relied_on
   desk.draft.commit(edit @state, previewed) catch :stale {
     expect is_stale
     return
@@ -282,15 +410,54 @@ fn Office.commit(edit self, edit desk: Desk) {
   // Whatever was committed in between, the preview still has to be true.
   @check_preview(desk.steps, previewed)
   @committed = after_steps(@committed, desk.steps)
+  @saved.append(transfers(desk.steps))
   desk = @new_desk()
 
   year = @state.year("acme")
   expect year.map(settled => rows.of_claim(@policies, settled))
     == outcomes(@layers, @committed).map(outcome => claim_row(outcome))
+  expect @state.payments_of("acme").map(saved => rows.of_payment(@policies, saved))
+    == @saved.map(transfer => payment_row(transfer))
+
+  statement = @state.dues("acme")
+  expect statement.claims.flat_map(open => rows.of_dues(@policies, open))
+      + rows.of_totals(@policies, statement.totals)
+    == dues_rows(@layers.size, outcomes(@layers, @committed), @saved)
+}
+
+// Most payments settle a due, since those are the ones that revisions can take past a limit.
+fn Office.pay(self, edit desk: Desk, edit rng: random.Rng) {
+  year = outcomes(@layers, after_steps(@committed, desk.steps))
+  outcome = rng.choice(year) else return
+  (id, layer, made) = (outcome.entry.id, rng.below(@layers.size), @saved + transfers(desk.steps))
+  cents = if rng.below(4) == 0 {
+    rng.below(7) - 3
+  } else {
+    outcome.shares[layer] - paid(made, id, layer)
+  }
+
+  transfer = Transfer { reference: "p{rng.below(60)}", id, layer, cents }
+  if uses(made, transfer.reference) {
+    expect @take_step(edit desk, :pay(transfer)) fails :payment_exists(_)
+  } else if cents == 0 {
+    expect @take_step(edit desk, :pay(transfer)) fails :bad_payment(_)
+  } else {
+    @take_step(edit desk, :pay(transfer))
+  }
 }
 
 test "previews and commits agree with a model that counts each cent" (seed: u32) {
   set_time_limit(120s)
+  work_at_random(seed, turns: 50, ids: 20, has_payments: false)
+}
+
+// With few claims, the two people often pay and revise the same ones.
+test "payments, balances and dues agree with the model too" (seed: u32) {
+  set_time_limit(120s)
+  work_at_random(seed, turns: 150, ids: 5, has_payments: true)
+}
+
+fn work_at_random(seed: u32, turns: Int, ids: Int, has_payments: Bool) {
   var rng = random.new(seed)
   var office = Office(List.filled_by(1 + rng.below(3), _ => Layer {
     deductible: rng.below(3),
@@ -299,19 +466,20 @@ test "previews and commits agree with a model that counts each cent" (seed: u32)
   }))
 
   var desks = [office.new_desk(), office.new_desk()]
-  for _ in 0..50 {
+  for _ in 0..turns {
     edit desk = desks[rng.below(2)]
     (cents, incident) = (rng.below(14), ["-", "storm", "fire"][rng.below(3)])
     known = after_steps(office.committed, desk.steps)
-    match (rng.below(10), rng.choice(known)) {
+    match (rng.below(if has_payments { 14 } else { 10 }), rng.choice(known)) {
       (0 | 1, _) => office.commit(edit desk)
       (2 | 3 | 4, _) => office.preview(edit desk)
       (5, some(entry)) => office.take_step(edit desk, :revise(entry.id, cents))
       (6, some(entry)) => office.take_step(edit desk, :group(entry.id, incident))
       (7, some(entry)) if desk.steps.any(step => step.id() == entry.id) => desk.undo(entry.id)
+      (10..=13, _) => office.pay(edit desk, edit rng)
       else => {
         // The ids are in no order, and both people sometimes add the same one.
-        entry = Entry { id: "c{rng.below(20)}", day: 1 + rng.below(3), cents, incident }
+        entry = Entry { id: "c{rng.below(ids)}", day: 1 + rng.below(3), cents, incident }
         if known.any(other => other.id == entry.id) {
           expect office.take_step(edit desk, :add(entry)) fails :claim_exists(_)
         } else {
