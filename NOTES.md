@@ -65,7 +65,8 @@
   session, and 65,536 bytes in a line. Payments have their own, of 10,000 in a session and 200,000
   in a tower, and don't count as claims edited. A tower's quotas are checked at PREVIEW.
 - Replays of over 1,000 claims run one at a time, and smaller reads take turns beside them. A
-  request gets `busy` if it waits 30 seconds for its turn.
+  request gets `busy` if it waits 30 seconds for its turn. For turns and for memory, four of a
+  tower's payments count as one claim, and so does each of a session's. PAYMENTS counts as a replay.
 - A replay or an edit also gets `busy` if it could take the server past 60% of its memory, counting
   everyone's edits and cursors. UNDO and ROLLBACK still work, and FETCH gives 10 rows at a time.
   A cursor opens only if it leaves room for a commit that replays as many claims. Nobody has a

@@ -153,8 +153,10 @@ fn Draft.check_room(self, ids: [Name]) {
 
 // ## Previews and commits
 
-// The most claims that a preview or a commit would replay.
-pub fn Draft.replay_size(self, state: State) -> Size { state.claim_count(@tower) + @edits.size }
+// The most claims that a preview or a commit would replay. Saving a payment costs as much.
+pub fn Draft.replay_size(self, state: State) -> Size {
+  state.replay_size(@tower) + @edits.size + @payments.size
+}
 
 // Returns what a commit would change, if it were made on this state.
 pub fn Draft.preview(self, state: State) -> List<Change> {

@@ -106,7 +106,7 @@ fn read_tower<T: Copy + Owned>(
   work: pure fn(State) -> T fails Rejection,
 ) -> (Tower, Frozen<T>) {
   tower = database.state().tower(name)
-  found = read_in_turn(state => state.claim_count(name), state => Frozen.of(work(state)))
+  found = read_in_turn(state => state.replay_size(name), state => Frozen.of(work(state)))
 
   (tower, found)
 }

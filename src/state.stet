@@ -15,6 +15,9 @@ const max_towers = 100_000
 pub const max_claims = 100_000    // in each tower
 pub const max_payments = 200_000  // in each tower
 
+// Reading this many saved payments takes no more time or memory than replaying one claim.
+const payments_per_claim = 4
+
 data Claim {
   date: time.Date,
   number: Int,  // how many claims its tower had before it, which orders the claims of one day
@@ -115,6 +118,11 @@ pub fn State.claim_date(self, tower: Name, id: Name) -> time.Date? {
 }
 
 pub fn State.claim_count(self, tower: Name) -> Size { @claims.count_under(tower) }
+
+// The time and memory that it takes to read a whole tower, counted in claims.
+pub fn State.replay_size(self, tower: Name) -> Size {
+  @claim_count(tower) + @payment_count(tower) / payments_per_claim
+}
 
 // Returns a tower's losses in the order of the replay.
 pub fn State.losses(self, tower: Name) -> List<Loss> {

@@ -1,12 +1,14 @@
 #!/usr/bin/env python3
 """Runs the largest tower through the built server: 16 layers and 100,000 claims, with the longest
-names, and a session of 10,000 edits that takes all the coverage from 10,000 other claims."""
+names, and a session of 10,000 edits that takes all the coverage from 10,000 other claims. Then
+it gets 200,000 payments, and a revision leaves some of them overpaid."""
 import signal
 from concurrent.futures import ThreadPoolExecutor
 
 from client import Client, name, start_server
 
 LAYERS, CLAIMS, EDITS = 16, 100_000, 10_000
+PAYMENTS = 200_000
 
 
 def fill(client):
@@ -46,6 +48,45 @@ def crowd():
         assert client.ask("ROLLBACK")[1].startswith("ERR no-session ")
 
 
+def pay(ann):
+    """The two lowest insurers pay their shares of the 90,000 claims that have any, and the third
+    pays the first 20,000."""
+    covered = CLAIMS - EDITS
+    for first in range(0, PAYMENTS, EDITS):
+        pays = [
+            f"PAY {name('payment', n)} {name('claim', n % covered)} {name('insurer', n // covered)}"
+            " 2027-01-01 1"
+            for n in range(first, first + EDITS)
+        ]
+        ann.ok("BEGIN acme", *pays)
+        ask = ann.timed if first + EDITS == PAYMENTS else ann.ask
+        assert ask("PREVIEW")[1] == f"OK {EDITS}"
+        assert ask("COMMIT")[1] == "OK"
+
+    ann.ok("BEGIN acme", f"REFUND more {name('claim', 0)} {name('insurer', 0)} 2027-01-01 1")
+    assert ann.ask("PREVIEW")[1].startswith("ERR too-many ")
+
+    # This gives the last 10,000 claims their coverage back, at the cost of ones that are paid.
+    ann.ok("UNDO " + name("claim", 0), *[f"REVISE {name('claim', n)} 0" for n in range(EDITS)])
+    assert ann.timed("PREVIEW")[1] == f"OK {2 * EDITS}"
+    assert sum(row[0] == "BALANCE" for row in ann.fetch_all()) == 3 * EDITS
+    assert ann.timed("COMMIT")[1] == "OK"
+
+
+def check_payments(ann):
+    assert ann.timed("PAYMENTS acme")[1] == f"OK {PAYMENTS}"
+    assert [row[1] for row in ann.fetch_all()] == [name("payment", n) for n in range(PAYMENTS)]
+    assert ann.timed(f"PAYMENTS acme {name('claim', 0)}")[1] == "OK 3"
+
+    dues = 2 * 20_000 + 90_000 + (LAYERS - 3) * 90_000
+    assert ann.timed("DUES acme")[1] == f"OK {dues}"
+    assert [row[2:] for row in ann.fetch_all() if row[0] == "TOTAL"] == [
+        *[["90000.00", "90000.00", "10000.00", "10000.00"]] * 2,
+        ["90000.00", "20000.00", "80000.00", "10000.00"],
+        *[["90000.00", "0.00", "90000.00", "0.00"]] * (LAYERS - 3),
+    ]
+
+
 server = start_server("1G")
 try:
     ann = Client()
@@ -65,5 +106,14 @@ try:
 
     server.send_signal(signal.SIGTERM)
     assert server.wait(30) == 0
+
+    server = start_server("1500M")
+    pay(Client())
+    server.kill()
+    server.wait()
+
+    server = start_server("1500M")
+    check_payments(Client())
+    crowd()
 finally:
     server.kill()

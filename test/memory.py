@@ -94,6 +94,26 @@ def commit_beside_any_cursors():
             client.leave()
 
 
+def commit_beside_payments():
+    """Payments take memory too, even in a tower with one claim."""
+
+    def pay(number):
+        return f"PAY {name('payment', number)} {name('claim', 0)} alpha 2026-06-01 1"
+
+    ann, readers = Client(), []
+    ann.ok("LOAD paid 2026-01-01 alpha 0 50000 50000", "BEGIN paid", add(0, 50_000))
+    for first in range(0, 20_000, 2_000):
+        ann.ok(*map(pay, range(first, first + 2_000)), "PREVIEW", "COMMIT", "BEGIN paid")
+    ann.ok(pay(20_000), "PREVIEW")
+    for _ in range(40):
+        readers.append(Client())
+        accepted(readers[-1], "PAYMENTS paid", "DUES paid", f"PAYMENTS paid {name('claim', 0)}")
+    ann.ok("COMMIT")
+    for client in readers:
+        client.leave()
+    assert ann.ask("PAYMENTS paid")[1] == "OK 20001"
+
+
 def any_requests():
     """A crowd edits, previews and reads at random. Whatever is refused, nobody is cut off, and
     once the others have left, the last one can commit just the edits that were accepted."""
@@ -140,6 +160,7 @@ for check in [
     preview_beside_sessions,
     commit_beside_cursors,
     commit_beside_any_cursors,
+    commit_beside_payments,
     any_requests,
 ]:
     print(check.__name__, flush=True)
