@@ -3,7 +3,8 @@
 // A settlement also records which limit capped each layer, and how the customer's share is made up.
 // Another commit can change those without moving a cent, so they count only if a row showed them.
 import ./causes { cause_of }
-import ./changes { Change }
+import ./changes { Change, has_payments }
+import ./payment { Payment }
 import ./settlement { Settlement }
 import ./values { Name }
 
@@ -46,6 +47,12 @@ pub spec fn shows_difference(changes: [Change], was: [Settlement], now: [Settlem
     and every settled in was { has_claim(now, settled.loss.id) }
 }
 
+// Each of a session's payments is listed under its claim, and each balance is true.
+pub spec fn shows_payments(changes: [Change], saved: [Payment], entered: [Payment]) -> Bool {
+  every change in changes { has_payments(change, saved, entered) }
+    and every payment in entered { is_listed(changes, payment.claim_id) }
+}
+
 pub spec fn is_true(change: Change, was: [Settlement], now: [Settlement]) -> Bool {
   Change { is_new, before, after, .. } = change
   before.loss.id == after.loss.id
@@ -53,7 +60,7 @@ pub spec fn is_true(change: Change, was: [Settlement], now: [Settlement]) -> Boo
     and if is_new {
       before.loss.amount == 0 and not has_claim(was, after.loss.id)
     } else {
-      has_shares(was, before) and not same_shares(before, after)
+      has_shares(was, before) and (not same_shares(before, after) or not change.payments.is_empty())
     }
 }
 

@@ -1,10 +1,10 @@
 // Compares a year before and after a revision, to find every share that it changes.
-import ./ledger { ByLayer, Ledger }
-import ./payment { Layer, Payment }
+import ./ledger { are_allowed, ByLayer, Ledger }
+import ./payment { Layer, paid_on, Payment }
 import ./replay { replay }
 import ./settlement { Loss, Party, Settlement }
-import ./tower { Policy }
-import ./values { Money }
+import ./tower { max_layers, Policy }
+import ./values { Money, Name }
 
 // A claim as it's committed, and as a revision would leave it. Before a new claim is added, it
 // counts as a loss of nothing, so the two years line up claim by claim.
@@ -34,9 +34,17 @@ pub fn find_changes(
   spec old_year = replay(policies, claims.map(versions => versions.before))
   spec new_year = replay(policies, claims.map(versions => versions.after))
 
-  // **Every change, and no other.** A claim is listed if it's new, is edited or has a share that
-  // moves, with what the two replays give it.
-  claim if succeeds { lists_affected(result, claims, old_year, new_year) }
+  claim succeeds == are_allowed(ledger.entered, ledger.saved, policies, new_year)
+
+  // **Every change, and no other.** A claim is listed if it's new, is edited, has a new payment or
+  // has a share that moves, with what the two replays give it.
+  claim if succeeds {
+    lists_affected(result, claims, old_year, new_year, ledger.entered)
+  }
+
+  claim if succeeds {
+    every change in result { has_payments(change, ledger.saved, ledger.entered) }
+  }
 
   before = replay(policies, claims.map(versions => versions.before))
   after = replay(policies, claims.map(versions => versions.after))
@@ -44,7 +52,8 @@ pub fn find_changes(
 
   var changes = List<Change>()
   for at, versions in claims {
-    invariant lists_affected(changes, claims[..at], before, after)
+    invariant lists_affected(changes, claims[..at], before, after, ledger.entered)
+    invariant every change in changes { has_payments(change, ledger.saved, ledger.entered) }
 
     id = versions.after.id
     payments = ledger.entered_on(id)
@@ -69,6 +78,29 @@ fn find_balances(
   was: ByLayer,
   now: ByLayer,
 ) -> List<Balance> {
+  claim every balance in result {
+    layer = balance.layer
+    layer < after.layers.size
+      and layer < before.layers.size
+      and is_balance(
+        balance,
+        before.layers[layer].paid,
+        after.layers[layer].paid,
+        was[layer],
+        now[layer],
+      )
+  }
+
+  claim every layer, share in after.layers {
+    layer < max_layers
+      and layer < before.layers.size
+      and if needs_balance(before.layers[layer].paid, share.paid, was[layer], now[layer]) {
+        any balance in result { balance.layer == layer }
+      }
+  }
+
+  claim every at in 1..result.size { result[at - 1].layer < result[at].layer }
+
   var balances = List<Balance>()
   for layer, share in after.layers {
     (old_share, old_paid, new_paid) = (before.layers[layer].paid, was[layer], now[layer])
@@ -81,25 +113,80 @@ fn find_balances(
   balances
 }
 
+// The change has its claim's new payments, as they were entered, and just the balances that it
+// should.
+pub spec fn has_payments(change: Change, saved: [Payment], entered: [Payment]) -> Bool {
+  Change { before, after, payments, balances, .. } = change
+  id = after.loss.id
+  payments == entered.filter(payment => payment.claim_id == id)
+    and every balance in balances {
+      layer = balance.layer
+      layer < after.layers.size
+        and is_balance(
+          balance,
+          before.layers[layer].paid,
+          after.layers[layer].paid,
+          paid_on(saved, id, layer),
+          paid_on(saved + entered, id, layer),
+        )
+    }
+    and every layer, share in after.layers {
+      if needs_balance(
+        before.layers[layer].paid,
+        share.paid,
+        paid_on(saved, id, layer),
+        paid_on(saved + entered, id, layer),
+      ) {
+        any balance in balances { balance.layer == layer }
+      }
+    }
+    and every at in 1..balances.size { balances[at - 1].layer < balances[at].layer }
+}
+
+spec fn needs_balance(old_share: Money, new_share: Money, was: Money, now: Money) -> Bool {
+  was != now or (old_share != new_share and was != 0)
+}
+
+spec fn is_balance(
+  balance: Balance,
+  old_share: Money,
+  new_share: Money,
+  was: Money,
+  now: Money,
+) -> Bool {
+  needs_balance(old_share, new_share, was, now)
+    and balance.old_paid == was
+    and balance.old_due == old_share - was
+    and balance.new_paid == now
+    and balance.new_due == new_share - now
+}
+
+pub spec fn is_paid(entered: [Payment], id: Name) -> Bool {
+  any payment in entered { payment.claim_id == id }
+}
+
 pub spec fn lists_affected(
   changes: [Change],
   claims: [Versions],
   before: [Settlement],
   after: [Settlement],
+  entered: [Payment],
 ) -> Bool {
   versions = claims.last() else return changes.is_empty()
   at = claims.size - 1
   old_shares = before.get(at) else return false
   new_shares = after.get(at) else return false
-  if not versions.is_new and is_unchanged(old_shares, new_shares) {
-    return lists_affected(changes, claims[..at], before, after)
+  if not versions.is_new
+      and is_unchanged(old_shares, new_shares)
+      and not is_paid(entered, new_shares.loss.id) {
+    return lists_affected(changes, claims[..at], before, after, entered)
   }
 
   changes.last() is some(change)
     and change.is_new == versions.is_new
     and change.before == old_shares
     and change.after == new_shares
-    and lists_affected(changes[..changes.size - 1], claims[..at], before, after)
+    and lists_affected(changes[..changes.size - 1], claims[..at], before, after, entered)
 }
 
 // Each settlement adds up, so the customer's share can't move unless one of these does.

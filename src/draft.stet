@@ -7,10 +7,12 @@ part proofs/draft
 import time
 import ./agreement {
   has_claim, has_same_amounts, has_shares, is_listed, is_true, same_shares, shows_difference,
-  still_holds,
+  shows_payments, still_holds,
 }
-import ./changes { Change, find_changes, is_unchanged, lists_affected, Versions }
-import ./ledger { Ledger }
+import ./changes {
+  Change, find_changes, has_payments, is_paid, is_unchanged, lists_affected, Versions,
+}
+import ./ledger { allowed_payments_are_harmless, are_allowed, is_harmless, Ledger }
 import ./payment { Entry, Payment }
 import ./rejection { Rejection }
 import ./replay { empty_losses_change_nothing, is_replay, replay }
@@ -41,6 +43,7 @@ pub fn Draft.begin(state: State, tower: Name) -> Draft {
 
 pub fn Draft.add(edit self, state: State, loss: Loss) {
   claim if fails { identical(self, old self) }
+  claim identical(@payments, old @payments)
   claim if succeeds {
     @edits.get(loss.id)
         == Edit { added_on: loss.date, amount: loss.amount, incident: loss.incident }
@@ -58,6 +61,7 @@ pub fn Draft.add(edit self, state: State, loss: Loss) {
 
 pub fn Draft.revise(edit self, state: State, id: Name, amount: Amount) {
   claim if fails { identical(self, old self) }
+  claim identical(@payments, old @payments)
   claim if succeeds {
     @edits.get(id) == Edit { ..(old self).edit_of(id), amount }
       and @keeps_others(old self, [id])
@@ -70,6 +74,7 @@ pub fn Draft.revise(edit self, state: State, id: Name, amount: Amount) {
 
 pub fn Draft.group(edit self, state: State, ids: [Name], incident: Incident) {
   claim if fails { identical(self, old self) }
+  claim identical(@payments, old @payments)
   claim if succeeds {
     every id in ids {
       @edits.get(id) == Edit { ..(old self).edit_of(id), incident }
@@ -93,6 +98,19 @@ pub fn Draft.group(edit self, state: State, ids: [Name], incident: Incident) {
 // Whether it fits the share and the limits is left to the preview, since other edits may change
 // that.
 pub fn Draft.pay(edit self, state: State, entry: Entry, entered_by: Str) {
+  claim if fails { identical(self, old self) }
+  claim @tower == old @tower and identical(@edits, old @edits)
+  claim if succeeds {
+    @payments.values().last() is some(payment)
+      and @payments.values() == (old @payments).values() + [payment]
+      and payment.reference == entry.reference
+      and payment.claim_id == entry.claim_id
+      and state.tower(@tower).policies[payment.layer].insurer == entry.insurer
+      and payment.date == entry.date
+      and payment.amount == entry.amount
+      and payment.entered_by == entered_by
+  }
+
   Entry { reference, claim_id, insurer, date, amount } = entry
   if @payments.has(reference) or state.has_payment(@tower, reference) {
     fail Rejection.payment_exists(reference)
@@ -119,6 +137,7 @@ pub fn Draft.undo(edit self, id: Name) {
   claim if fails { identical(self, old self) }
   claim @keeps_others(old self, [id])
   claim @edits.keys() == (old @edits).keys().filter(other => other != id)
+  claim @payments.values() == (old @payments).values().filter(payment => payment.claim_id != id)
 
   if not @edits.has(id) and not @payments.any((_, payment) => payment.claim_id == id) {
     fail Rejection.not_edited(id)
@@ -160,9 +179,22 @@ pub fn Draft.replay_size(self, state: State) -> Size {
 
 // Returns what a commit would change, if it were made on this state.
 pub fn Draft.preview(self, state: State) -> List<Change> {
-  claim succeeds == (state.has_tower(@tower) and @fits(state))
+  claim succeeds
+    == (state.has_tower(@tower)
+      and @fits(state)
+      and @payments_fit(state)
+      and are_allowed(
+        @payments.values(),
+        state.payments_of(@tower),
+        state.tower(@tower).policies,
+        replay(state.tower(@tower).policies, @line_up(state).map(versions => versions.after)),
+      ))
   claim if succeeds {
-    result == find_changes(state.tower(@tower).policies, @line_up(state))
+    result == find_changes(state.tower(@tower).policies, @line_up(state), @ledger(state))
+  }
+
+  claim if succeeds {
+    shows_payments(result, state.payments_of(@tower), @payments.values())
   }
 
   // It's the difference between the committed year, as CLAIMS lists it, and the edited one.
@@ -177,6 +209,13 @@ pub fn Draft.preview(self, state: State) -> List<Change> {
   claims = @line_up(state)
   policies = state.tower(@tower).policies
   changes = find_changes(policies, claims, @ledger(state))
+  proof payments_are_listed(
+    changes,
+    claims,
+    replay(policies, claims.map(versions => versions.before)),
+    replay(policies, claims.map(versions => versions.after)),
+    @payments.values(),
+  )
   proof if state.is_numbered() and state.year(@tower) returns was {
     changes_are_true(
       self,
@@ -255,7 +294,19 @@ fn Draft.line_up(self, state: State) -> List<Versions> {
 
 // Returns the tower's payments with the new ones.
 fn Draft.ledger(self, state: State) -> Ledger {
-  for reference, _ in @payments {
+  claim succeeds == @payments_fit(state)
+  claim if succeeds {
+    result.saved == state.payments_of(@tower) and result.entered == @payments.values()
+  }
+
+  claim if succeeds {
+    every payment in @payments.values() {
+      state.is_saved(@tower, payment.claim_id) or @adds(payment.claim_id)
+    }
+  }
+
+  for reference, payment in @payments {
+    if @claim_date(state, payment.claim_id) is none { panic("a payment outlived its claim") }
     if state.has_payment(@tower, reference) { fail Rejection.payment_exists(reference) }
   }
 
@@ -297,6 +348,22 @@ pub fn Draft.commit(self, edit state: State, previewed: [Change]) {
     shows_difference(previewed, was, now)
   }
 
+  // **The payments that were shown** are saved after the earlier ones, each once and as entered.
+  claim if succeeds
+      and (old state).payments_of(@tower) returns earlier
+      and state.payments_of(@tower) returns all {
+    all == earlier + @payments.values() and shows_payments(previewed, earlier, @payments.values())
+  }
+
+  // **Nobody is billed too much,** or refunded more than they paid.
+  claim if succeeds
+      and (old state).is_numbered()
+      and (old state).payments_of(@tower) returns earlier
+      and state.payments_of(@tower) returns all
+      and state.year(@tower) returns now {
+    is_harmless(earlier, all, state.tower(@tower).policies, now)
+  }
+
   claim if (old state).is_numbered() { state.is_numbered() }
   claim state.differs_only_in(old state, @tower)
 
@@ -309,7 +376,31 @@ pub fn Draft.commit(self, edit state: State, previewed: [Change]) {
   if not still_holds(previewed, current) { fail Rejection.stale }
 
   @save(edit state, claims)
-  for _, payment in @payments { state.save_payment(@tower, payment) }
+  @save_payments(edit state)
+  proof {
+    policies = state.tower(@tower).policies
+    now = replay(policies, claims.map(versions => versions.after))
+    payments_are_listed(
+      current,
+      claims,
+      replay(policies, claims.map(versions => versions.before)),
+      now,
+      @payments.values(),
+    )
+    agreeing_payments_are_true(
+      previewed,
+      current,
+      (old state).payments_of(@tower),
+      @payments.values(),
+    )
+    allowed_payments_are_harmless(
+      @payments.values(),
+      (old state).payments_of(@tower),
+      policies,
+      now,
+    )
+  }
+
   proof if (old state).is_numbered() and state.losses(@tower) returns saved {
     year_is_unique(state, @tower, saved, claims.map(versions => versions.after))
   }
@@ -335,13 +426,13 @@ pub fn Draft.commit(self, edit state: State, previewed: [Change]) {
 // New claims are numbered as they're saved, so this has to go in the order of the replay.
 fn Draft.save(self, edit state: State, claims: [Versions]) {
   proved require @is_line_up(state, claims)
-  claim state.differs_only_in(old state, @tower)
+  claim state.differs_only_in(old state, @tower) and state.has_same_payments(old state)
   claim if (old state).is_numbered() {
     state.is_numbered() and state.is_year(@tower, claims.map(versions => versions.after))
   }
 
   for at, versions in claims {
-    invariant state.differs_only_in(old state, @tower)
+    invariant state.differs_only_in(old state, @tower) and state.has_same_payments(old state)
     invariant if (old state).is_numbered() { state.is_numbered() }
     invariant every done in 0..at { state.holds(@tower, claims[done].after) }
     invariant every left in at..claims.size {
@@ -382,6 +473,23 @@ fn Draft.save(self, edit state: State, claims: [Versions]) {
   }
 }
 
+fn Draft.save_payments(self, edit state: State) {
+  claim state.has_same_claims(old state) and state.differs_only_in(old state, @tower)
+  claim if (old state).payments_of(@tower) returns earlier {
+    state.are_payments(@tower, earlier + @payments.values())
+  }
+
+  entered = @payments.values()
+  for at, payment in entered {
+    invariant state.has_same_claims(old state) and state.differs_only_in(old state, @tower)
+    invariant if (old state).payments_of(@tower) returns earlier {
+      state.are_payments(@tower, earlier + entered[..at])
+    }
+
+    state.save_payment(@tower, payment)
+  }
+}
+
 // ## What the claims mean
 
 spec fn Draft.edit_of(self, id: Name) -> Edit { @edits.get(id) else Edit {} }
@@ -400,6 +508,12 @@ spec fn new_count(edits: [MapEntry<Name, Edit>]) -> Int {
 spec fn Draft.fits(self, state: State) -> Bool {
   every id, pending in @edits { pending.added_on is none or not state.is_saved(@tower, id) }
     and state.losses(@tower).size + new_count(@edits.entry_list()) <= max_claims
+}
+
+// Nobody else has used one of the same references, and the tower has room for the new payments.
+spec fn Draft.payments_fit(self, state: State) -> Bool {
+  every reference, _ in @payments { not state.has_payment(@tower, reference) }
+    and state.payment_count(@tower) + @payments.size <= max_payments
 }
 
 // **The edited year.** Each saved claim and each new one is there once, with its edits, by date.

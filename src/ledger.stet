@@ -1,5 +1,5 @@
 // What each insurer has paid on each claim, and whether a session's payments may be added to that.
-import ./payment { Layer, Payment }
+import ./payment { Layer, paid_on, Payment, total_paid }
 import ./rejection { Rejection }
 import ./settlement { Settlement }
 import ./tower { max_layers, Policy }
@@ -15,44 +15,112 @@ pub type Tally { totals: Map<Name, ByLayer> = Map() }
 
 // Returns each insurer's paid on each claim.
 pub fn Tally.of(payments: [Payment]) -> Tally {
+  claim result.counts(payments)
+
   var tally = Tally {}
-  for payment in payments { tally.add(payment.claim_id, payment.layer, payment.amount) }
+  for at, payment in payments {
+    invariant tally.counts(payments[..at])
+
+    tally.add(payment.claim_id, payment.layer, payment.amount)
+  }
+
   tally
+}
+
+pub spec fn Tally.counts(self, payments: [Payment]) -> Bool {
+  every id: Name {
+    every layer: Layer { @get(id)[layer] == paid_on(payments, id, layer) }
+  }
 }
 
 pub fn Tally.get(self, name: Name) -> ByLayer { @totals.get(name) else nothing }
 
 fn Tally.add(edit self, name: Name, layer: Layer, amount: Money) {
+  claim every other: Name {
+    every at: Layer {
+      @get(other)[at]
+        == (old self).get(other)[at] + if other == name and at == layer { amount } else { 0 }
+    }
+  }
+
   @totals.get_or_insert(name, nothing)[layer] += amount
+}
+
+fn Tally.add_all(edit self, name: Name, amounts: ByLayer) {
+  claim every other: Name {
+    every layer: Layer {
+      @get(other)[layer]
+        == (old self).get(other)[layer] + if other == name { amounts[layer] } else { 0 }
+    }
+  }
+
+  edit totals = @totals.get_or_insert(name, nothing)
+  for layer, amount in amounts { totals[layer] += amount }
 }
 
 // A tower's committed payments, and those that a session has entered.
 pub type Ledger {
+  pub readonly saved: ProofOnly<List<Payment>>,
+  pub readonly entered: ProofOnly<List<Payment>>,
   committed: Tally,
   entered_by_claim: Map<Name, List<Payment>>,
   year_paid: ByLayer,  // with the session's payments
 }
+  claim @committed.counts(@saved)
+  claim every payment in @entered { @entered_by_claim.has(payment.claim_id) }
+  claim every id, payments in @entered_by_claim {
+    payments == @entered.filter(payment => payment.claim_id == id)
+  }
+  claim every layer: Layer {
+    @year_paid[layer] == total_paid(@saved, layer) + total_paid(@entered, layer)
+  }
 
 pub fn Ledger.new(saved: [Payment], entered: [Payment]) -> Ledger {
-  var year_paid = nothing
-  for payment in saved { year_paid[payment.layer] += payment.amount }
-  for payment in entered { year_paid[payment.layer] += payment.amount }
+  claim result.saved == saved and result.entered == entered
+
   Ledger {
+    saved: proof_only(copy saved),
+    entered: proof_only(copy entered),
     committed: Tally.of(saved),
     entered_by_claim: entered.group_by(payment => payment.claim_id),
-    year_paid,
+    year_paid: plus(plus(nothing, saved), entered),
   }
 }
 
-// Returns the session's payments on a claim, as they were entered.
-pub fn Ledger.entered_on(self, id: Name) -> List<Payment> { @entered_by_claim.get(id) else [] }
+fn plus(start: ByLayer, payments: [Payment]) -> ByLayer {
+  claim every layer: Layer { result[layer] == start[layer] + total_paid(payments, layer) }
 
-pub fn Ledger.old_paid(self, id: Name) -> ByLayer { @committed.get(id) }
+  var totals = start
+  for at, payment in payments {
+    invariant every layer: Layer {
+      totals[layer] == start[layer] + total_paid(payments[..at], layer)
+    }
+
+    totals[payment.layer] += payment.amount
+  }
+
+  totals
+}
+
+// Returns the session's payments on a claim, as they were entered.
+pub fn Ledger.entered_on(self, id: Name) -> List<Payment> {
+  claim result == @entered.filter(payment => payment.claim_id == id)
+
+  @entered_by_claim.get(id) else []
+}
+
+pub fn Ledger.old_paid(self, id: Name) -> ByLayer {
+  claim every layer: Layer { result[layer] == paid_on(@saved, id, layer) }
+
+  @committed.get(id)
+}
 
 pub fn Ledger.new_paid(self, id: Name) -> ByLayer {
-  var paid = @old_paid(id)
-  for payment in @entered_on(id) { paid[payment.layer] += payment.amount }
-  paid
+  claim every layer: Layer {
+    result[layer] == paid_on(@saved, id, layer) + paid_on(@entered, id, layer)
+  }
+
+  plus(@old_paid(id), @entered_on(id))
 }
 
 // ## Judging a session's payments
@@ -69,6 +137,9 @@ data Move {
 
 // Rejects the session's payments if they break a rule in this year, which has all of its edits.
 pub fn Ledger.check(self, policies: [Policy], year: [Settlement]) {
+  proved require every settled in year { settled.layers.size == policies.size }
+  claim succeeds == are_allowed(@entered, @saved, policies, year)
+
   if @entered_by_claim.is_empty() { return }
 
   moves = @moves(year)
@@ -90,15 +161,35 @@ pub fn Ledger.check(self, policies: [Policy], year: [Settlement]) {
 
 // In the order of the replay, and lowest layer first.
 fn Ledger.moves(self, year: [Settlement]) -> List<Move> {
+  claim every move in result {
+    any settled in year {
+      move.layer < settled.layers.size and @describes(move, year, settled)
+    }
+  }
+
+  claim @has_moves(result, year, year)
+
   incidents = @incident_totals(year)
   var moves = List<Move>()
-  for settled in year {
+  for at, settled in year {
+    invariant every move in moves {
+      any other in year {
+        move.layer < other.layers.size and @describes(move, year, other)
+      }
+    }
+
+    invariant @has_moves(moves, year, year[..at])
+
     claim_id = settled.loss.id
     if not @entered_by_claim.has(claim_id) { continue }
 
     (was, now) = (@old_paid(claim_id), @new_paid(claim_id))
     in_incident = if settled.loss.incident is :named(name) { incidents.get(name) } else { now }
+    spec earlier = moves
     for layer, share in settled.layers {
+      invariant earlier.is_prefix_of(moves)
+      invariant every done in 0..layer { @has_move(moves, year, settled, done) }
+
       if now[layer] == was[layer] { continue }
       moves.push(Move {
         claim_id,
@@ -115,13 +206,168 @@ fn Ledger.moves(self, year: [Settlement]) -> List<Move> {
 }
 
 fn Ledger.incident_totals(self, year: [Settlement]) -> Tally {
-  var incidents = Tally {}
-  for settled in year {
-    :named(name) = settled.loss.incident else continue
-    for layer, paid in @new_paid(settled.loss.id) {
-      if paid != 0 { incidents.add(name, layer, paid) }
+  claim every name: Name {
+    every layer: Layer {
+      result.get(name)[layer] == paid_in(@saved + @entered, year, name, layer)
     }
   }
 
+  var incidents = Tally {}
+  for at, settled in year {
+    invariant every name: Name {
+      every layer: Layer {
+        incidents.get(name)[layer] == paid_in(@saved + @entered, year[..at], name, layer)
+      }
+    }
+
+    :named(name) = settled.loss.incident else continue
+    paid = @new_paid(settled.loss.id)
+    if paid != nothing { incidents.add_all(name, paid) }
+  }
+
   incidents
+}
+
+// ## What the claims mean
+
+// **The three rules.** No paid that the session changes is below 0, and each that it raises is
+// within its share and its insurer's limits.
+pub spec fn are_allowed(
+  entered: [Payment],
+  saved: [Payment],
+  policies: [Policy],
+  year: [Settlement],
+) -> Bool {
+  every settled in year {
+    every layer, policy in policies {
+      added = paid_on(entered, settled.loss.id, layer)
+      (added == 0 or paid_on(saved + entered, settled.loss.id, layer) >= 0)
+        and (added <= 0 or is_covered(saved + entered, policy, year, settled, layer))
+    }
+  }
+}
+
+spec fn is_covered(
+  payments: [Payment],
+  policy: Policy,
+  year: [Settlement],
+  settled: Settlement,
+  layer: Int,
+) -> Bool {
+  settled.layers.get(layer) is some(share)
+    and paid_on(payments, settled.loss.id, layer) <= share.paid
+    and paid_for_incident(payments, year, settled, layer) <= policy.incident_limit
+    and total_paid(payments, layer) <= policy.year_limit
+}
+
+// **No harm.** Going from one list of payments to the other takes no insurer's total past its year
+// limit and no paid below 0, and raises none above its share or its incident limit.
+pub spec fn is_harmless(
+  was: [Payment],
+  now: [Payment],
+  policies: [Policy],
+  year: [Settlement],
+) -> Bool {
+  every layer, policy in policies {
+    total_paid(now, layer) <= max(total_paid(was, layer), policy.year_limit)
+      and every id: Name { paid_on(now, id, layer) >= min(paid_on(was, id, layer), 0) }
+      and every settled in year {
+        paid = paid_on(now, settled.loss.id, layer)
+        if paid > paid_on(was, settled.loss.id, layer) {
+          settled.layers.get(layer) is some(share)
+            and paid <= share.paid
+            and paid_for_incident(now, year, settled, layer) <= policy.incident_limit
+        }
+      }
+  }
+}
+
+pub proof fn allowed_payments_are_harmless(
+  entered: [Payment],
+  saved: [Payment],
+  policies: [Policy],
+  year: [Settlement],
+) {
+  require are_allowed(entered, saved, policies, year)
+  require every payment in entered {
+    any settled in year { settled.loss.id == payment.claim_id }
+  }
+
+  claim is_harmless(saved, saved + entered, policies, year)
+
+  prove every layer in 0..policies.size {
+    total_paid(entered, layer) <= 0
+      or any payment in entered { paid_on(entered, payment.claim_id, layer) > 0 }
+  } by {
+    total_rises_by_a_raise(entered, layer)
+  }
+
+  prove every layer in 0..policies.size {
+    every id: Name {
+      paid_on(entered, id, layer) == 0 or any payment in entered { payment.claim_id == id }
+    }
+  }
+}
+
+// The limits are only tested where a paid is raised, and a total can't rise without that.
+proof fn total_rises_by_a_raise(payments: [Payment], layer: Int) {
+  decreases payments.size
+  claim total_paid(payments, layer) <= 0
+    or any payment in payments { paid_on(payments, payment.claim_id, layer) > 0 }
+
+  last = payments.last() else return
+  others = payments.filter(payment => payment.claim_id != last.claim_id)
+  total_rises_by_a_raise(others, layer)
+  prove total_paid(payments, layer)
+    == total_paid(others, layer) + paid_on(payments, last.claim_id, layer)
+  prove every id: Name {
+    id == last.claim_id or paid_on(others, id, layer) == paid_on(payments, id, layer)
+  }
+}
+
+// What an insurer has paid on a claim, and on the others of its incident.
+spec fn paid_for_incident(
+  payments: [Payment],
+  year: [Settlement],
+  settled: Settlement,
+  layer: Int,
+) -> Money {
+  match settled.loss.incident {
+    :named(name) => paid_in(payments, year, name, layer)
+    :alone => paid_on(payments, settled.loss.id, layer)
+  }
+}
+
+spec fn paid_in(payments: [Payment], year: [Settlement], incident: Name, layer: Int) -> Money {
+  year.sum(settled => if settled.loss.incident == :named(incident) {
+    paid_on(payments, settled.loss.id, layer)
+  } else {
+    0
+  })
+}
+
+spec fn Ledger.describes(self, move: Move, year: [Settlement], settled: Settlement) -> Bool {
+  added = paid_on(@entered, settled.loss.id, move.layer)
+  added != 0
+    and move.is_raise == (added > 0)
+    and move.paid == paid_on(@saved + @entered, settled.loss.id, move.layer)
+    and settled.layers.get(move.layer)?.paid == move.share
+    and move.incident_paid == paid_for_incident(@saved + @entered, year, settled, move.layer)
+}
+
+spec fn Ledger.has_moves(self, moves: [Move], year: [Settlement], done: [Settlement]) -> Bool {
+  every settled in done {
+    every layer in 0..settled.layers.size { @has_move(moves, year, settled, layer) }
+  }
+}
+
+spec fn Ledger.has_move(
+  self,
+  moves: [Move],
+  year: [Settlement],
+  settled: Settlement,
+  layer: Int,
+) -> Bool {
+  paid_on(@entered, settled.loss.id, layer) == 0
+    or any move in moves { move.layer == layer and @describes(move, year, settled) }
 }

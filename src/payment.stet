@@ -26,3 +26,16 @@ pub data Entry {
   date: time.Date,
   amount: SignedAmount,
 }
+
+// **An insurer's paid on a claim** is its PAYs less its REFUNDs.
+pub spec fn paid_on(payments: [Payment], id: Name, layer: Int) -> Money {
+  payments.sum(payment => if payment.claim_id == id and payment.layer == layer {
+    payment.amount
+  } else {
+    0
+  })
+}
+
+pub spec fn total_paid(payments: [Payment], layer: Int) -> Money {
+  payments.sum(payment => if payment.layer == layer { payment.amount } else { 0 })
+}

@@ -97,7 +97,7 @@ pub fn State.tower(self, name: Name) -> Tower {
 }
 
 pub fn State.load(edit self, name: Name, tower: Tower) {
-  claim identical(@claims, old @claims)
+  claim identical(@claims, old @claims) and @has_same_payments(old self)
   claim if succeeds {
     not (old self).has_tower(name) and @towers.row(name) == tower
   }
@@ -201,10 +201,18 @@ pub spec fn State.has_same_claim(self, other: State, tower: Name, id: Name) -> B
 
 pub spec fn State.has_same_towers(self, other: State) -> Bool { identical(@towers, other.towers) }
 
-// Every tower has the same policies, and every other tower has the same claims.
+pub spec fn State.has_same_claims(self, other: State) -> Bool { identical(@claims, other.claims) }
+
+pub spec fn State.has_same_payments(self, other: State) -> Bool {
+  identical(@payments, other.payments)
+}
+
+// Every tower has the same policies, and every other tower has the same claims and payments.
 pub spec fn State.differs_only_in(self, was: State, tower: Name) -> Bool {
   @has_same_towers(was) and every other: Name {
-    every id: Name { other == tower or @has_same_claim(was, other, id) }
+    every id: Name { other == tower or @has_same_claim(was, other, id) } and every number: Int {
+      other == tower or @payments.row((other, number)) == was.payments.row((other, number))
+    }
   }
 }
 
@@ -239,7 +247,7 @@ pub proof fn year_is_unique(state: State, tower: Name, a: [Loss], b: [Loss]) {
 
 // Adds a claim, or replaces the one with this id.
 pub fn State.save_claim(edit self, tower: Name, loss: Loss) {
-  claim @holds(tower, loss) and @has_same_towers(old self)
+  claim @holds(tower, loss) and @has_same_towers(old self) and @has_same_payments(old self)
   claim every other: Name {
     every id: Name {
       (other == tower and id == loss.id) or @has_same_claim(old self, other, id)
@@ -273,6 +281,8 @@ pub fn State.has_payment(self, tower: Name, reference: Name) -> Bool {
 // Returns a tower's payments by commit, and then as they were entered. Summed in that order, they
 // stay within a session's worth of the limits. In another, they could overflow.
 pub fn State.payments_of(self, tower: Name) -> List<Payment> {
+  claim @are_payments(tower, result)
+
   List.filled_by(@payment_count(tower), number => {
     @payments.get((tower, number)) else panic("a tower's payments are numbered from 0")
   })
@@ -286,9 +296,27 @@ pub fn State.payments_on(self, tower: Name, claim_id: Name?) -> List<Payment> {
 }
 
 pub fn State.dues(self, tower: Name) -> Statement {
+  claim if succeeds and @year(tower) returns year {
+    result.totals.size == @tower(tower).policies.size
+      and result.is_true_of(year, @payments_of(tower))
+  }
+
   Statement.of(@tower(tower).policies.size, @year(tower), @payments_of(tower))
 }
 
 pub fn State.save_payment(edit self, tower: Name, payment: Payment) {
+  spec count = (old @payments).count_in(:under(tower))
+  claim @has_same_claims(old self) and @differs_only_in(old self, tower)
+  claim @payments.count_in(:under(tower)) == count + 1 and @payments.row((tower, count)) == payment
+  claim every number in 0..count {
+    @payments.row((tower, number)) == (old @payments).row((tower, number))
+  }
+
   @payments.insert((tower, @payment_count(tower)), payment)
+}
+
+// **The committed payments.** These are all of the tower's, in the order that they were saved.
+pub spec fn State.are_payments(self, tower: Name, payments: [Payment]) -> Bool {
+  payments.size == @payments.count_in(:under(tower))
+    and every number, payment in payments { @payments.row((tower, number)) == payment }
 }

@@ -18,7 +18,12 @@ proof fn changes_are_true(
     padded.map(settled => settled.loss) == claims.map(versions => versions.before)
   require is_replay(policies, now),
     now.map(settled => settled.loss) == claims.map(versions => versions.after)
-  require lists_affected(changes, claims, padded, now)
+  require lists_affected(changes, claims, padded, now, draft.payments.values())
+  require every change in changes {
+    change.payments
+      == draft.payments.values().filter(payment => payment.claim_id == change.after.loss.id)
+  }
+
   claim shows_difference(changes, was, now)
 
   saved_claims_are_the_year(draft, state, claims, was.map(settled => settled.loss))
@@ -38,7 +43,7 @@ proof fn changes_are_true(
     unchanged_is_same(padded[at], now[at])
   }
 
-  lists_by_position(changes, claims, padded, now)
+  lists_by_position(changes, claims, padded, now, draft.payments.values())
   prove every change in changes { is_true(change, was, now) }
   prove every settled in now {
     is_listed(changes, settled.loss.id) or has_shares(was, settled)
@@ -59,6 +64,44 @@ proof fn agreeing_changes_are_true(
   claim shows_difference(previewed, was, now)
 
   prove every shown in previewed { is_true(shown, was, now) }
+  prove every id: Name {
+    if is_listed(current, id) { is_listed(previewed, id) }
+  }
+}
+
+proof fn payments_are_listed(
+  changes: [Change],
+  claims: [Versions],
+  before: [Settlement],
+  after: [Settlement],
+  entered: [Payment],
+) {
+  require claims.size == before.size,
+    after.map(settled => settled.loss) == claims.map(versions => versions.after)
+  require lists_affected(changes, claims, before, after, entered)
+  require every payment in entered { lists(claims, payment.claim_id) }
+  claim every payment in entered {
+    is_listed(changes, payment.claim_id) and has_claim(after, payment.claim_id)
+  }
+
+  prove after.size == claims.size
+  prove every at, versions in claims { after[at].loss == versions.after }
+
+  lists_by_position(changes, claims, before, after, entered)
+}
+
+proof fn agreeing_payments_are_true(
+  previewed: [Change],
+  current: [Change],
+  saved: [Payment],
+  entered: [Payment],
+) {
+  require previewed.size == current.size
+  require every at, shown in previewed { has_same_amounts(shown, current[at]) }
+  require shows_payments(current, saved, entered)
+  claim shows_payments(previewed, saved, entered)
+
+  prove every shown in previewed { has_payments(shown, saved, entered) }
   prove every id: Name {
     if is_listed(current, id) { is_listed(previewed, id) }
   }
@@ -99,31 +142,39 @@ proof fn lists_by_position(
   claims: [Versions],
   before: [Settlement],
   after: [Settlement],
+  entered: [Payment],
 ) {
   require claims.size <= before.size, claims.size <= after.size
-  require lists_affected(changes, claims, before, after)
+  require lists_affected(changes, claims, before, after, entered)
   decreases claims.size
   claim every change in changes {
     any at, versions in claims {
       change.is_new == versions.is_new
         and change.before == before[at]
         and change.after == after[at]
-        and (versions.is_new or not is_unchanged(before[at], after[at]))
+        and (versions.is_new
+          or not is_unchanged(before[at], after[at])
+          or is_paid(entered, after[at].loss.id))
     }
   }
 
   claim every at, versions in claims {
-    (not versions.is_new and is_unchanged(before[at], after[at]))
+    (not versions.is_new
+        and is_unchanged(before[at], after[at])
+        and not is_paid(entered, after[at].loss.id))
       or any change in changes { change.after == after[at] }
   }
 
   versions = claims.last() else return
   at = claims.size - 1
-  is_skipped = not versions.is_new and is_unchanged(before[at], after[at])
+  is_skipped = not versions.is_new
+    and is_unchanged(before[at], after[at])
+    and not is_paid(entered, after[at].loss.id)
   lists_by_position(
     if is_skipped { changes } else { changes[..changes.size - 1] },
     claims[..at],
     before,
     after,
+    entered,
   )
 }
