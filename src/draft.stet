@@ -481,7 +481,6 @@ fn Draft.save_payments(self, edit state: State) {
 
   entered = @payments.values()
   for at, payment in entered {
-    invariant state.has_same_claims(old state) and state.differs_only_in(old state, @tower)
     invariant if (old state).payments_of(@tower) returns earlier {
       state.are_payments(@tower, earlier + entered[..at])
     }

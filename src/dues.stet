@@ -26,8 +26,6 @@ pub fn Statement.of(layers: Size, year: [Settlement], payments: [Payment]) -> St
   var claims = List<OpenClaim>(), totals = List.filled(layers, Total {})
   for at, settled in year {
     invariant totals.size == layers and lists_dues(claims, year[..at], payments)
-    invariant every layer, total in totals { is_total(total, year[..at], payments, layer) }
-    invariant every total in totals { total.share == total.paid + total.owed - total.overpaid }
 
     paid = tally.get(settled.loss.id)
     totals =

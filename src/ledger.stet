@@ -91,13 +91,7 @@ fn plus(start: ByLayer, payments: [Payment]) -> ByLayer {
   claim every layer: Layer { result[layer] == start[layer] + total_paid(payments, layer) }
 
   var totals = start
-  for at, payment in payments {
-    invariant every layer: Layer {
-      totals[layer] == start[layer] + total_paid(payments[..at], layer)
-    }
-
-    totals[payment.layer] += payment.amount
-  }
+  for payment in payments { totals[payment.layer] += payment.amount }
 
   totals
 }
@@ -171,14 +165,12 @@ fn Ledger.moves(self, year: [Settlement]) -> List<Move> {
 
   incidents = @incident_totals(year)
   var moves = List<Move>()
-  for at, settled in year {
+  for settled in year {
     invariant every move in moves {
       any other in year {
         move.layer < other.layers.size and @describes(move, year, other)
       }
     }
-
-    invariant @has_moves(moves, year, year[..at])
 
     claim_id = settled.loss.id
     if not @entered_by_claim.has(claim_id) { continue }

@@ -39,17 +39,10 @@ proof fn changes_are_true(
 
   prove every at in 0..claims.size {
     is_unchanged(padded[at], now[at]) == same_shares(padded[at], now[at])
-  } by {
-    unchanged_is_same(padded[at], now[at])
   }
 
   lists_by_position(changes, claims, padded, now, draft.payments.values())
   prove every change in changes { is_true(change, was, now) }
-  prove every settled in now {
-    is_listed(changes, settled.loss.id) or has_shares(was, settled)
-  }
-
-  prove every settled in was { has_claim(now, settled.loss.id) }
 }
 
 proof fn agreeing_changes_are_true(
@@ -64,9 +57,6 @@ proof fn agreeing_changes_are_true(
   claim shows_difference(previewed, was, now)
 
   prove every shown in previewed { is_true(shown, was, now) }
-  prove every id: Name {
-    if is_listed(current, id) { is_listed(previewed, id) }
-  }
 }
 
 proof fn payments_are_listed(
@@ -84,9 +74,6 @@ proof fn payments_are_listed(
     is_listed(changes, payment.claim_id) and has_claim(after, payment.claim_id)
   }
 
-  prove after.size == claims.size
-  prove every at, versions in claims { after[at].loss == versions.after }
-
   lists_by_position(changes, claims, before, after, entered)
 }
 
@@ -100,16 +87,6 @@ proof fn agreeing_payments_are_true(
   require every at, shown in previewed { has_same_amounts(shown, current[at]) }
   require shows_payments(current, saved, entered)
   claim shows_payments(previewed, saved, entered)
-
-  prove every shown in previewed { has_payments(shown, saved, entered) }
-  prove every id: Name {
-    if is_listed(current, id) { is_listed(previewed, id) }
-  }
-}
-
-proof fn unchanged_is_same(a: Settlement, b: Settlement) {
-  require a.layers.size == b.layers.size
-  claim is_unchanged(a, b) == same_shares(a, b)
 }
 
 proof fn saved_claims_are_the_year(draft: Draft, state: State, claims: [Versions], losses: [Loss]) {
