@@ -2,7 +2,8 @@
 
 A claims server that runs a business's losses through deductibles and stacked policy limits. Staff
 try out a revision in a session, see how it changes the shares of every later claim and which limit
-is behind each change, and then commit it or roll it back.
+is behind each change, and then commit it or roll it back. They also record what each insurer has
+paid, and see who owes whom.
 
 ## Running it
 
@@ -15,7 +16,11 @@ a tunnel.
 
 The server may use all of its machine's or container's memory, or as much as STET_MEMORY says. Give
 it at least 100M, and 1G for a tower of 100,000 claims. That's enough for two or three people on
-such a tower, so add 250M for each further one.
+such a tower, so add 250M for each further one. Four payments need about as much as one claim, so
+with 200,000 payments as well, start from 1500M.
+
+Data from a release without payments opens as it is, but that release can't open what this one has
+saved. Keep a copy if you may need to go back.
 
 Connect with a line client such as `nc 127.0.0.1 9000`, and type the lines that are marked `>`. Here
 the customer pays the first 10 of an incident. Alpha pays up to 50 more, and 80 in the year, and
@@ -68,12 +73,16 @@ A request is one line of words, over TCP. A reply is any number of rows, and the
 | `LOAD tower first-day (insurer deductible incident-limit year-limit)...` | Saves a tower, lowest layer first | |
 | `POLICIES tower` | Gives a POLICY row for each layer | the first day |
 | `CLAIMS tower` | Opens a cursor on the committed claims | how many there are |
+| `PAYMENTS tower [claim]` | Opens a cursor on the committed payments, by commit and then as entered | how many there are |
+| `DUES tower` | Opens a cursor on the dues that aren't 0, and then each insurer's TOTAL | how many DUE rows |
 | `BEGIN tower` | Opens a session | |
 | `ADD claim date amount [incident]` | Adds a loss | |
 | `REVISE claim amount` | Changes its amount | |
 | `GROUP incident claim...` | Moves claims into an incident, to share its deductibles and limits | |
 | `UNGROUP claim...` | Makes each an incident by itself again | |
-| `UNDO claim` | Forgets this session's edits to a claim | |
+| `PAY reference claim insurer date amount` | Records money from the insurer to the customer | |
+| `REFUND reference claim insurer date amount` | Records money that was returned | |
+| `UNDO claim` | Forgets this session's edits to a claim, and its payments on it | |
 | `PREVIEW` | Replays the year with the edits, and opens a cursor on the changes | how many claims change |
 | `FETCH rows` | Reads up to that many rows, at most 1,000 | `more` or `end` |
 | `COMMIT` | Saves what was previewed, and ends the session | |
@@ -85,6 +94,10 @@ The rows are these, with `-` for nothing:
     CLAIM claim date amount incident insurer=share... customer=share
     LOSS claim date old-amount new-amount old-incident new-incident
     SHARE claim party old-share new-share cause insurer
+    PAYMENT reference claim insurer date amount who
+    BALANCE claim insurer old-paid new-paid old-due new-due
+    DUE claim insurer share paid due
+    TOTAL insurer share paid owed overpaid
 
 A POLICY's `coverage-used` is the sum of that insurer's shares for the year. It isn't money paid.
 
@@ -96,13 +109,46 @@ kept, so PREVIEW again. After `ERR busy` or `ERR not-saved`, try again later. Af
 no reply, a write may have been saved, so look before you repeat it. The server says `BYE reason` if
 it's full or stopping, or if a client is idle or sends too long a line. NOTES.md has the finer rules.
 
+### Payments
+
+An insurer's *paid* on a claim is its PAYs less its REFUNDs. Its *due* is its share less its paid,
+with a minus sign if it has overpaid. Payments never move a share, and a committed one never changes
+or goes away. A reference is used once in a tower, and a repeat is `ERR payment-exists`. An unknown
+insurer, an amount of 0 or a date before the claim's is `ERR bad-payment`.
+
+PREVIEW judges all of a session's edits together. It's rejected with the first of these that applies
+anywhere, followed by the claim and the insurer, as in `ERR over-share fire beta …`:
+
+1. `over-refunded`: a paid would be below 0.
+2. `over-share`: the session raises a paid, and it would be above its new share.
+3. `over-limit`: the session raises a paid, and that insurer's total paid would be above its limit
+   for that claim's incident, or for the year.
+
+A revision or a grouping that leaves earlier payments too high is accepted. A claim with a new
+payment counts as changed. After its LOSS and SHARE rows come its new payments, where a refund has a
+minus sign. Then comes a BALANCE for each insurer whose paid changes, or whose share changes while
+its paid isn't 0. Had alpha paid 20 on the fire and 50 on the flood before the revision above:
+
+    > DUES acme
+    OK 4
+    > FETCH 100
+    DUE fire alpha 50.00 20.00 30.00
+    DUE fire beta 10.00 0.00 10.00
+    DUE flood alpha 30.00 50.00 -20.00
+    DUE flood beta 20.00 0.00 20.00
+    TOTAL alpha 80.00 70.00 30.00 20.00
+    TOTAL beta 30.00 0.00 30.00 0.00
+    OK end
+
+A TOTAL's `owed` sums the insurer's positive dues, and `overpaid` its negative ones, unsigned.
+
 ## What's proved
 
 **Shares,** for any policies and any list of losses:
 
 - The insurers' shares and the customer's add up to each loss, to the cent.
-- No layer pays more than its limit for an incident, or its limit for the year.
-- At each layer, a loss first meets what's left of its incident's deductible. The insurer then pays
+- No layer's shares come to more than its limit for an incident, or its limit for the year.
+- At each layer, a loss first meets what's left of its incident's deductible. The insurer's share is
   all of the rest that the losses before it have left room for.
 
 **Previews,** for any saved claims and any edits:
@@ -110,10 +156,13 @@ it's full or stopping, or if a client is idle or sends too long a line. NOTES.md
 - An edit that's accepted records just what was asked, and one that's rejected records nothing.
 - A preview replays each of the tower's claims and each new one once, with the edits, by date.
   Within a day the saved claims keep their order, and the new ones follow as they were added.
-- It lists each claim that's new, is edited to something else or has a share that moves, and no
-  other. It finds each of those shares, and the old amounts are those of the committed year.
-- It's rejected only if someone else has added one of the same claims, or the tower would be too
-  full.
+- It lists each claim that's new, is edited to something else, has a new payment or has a share that
+  moves, and no other. It finds each of those shares, and the old amounts are those of the committed
+  year.
+- Each of the session's payments is listed under its claim, as entered. A listed claim has just the
+  balances that it should, with the right paids and dues.
+- It's rejected exactly when someone else has used one of the same claims or references, the tower
+  would be too full, or a paid that it changes breaks one of the three rules for payments.
 
 **Causes:**
 
@@ -128,12 +177,22 @@ it's full or stopping, or if a client is idle or sends too long a line. NOTES.md
 **Commits,** whatever has been committed since the preview:
 
 - A commit goes through exactly when a new preview would list the same claims, with the same losses,
-  shares and causes. Otherwise it saves nothing.
+  shares, causes, payments and balances. Otherwise it saves nothing.
 - The preview is then the whole difference between the committed year just before and just after.
   The claims are saved in the order that was replayed, and no policy or other tower changes.
-- No request but LOAD and COMMIT writes. Loading a tower changes no claim and no other tower. COMMIT
-  uses the session's own edits and preview, and succeeds only if they passed that comparison and
-  the store accepted the change.
+- The tower's payments are then the earlier ones followed by the session's, each once, and those are
+  the ones that the preview showed.
+- No commit takes an insurer's total paid past its year limit or a paid below 0, or raises a paid
+  above its share or past its incident's limit.
+- No request but LOAD and COMMIT writes. Loading a tower changes no claim, no payment and no other
+  tower. COMMIT uses the session's own edits and preview, and succeeds only if they passed that
+  comparison and the store accepted the change.
+
+**Dues,** for any committed claims and payments:
+
+- Each due that isn't 0 is listed, in replay order and lowest layer first, and no other is.
+- Each total is the sum over all of the tower's claims, and an insurer's shares equal its paid, plus
+  owed, less overpaid, to the cent.
 
 **Where the proofs stop.** They cover calls that return, from a session's edits to its list of
 changes and the rows that it saves, and take the store's word for what its tables do. A request can
@@ -143,13 +202,17 @@ kept by every change, but isn't checked of data that's read from disk, beyond th
 for damaged files.
 
 **Checked on every write:** the store refuses to change a tower, to remove a claim or move it in its
-year, or to add one outside that year.
+year, or to add one outside that year. It refuses to change or remove a payment, or to add one that
+repeats a reference, is for 0, has no claim or insurer, or is dated before its claim. Each preview
+and commit also checks that the session's payments still have their claims.
 
 **Only tested:** parsing, which edits are accepted, passing each request to the right edit, the text
 of the rows, the cursor, that an edit discards the preview, sign-in, `busy`, and that commits take
-turns and survive a crash. So are the quotas and the hour's idle limit.
+turns and survive a crash. So are the quotas and the hour's idle limit, which rule and claim a
+rejected preview names, picking out one claim's PAYMENTS, and the count of DUE rows.
 
 Random sessions of two people are compared with a model that hands out each cent, and that says
-exactly which cause is named and which commit is stale. Commits are simulated with races, crashes
-and bad disks. test/largest.py runs 100,000 claims through 16 layers, where a preview or a commit
-takes about half a second. test/memory.py crowds a server that has too little memory.
+exactly which cause or fault is named and which commit is stale. Commits are simulated with races,
+crashes and bad disks. test/largest.py runs 100,000 claims and 200,000 payments through 16 layers,
+where a preview or a commit takes about half a second. test/memory.py crowds a server that has too
+little memory.
