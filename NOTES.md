@@ -57,7 +57,8 @@
   they cancel out, they're still listed and saved. Payments' dates don't affect any sum or order.
 - A payment is checked for `payment-exists`, then `no-claim`, `bad-payment` and the session's quota.
 - PREVIEW checks for `claim-exists`, `payment-exists` and the tower's quotas before it judges any
-  paid. If several paids break the same rule, it names the first in replay order, lowest layer first.
+  paid. If several paids break the same rule, it names the first in replay order, and then the
+  lowest layer.
 - A connection has one session and one cursor. A cursor shows the moment when it was opened, and
   closes at its end or when another opens. A preview's also closes at an edit or the session's end.
 - A session isn't saved. It's lost at a restart, or after an hour of silence.
