@@ -1,10 +1,11 @@
 # Notes
 
 ## Open questions
-1. **Does a payment rely on all of its claim's shares, or only on its own insurer's?** Here it's all
-   of them. A preview relies on every share of each claim that it changes, and a claim with a new
-   payment counts as changed. So if someone revises or regroups that claim first, the commit is
-   `stale`, even where a new preview would print the same rows. Another PREVIEW clears it.
+1. **May an amendment put a year limit below what that insurer has already paid?** AMEND was asked
+   for with no such exception, but rule 7 says that no insurer's total paid passes its year limit.
+   Here the rule wins, and PREVIEW is `ERR over-limit - insurer`. It goes through once the excess is
+   refunded, in the same session or an earlier one. So a limit that was typed too high, and then paid
+   against, can't be fully corrected until the money is back. Allowing that means weakening rule 7.
 
 ## What must always hold
 1. The insurers' shares and the customer's share add up to each loss, to the cent.
@@ -20,6 +21,10 @@
 8. A commit saves the payments that its preview showed, each once, together with its other edits, or
    saves nothing. A committed payment never changes or goes away.
 9. Each insurer's shares equal its paid, plus owed, less overpaid, to the cent.
+10. Once an amendment is committed, every share is what a tower loaded with those terms would give
+    the same claims.
+11. A commit saves the terms that its preview showed, together with its other edits, or saves
+    nothing.
 
 ## Other rules
 - A layer is offered whatever the one below didn't take, so it drops down when that one's limit for
@@ -28,14 +33,18 @@
   reaches that layer. It doesn't count toward the layer's limits, and still applies once they have
   run out.
 - A preview relies on its rows, causes included, and on the loss and every share, before and after,
-  of each claim that it changes. It doesn't rely on a paid that has no BALANCE row, unless that
-  would now get it rejected.
+  of each claim that it changes, even if it only pays that claim. It doesn't rely on a paid that has
+  no BALANCE row, or on terms that have no TERMS row, unless they would now get it rejected.
 - A tower's year runs from its first day to the day before its anniversary. A loss outside it is
   rejected, and dates aren't compared with today's.
 - Claims are replayed by their own dates, even within an incident. Claims of one day go in the order
   that they were committed, and within a commit in the order that they were added.
-- A tower's policies and a claim's date never change, and nothing is removed. To correct a tower,
-  load it under another name. To withdraw a claim, revise it to 0.
+- A tower's first day, its insurers and their order, and a claim's date never change, and nothing is
+  removed. To correct a tower's first day or insurers, load it under another name. To withdraw a
+  claim, revise it to 0.
+- An amendment stays in its session even if it matches the committed terms. So if someone else then
+  amends that insurer, the commit is `stale`, and the next preview shows the terms going back.
+- An amendment may leave earlier payments above a share or an incident limit, as a revision may.
 - A tower's insurers have different names, and none is named `customer`.
 - A name has 1 to 64 letters, digits, `-`, `_` or `.`, and begins with a letter or a digit. Case
   matters, in commands too. Claims and incidents belong to one tower.
@@ -58,13 +67,15 @@
 - A payment is checked for `payment-exists`, then `no-claim`, `bad-payment` and the session's quota.
 - PREVIEW checks for `claim-exists`, `payment-exists` and the tower's quotas before it judges any
   paid. If several paids break the same rule, it names the first in replay order, and then the
-  lowest layer.
+  lowest layer. A year limit that's amended to below the total paid is judged last, lowest layer
+  first.
 - A connection has one session and one cursor. A cursor shows the moment when it was opened, and
   closes at its end or when another opens. A preview's also closes at an edit or the session's end.
 - A session isn't saved. It's lost at a restart, or after an hour of silence.
 - The quotas are 100,000 towers, 16 layers and 100,000 claims in a tower, 10,000 claims edited in a
   session, and 65,536 bytes in a line. Payments have their own, of 10,000 in a session and 200,000
-  in a tower, and don't count as claims edited. A tower's quotas are checked at PREVIEW.
+  in a tower, and don't count as claims edited. Nor do amendments, however many claims they
+  change. A tower's quotas are checked at PREVIEW.
 - Replays of over 1,000 claims run one at a time, and smaller reads take turns beside them. A
   request gets `busy` if it waits 30 seconds for its turn. For turns and for memory, four of a
   tower's payments count as one claim, and so does each of a session's. PAYMENTS counts as a replay.
