@@ -174,6 +174,12 @@ test "a preview's cursor closes when the preview no longer applies" {
   })
 }
 
+test "a FETCH with no cursor is told of every request that opens one" {
+  with_server(() => {
+    expect send("ann", "FETCH 1") == "ERR no-cursor PREVIEW, CLAIMS, PAYMENTS or DUES opens one"
+  })
+}
+
 test "the committed year can be listed, and the listing stays open through a session" {
   with_server(() => {
     send_all("ann", three_losses)

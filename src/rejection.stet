@@ -54,7 +54,7 @@ pub fn Rejection.explain(self) -> Text {
     :no_session => "no-session BEGIN one first"
     :in_session(tower) => "in-session COMMIT or ROLLBACK the session on {tower} first"
     :no_preview => "no-preview PREVIEW after the last edit"
-    :no_cursor => "no-cursor PREVIEW or CLAIMS opens one"
+    :no_cursor => "no-cursor PREVIEW, CLAIMS, PAYMENTS or DUES opens one"
     :stale => "stale another commit has changed what the preview relied on, so PREVIEW again"
     :busy => "busy the server has no room for this now, so try again later"
     :too_many(limit, things) => "too-many the limit is {limit} {things}"
