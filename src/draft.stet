@@ -365,7 +365,7 @@ pub fn Draft.commit(self, edit state: State, previewed: [Change]) {
   }
 
   claim if (old state).is_numbered() { state.is_numbered() }
-  claim state.differs_only_in(old state, @tower)
+  claim state.differs_only_in(old state, @tower) and state.has_same_towers(old state)
 
   // If a new preview would be rejected, it's someone else's commit that has made the difference.
   claims = @line_up(state) catch _ { fail Rejection.stale }
@@ -426,13 +426,15 @@ pub fn Draft.commit(self, edit state: State, previewed: [Change]) {
 // New claims are numbered as they're saved, so this has to go in the order of the replay.
 fn Draft.save(self, edit state: State, claims: [Versions]) {
   proved require @is_line_up(state, claims)
-  claim state.differs_only_in(old state, @tower) and state.has_same_payments(old state)
+  claim state.differs_only_in(old state, @tower)
+  claim state.has_same_towers(old state) and state.has_same_payments(old state)
   claim if (old state).is_numbered() {
     state.is_numbered() and state.is_year(@tower, claims.map(versions => versions.after))
   }
 
   for at, versions in claims {
-    invariant state.differs_only_in(old state, @tower) and state.has_same_payments(old state)
+    invariant state.differs_only_in(old state, @tower)
+    invariant state.has_same_towers(old state) and state.has_same_payments(old state)
     invariant if (old state).is_numbered() { state.is_numbered() }
     invariant every done in 0..at { state.holds(@tower, claims[done].after) }
     invariant every left in at..claims.size {
@@ -474,7 +476,8 @@ fn Draft.save(self, edit state: State, claims: [Versions]) {
 }
 
 fn Draft.save_payments(self, edit state: State) {
-  claim state.has_same_claims(old state) and state.differs_only_in(old state, @tower)
+  claim state.differs_only_in(old state, @tower)
+  claim state.has_same_towers(old state) and state.has_same_claims(old state)
   claim if (old state).payments_of(@tower) returns earlier {
     state.are_payments(@tower, earlier + @payments.values())
   }

@@ -8,7 +8,7 @@ import ./payment { Payment }
 import ./rejection { Rejection }
 import ./replay { is_replay, replay }
 import ./settlement { Incident, Loss, Settlement }
-import ./tower { Tower }
+import ./tower { insurers, Policy, Tower }
 import ./values { Amount, Name }
 
 const max_towers = 100_000
@@ -50,8 +50,16 @@ pub fn State.new() -> State { State {} }
 pub State is saved_state.Stored {
   // This runs after every change, and nothing is saved if a rule is broken.
   fn rules(before: State, after: State, edit tx: saved_state.Tx) {
-    towers_are_fixed = after.towers.all_old_rows(before.towers, _ => false)
-    tx.guard_rule("a tower's policies never change", towers_are_fixed)
+    only_terms_change = after.towers.all_changes(
+      before.towers,
+      (_, old_tower, new_tower) => match (old_tower, new_tower) {
+        (_, none) => false
+        (none, some(_)) => true
+        (some(was), some(now)) =>
+          was.starts == now.starts and insurers(was.policies) == insurers(now.policies)
+      },
+    )
+    tx.guard_rule("a tower keeps its first day and its insurers, in order", only_terms_change)
 
     claims_keep_place = after.claims.all_changes(
       before.claims,
@@ -109,6 +117,15 @@ pub fn State.load(edit self, name: Name, tower: Tower) {
   if @towers.has(name) { fail Rejection.tower_exists(name) }
   if @towers.size() >= max_towers { fail Rejection.too_many(max_towers, "towers") }
   @towers.insert(name, tower)
+}
+
+// Replaces a tower's policies, for the whole year.
+pub fn State.save_policies(edit self, name: Name, policies: [Policy]) {
+  claim @has_same_claims(old self) and @has_same_payments(old self)
+  claim @differs_only_in(old self, name) and @has_policies(old self, name, policies)
+
+  tower = @towers.get(name) else panic("a tower is never removed")
+  @towers.put(name, Tower { ..tower, policies: copy policies })
 }
 
 pub fn State.has_claim(self, tower: Name, id: Name) -> Bool { @claims.has((tower, id)) }
@@ -207,12 +224,22 @@ pub spec fn State.has_same_payments(self, other: State) -> Bool {
   identical(@payments, other.payments)
 }
 
-// Every tower has the same policies, and every other tower has the same claims and payments.
+// The tower has these policies, and the first day that it had.
+pub spec fn State.has_policies(self, was: State, name: Name, policies: [Policy]) -> Bool {
+  was.towers.row(name) is some(earlier)
+    and @towers.row(name) is some(tower)
+    and tower.starts == earlier.starts
+    and tower.policies == policies
+}
+
+// Every other tower has the same policies, claims and payments.
 pub spec fn State.differs_only_in(self, was: State, tower: Name) -> Bool {
-  @has_same_towers(was) and every other: Name {
-    every id: Name { other == tower or @has_same_claim(was, other, id) } and every number: Int {
-      other == tower or @payments.row((other, number)) == was.payments.row((other, number))
-    }
+  every other: Name {
+    (other == tower or @towers.row(other) == was.towers.row(other))
+      and every id: Name { other == tower or @has_same_claim(was, other, id) }
+      and every number: Int {
+        other == tower or @payments.row((other, number)) == was.payments.row((other, number))
+      }
   }
 }
 
@@ -306,7 +333,8 @@ pub fn State.dues(self, tower: Name) -> Statement {
 
 pub fn State.save_payment(edit self, tower: Name, payment: Payment) {
   spec count = (old @payments).count_in(:under(tower))
-  claim @has_same_claims(old self) and @differs_only_in(old self, tower)
+  claim @has_same_towers(old self) and @has_same_claims(old self)
+  claim @differs_only_in(old self, tower)
   claim @payments.count_in(:under(tower)) == count + 1 and @payments.row((tower, count)) == payment
   claim every number in 0..count {
     @payments.row((tower, number)) == (old @payments).row((tower, number))

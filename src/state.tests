@@ -34,9 +34,19 @@ fn is_allowed(make_edit: fn(edit State)) -> Bool {
 
 test "a tower can't be removed" { expect not is_allowed(state => state.towers.remove("acme")) }
 
-test "a tower's policies can't be changed" {
-  lower = Tower { starts: new_year, policies: [policies[0]] }
-  expect not is_allowed(state => state.towers.put("acme", lower))
+test "a tower's terms can change, but not its insurers, their order or its first day" {
+  (alpha, beta) = (policies[0], policies[1])
+  amended = Policy { insurer: "beta", deductible: 1, incident_limit: 2, year_limit: 3 }
+  expect is_allowed(state => state.save_policies("acme", [alpha, amended]))
+
+  gamma = Policy { ..beta, insurer: "gamma" }
+  stacks: List<List<Policy>> = [[alpha], [beta, alpha], [alpha, gamma], [alpha, beta, gamma]]
+  for stack in stacks {
+    expect not is_allowed(state => state.save_policies("acme", stack))
+  }
+
+  earlier = Tower { starts: time.Date { year: 2025, month: 12, day: 31 }, policies }
+  expect not is_allowed(state => state.towers.put("acme", earlier))
 }
 
 test "a claim can be revised, but not moved or removed" {

@@ -21,6 +21,8 @@ pub fn is_valid_stack(policies: [Policy]) -> Bool {
   })
 }
 
+pub fn insurers(policies: [Policy]) -> List<Name> { policies.map(policy => policy.insurer) }
+
 // The year ends on the day before its anniversary, which for February 29 is March 1.
 pub fn Tower.covers(self, date: time.Date) -> Bool {
   anniversary = (Int(@starts.year) + 1, @starts.month, @starts.day)
