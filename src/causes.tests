@@ -6,8 +6,8 @@ import ./tower { Policy }
 import ./values { Amount }
 
 // Gives the cause of each share that moves in the last claim.
-fn causes(claims: [Versions], stack: [Policy] = policies) -> List<Text> {
-  change = find_changes(stack, claims).last() else panic("nothing changed")
+fn causes(claims: [Versions], stack: [Policy] = policies, amended: [Policy]? = none) -> List<Text> {
+  change = find_changes(stack, amended else stack, claims).last() else panic("nothing changed")
   expect change.after.loss.id == claims[claims.size - 1].after.id
   change.moved_shares().map(moved => {
     party: Text = if moved.party is :insurer(layer) { stack[layer].insurer } else { "customer" }
@@ -81,6 +81,22 @@ test "a deductible isn't blamed for what the customer would pay without it" {
   ]
   expect causes(claims, [policies[0]])
     == ["alpha: year_limit of alpha", "customer: year_limit of alpha"]
+}
+
+test "an amended term is named for the shares that it moves" {
+  (alpha, beta) = (policies[0], policies[1])
+  expect causes([kept("a", 70)], amended: [Policy { ..alpha, deductible: each(5, 15) }, beta])
+    == ["beta: deductible of alpha", "customer: deductible of alpha"]
+  expect causes([kept("a", 70)], amended: [Policy { ..alpha, incident_limit: each(0, 60) }, beta])
+    == ["alpha: incident_limit of alpha", "beta: incident_limit of alpha"]
+  expect causes([kept("a", 70)], amended: [alpha, Policy { ..beta, year_limit: 5 }])
+    == ["beta: year_limit of beta", "customer: year_limit of beta"]
+}
+
+test "an amendment that lets an earlier claim take more is felt through the year's limit" {
+  amended = [Policy { ..policies[0], incident_limit: 60 }, policies[1]]
+  expect causes([kept("a", 70), kept("b", 40)], amended: amended)
+    == ["alpha: year_limit of alpha", "beta: year_limit of alpha"]
 }
 
 // The sizes are a loss, and then what's left of each layer's deductible and limit.

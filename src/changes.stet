@@ -27,13 +27,15 @@ pub data Balance { layer: Layer, old_paid: Money, new_paid: Money, old_due: Mone
 // The claims have to be in the order of the replay, and the changes are returned in that order.
 // This fails if the revised year doesn't allow the ledger's new payments.
 pub fn find_changes(
+  old_policies: [Policy],
   policies: [Policy],
   claims: [Versions],
   ledger: Ledger = Ledger([], []),
 ) -> List<Change> {
-  spec old_year = replay(policies, claims.map(versions => versions.before))
+  spec old_year = replay(old_policies, claims.map(versions => versions.before))
   spec new_year = replay(policies, claims.map(versions => versions.after))
 
+  require old_policies.size == policies.size
   claim succeeds == are_allowed(ledger.entered, ledger.saved, policies, new_year)
 
   // **Every change, and no other.** A claim is listed if it's new, is edited, has a new payment or
@@ -46,7 +48,7 @@ pub fn find_changes(
     every change in result { has_payments(change, ledger.saved, ledger.entered) }
   }
 
-  before = replay(policies, claims.map(versions => versions.before))
+  before = replay(old_policies, claims.map(versions => versions.before))
   after = replay(policies, claims.map(versions => versions.after))
   ledger.check(policies, after)
 

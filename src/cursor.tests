@@ -4,7 +4,7 @@ import ./replay { replay }
 
 test "pages of any size give each row once, and the last says that it's the last" {
   claims = [grouped("a", 5, "storm"), revised("b", 30, 60), kept("c", 60), added("d", 0)]
-  changes = Frozen.of(find_changes(policies, claims))
+  changes = Frozen.of(find_changes(policies, policies, claims))
   var cursor = Cursor(policies, :preview(changes)), all = List<Text>()
   page_size = each(1..=8)
   while cursor.has_more() {

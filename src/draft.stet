@@ -190,7 +190,12 @@ pub fn Draft.preview(self, state: State) -> List<Change> {
         replay(state.tower(@tower).policies, @line_up(state).map(versions => versions.after)),
       ))
   claim if succeeds {
-    result == find_changes(state.tower(@tower).policies, @line_up(state), @ledger(state))
+    result == find_changes(
+      state.tower(@tower).policies,
+      state.tower(@tower).policies,
+      @line_up(state),
+      @ledger(state),
+    )
   }
 
   claim if succeeds {
@@ -208,7 +213,7 @@ pub fn Draft.preview(self, state: State) -> List<Change> {
 
   claims = @line_up(state)
   policies = state.tower(@tower).policies
-  changes = find_changes(policies, claims, @ledger(state))
+  changes = find_changes(policies, policies, claims, @ledger(state))
   proof payments_are_listed(
     changes,
     claims,
@@ -369,7 +374,12 @@ pub fn Draft.commit(self, edit state: State, previewed: [Change]) {
 
   // If a new preview would be rejected, it's someone else's commit that has made the difference.
   claims = @line_up(state) catch _ { fail Rejection.stale }
-  current = find_changes(state.tower(@tower).policies, claims, @ledger(state)) catch _ {
+  current = find_changes(
+    state.tower(@tower).policies,
+    state.tower(@tower).policies,
+    claims,
+    @ledger(state),
+  ) catch _ {
     fail Rejection.stale
   }
 
