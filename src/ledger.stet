@@ -129,10 +129,24 @@ data Move {
   incident_paid: Money,
 }
 
-// Rejects the session's payments if they break a rule in this year, which has all of its edits.
+// Rejects a session if the payments break a rule in these policies and this year, which have all of
+// its edits.
 pub fn Ledger.check(self, policies: [Policy], year: [Settlement]) {
   proved require every settled in year { settled.layers.size == policies.size }
   claim succeeds == are_allowed(@entered, @saved, policies, year)
+
+  @check_moves(policies, year)
+
+  // An amendment can bring a year limit below the total, with no paid raised.
+  for layer, policy in policies {
+    paid = @year_paid[layer]
+    if paid > policy.year_limit { fail Rejection.limit_below_paid(policy.insurer, paid) }
+  }
+}
+
+fn Ledger.check_moves(self, policies: [Policy], year: [Settlement]) {
+  proved require every settled in year { settled.layers.size == policies.size }
+  claim succeeds == are_moves_allowed(@entered, @saved, policies, year)
 
   if @entered_by_claim.is_empty() { return }
 
@@ -222,9 +236,21 @@ fn Ledger.incident_totals(self, year: [Settlement]) -> Tally {
 
 // ## What the claims mean
 
+// The session's payments follow the three rules, and it leaves each insurer's total paid within its
+// year limit.
+pub spec fn are_allowed(
+  entered: [Payment],
+  saved: [Payment],
+  policies: [Policy],
+  year: [Settlement],
+) -> Bool {
+  are_moves_allowed(entered, saved, policies, year)
+    and every layer, policy in policies { total_paid(saved + entered, layer) <= policy.year_limit }
+}
+
 // **The three rules.** No paid that the session changes is below 0, and each that it raises is
 // within its share and its insurer's limits.
-pub spec fn are_allowed(
+spec fn are_moves_allowed(
   entered: [Payment],
   saved: [Payment],
   policies: [Policy],
@@ -252,8 +278,8 @@ spec fn is_covered(
     and total_paid(payments, layer) <= policy.year_limit
 }
 
-// **No harm.** Going from one list of payments to the other takes no insurer's total past its year
-// limit and no paid below 0, and raises none above its share or its incident limit.
+// **No harm.** Going from one list of payments to the other leaves no insurer's total past its year
+// limit, takes no paid below 0, and raises none above its share or its incident limit.
 pub spec fn is_harmless(
   was: [Payment],
   now: [Payment],
@@ -261,7 +287,7 @@ pub spec fn is_harmless(
   year: [Settlement],
 ) -> Bool {
   every layer, policy in policies {
-    total_paid(now, layer) <= max(total_paid(was, layer), policy.year_limit)
+    total_paid(now, layer) <= policy.year_limit
       and every id: Name { paid_on(now, id, layer) >= min(paid_on(was, id, layer), 0) }
       and every settled in year {
         paid = paid_on(now, settled.loss.id, layer)
@@ -288,32 +314,9 @@ pub proof fn allowed_payments_are_harmless(
   claim is_harmless(saved, saved + entered, policies, year)
 
   prove every layer in 0..policies.size {
-    total_paid(entered, layer) <= 0
-      or any payment in entered { paid_on(entered, payment.claim_id, layer) > 0 }
-  } by {
-    total_rises_by_a_raise(entered, layer)
-  }
-
-  prove every layer in 0..policies.size {
     every id: Name {
       paid_on(entered, id, layer) == 0 or any payment in entered { payment.claim_id == id }
     }
-  }
-}
-
-// The limits are only tested where a paid is raised, and a total can't rise without that.
-proof fn total_rises_by_a_raise(payments: [Payment], layer: Int) {
-  decreases payments.size
-  claim total_paid(payments, layer) <= 0
-    or any payment in payments { paid_on(payments, payment.claim_id, layer) > 0 }
-
-  last = payments.last() else return
-  others = payments.filter(payment => payment.claim_id != last.claim_id)
-  total_rises_by_a_raise(others, layer)
-  prove total_paid(payments, layer)
-    == total_paid(others, layer) + paid_on(payments, last.claim_id, layer)
-  prove every id: Name {
-    id == last.claim_id or paid_on(others, id, layer) == paid_on(payments, id, layer)
   }
 }
 

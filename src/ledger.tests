@@ -2,8 +2,8 @@ import ./examples { loss, payment, policies }
 import ./replay { replay }
 import ./settlement { Loss }
 
-fn judge(losses: [Loss], saved: [Payment], entered: [Payment]) {
-  Ledger(saved, entered).check(policies, replay(policies, losses))
+fn judge(losses: [Loss], saved: [Payment], entered: [Payment], stack: [Policy] = policies) {
+  Ledger(saved, entered).check(stack, replay(stack, losses))
 }
 
 test "a paid can go from 0 to its share, and not a cent further either way" {
@@ -49,4 +49,18 @@ test "the first rule that's broken anywhere is named, even on a later claim" {
     "c",
     "beta",
   )
+}
+
+test "a year limit can come down to the total paid, and further only with a refund" {
+  (losses, saved) = ([loss("a", 30), loss("b", 30)], [payment("p", "a", 20), payment("q", "b", 5)])
+  judge(losses, saved, [], [Policy { ..policies[0], year_limit: 25 }])
+
+  lower = [Policy { ..policies[0], year_limit: 24.99 }]
+  expect judge(losses, saved, [], lower) fails :limit_below_paid("alpha", _)
+  judge(losses, saved, [payment("r", "a", -0.01)], lower)
+  expect judge(losses, saved, [payment("r", "b", -6)], lower) fails :over_refunded("b", "alpha")
+}
+
+test "an incident limit can come down below what's been paid" {
+  judge([loss("a", 30)], [payment("p", "a", 20)], [], [Policy { ..policies[0], incident_limit: 0 }])
 }

@@ -1,7 +1,7 @@
 // Why a request was rejected. A rejected request changes nothing.
 import time
 import ./tower { customer_name, max_layers }
-import ./values { Name }
+import ./values { Money, Name }
 
 pub type Rejection =
   | unknown_command
@@ -22,6 +22,7 @@ pub type Rejection =
   | over_refunded(claim_id: Name, insurer: Name)
   | over_share(claim_id: Name, insurer: Name)
   | over_limit(claim_id: Name, insurer: Name)
+  | limit_below_paid(insurer: Name, paid: Money)
   | no_session
   | in_session(tower: Name)
   | no_preview
@@ -51,6 +52,8 @@ pub fn Rejection.explain(self) -> Text {
     :over_refunded(id, insurer) => "over-refunded {id} {insurer} would get back more than it paid"
     :over_share(id, insurer) => "over-share {id} {insurer} would have paid more than its share"
     :over_limit(id, insurer) => "over-limit {id} {insurer} would have paid more than its limit"
+    :limit_below_paid(insurer, paid) =>
+      "over-limit - {insurer} would have paid {paid}, which is more than its year limit"
     :no_session => "no-session BEGIN one first"
     :in_session(tower) => "in-session COMMIT or ROLLBACK the session on {tower} first"
     :no_preview => "no-preview PREVIEW after the last edit"
