@@ -3,12 +3,16 @@
 // A settlement also records which limit capped each layer, and how the customer's share is made up.
 // Another commit can change those without moving a cent, so they count only if a row showed them.
 import ./causes { cause_of }
-import ./changes { Change, has_payments }
+import ./changes { Change, has_payments, Preview }
 import ./payment { Payment }
 import ./settlement { Settlement }
 import ./values { Name }
 
-pub fn still_holds(previewed: [Change], current: [Change]) -> Bool {
+pub fn still_holds(previewed: Preview, current: Preview) -> Bool {
+  previewed.amendments == current.amendments and changes_hold(previewed.changes, current.changes)
+}
+
+fn changes_hold(previewed: [Change], current: [Change]) -> Bool {
   claim result
     == (previewed.size == current.size
       and every at, shown in previewed { agrees(shown, current[at]) })

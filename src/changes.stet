@@ -19,10 +19,45 @@ pub data Change {
   balances: List<Balance> = [],  // from the lowest layer up
 } where before.layers.size == after.layers.size
 
+// A policy whose terms a revision changes.
+pub data Amendment { before: Policy, after: Policy }
+
+// All that a commit would change.
+pub data Preview { amendments: List<Amendment>, changes: List<Change> }
+
 pub data MovedShare { party: Party, before: Money, after: Money }
 
 // What an insurer has paid on a claim, and what's left of its share.
 pub data Balance { layer: Layer, old_paid: Money, new_paid: Money, old_due: Money, new_due: Money }
+
+pub fn find_amendments(before: [Policy], after: [Policy]) -> List<Amendment> {
+  require before.size == after.size
+  claim lists_amended(result, before, after)
+
+  var amendments = List<Amendment>()
+  for layer, policy in after {
+    invariant lists_amended(amendments, before[..layer], after[..layer])
+
+    if policy != before[layer] {
+      amendments.push(Amendment { before: before[layer], after: policy })
+    }
+  }
+
+  amendments
+}
+
+// **Every amended policy, and no other,** from the lowest layer up.
+pub spec fn lists_amended(amendments: [Amendment], before: [Policy], after: [Policy]) -> Bool {
+  now = after.last() else return before.is_empty() and amendments.is_empty()
+  was = before.last() else return false
+  (lower_before, lower_after) = (before[..before.size - 1], after[..after.size - 1])
+  if was == now { return lists_amended(amendments, lower_before, lower_after) }
+
+  amendments.last() is some(amendment)
+    and amendment.before == was
+    and amendment.after == now
+    and lists_amended(amendments[..amendments.size - 1], lower_before, lower_after)
+}
 
 // The claims have to be in the order of the replay, and the changes are returned in that order.
 // This fails if the revised year doesn't allow the ledger's new payments.

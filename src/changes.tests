@@ -28,6 +28,17 @@ test "a year that isn't revised has no changes" {
   expect find_changes(policies, policies, [kept("a", 500), revised("b", 7, 7)]).is_empty()
 }
 
+test "each policy whose terms differ has a TERMS row, lowest layer first" {
+  alpha = Policy { insurer: "alpha", deductible: 1, incident_limit: 2, year_limit: 3 }
+  beta = Policy { ..policies[1], year_limit: 100.01 }
+  expect find_amendments(policies, [alpha, beta]).map(amended => rows.of_amendment(amended)) == [
+    "TERMS alpha 10.00 1.00 50.00 2.00 80.00 3.00",
+    "TERMS beta 0.00 0.00 100.00 100.00 100.00 100.01",
+  ]
+  expect find_amendments(policies, [policies[0], beta]).map(amended => amended.after) == [beta]
+  expect find_amendments(policies, policies).is_empty()
+}
+
 fn payment_rows(claims: [Versions], saved: [Payment], entered: [Payment]) -> List<Text> {
   find_changes(policies, policies, claims, Ledger(saved, entered))
     .flat_map(change => rows.of_change(policies, change))

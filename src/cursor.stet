@@ -1,6 +1,6 @@
 // A position in a listing that's read a few rows at a time. Later commits don't change the listing,
 // and its rows are only written out as they're fetched.
-import ./changes { Change }
+import ./changes { Preview }
 import ./dues { Statement }
 import ./payment { Payment }
 import ./rows
@@ -8,14 +8,14 @@ import ./settlement { Settlement }
 import ./tower { Policy }
 
 pub type Listing =
-  | preview(Frozen<List<Change>>)
+  | preview(Frozen<Preview>)
   | claims(Frozen<List<Settlement>>)
   | payments(Frozen<List<Payment>>)
   | dues(Frozen<Statement>)
 
 fn Listing.size(self) -> Size {
   match self {
-    :preview(changes) => changes.size
+    :preview(preview) => preview.amendments.size + preview.changes.size
     :claims(year) => year.size
     :payments(payments) => payments.size
     :dues(statement) => statement.claims.size + 1  // The totals come last, as one item.
@@ -24,7 +24,8 @@ fn Listing.size(self) -> Size {
 
 fn Listing.rows_at(self, at: Size, policies: [Policy]) -> List<Text> {
   match self {
-    :preview(changes) => rows.of_change(policies, changes[at])
+    :preview(preview) if at < preview.amendments.size => [rows.of_amendment(preview.amendments[at])]
+    :preview(preview) => rows.of_change(policies, preview.changes[at - preview.amendments.size])
     :claims(year) => [rows.of_claim(policies, year[at])]
     :payments(payments) => [rows.of_payment(policies, payments[at])]
     :dues(statement) if at < statement.claims.size => rows.of_dues(policies, statement.claims[at])

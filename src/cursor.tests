@@ -1,11 +1,16 @@
-import ./changes { find_changes }
+import ./changes { find_amendments, find_changes }
 import ./examples { added, grouped, kept, loss, payment, policies, revised }
 import ./replay { replay }
 
 test "pages of any size give each row once, and the last says that it's the last" {
   claims = [grouped("a", 5, "storm"), revised("b", 30, 60), kept("c", 60), added("d", 0)]
-  changes = Frozen.of(find_changes(policies, policies, claims))
-  var cursor = Cursor(policies, :preview(changes)), all = List<Text>()
+  amended = [policies[0], Policy { ..policies[1], year_limit: 200 }]
+  preview = Preview {
+    amendments: find_amendments(policies, amended),
+    changes: find_changes(policies, amended, claims),
+  }
+
+  var cursor = Cursor(policies, :preview(Frozen.of(preview))), all = List<Text>()
   page_size = each(1..=8)
   while cursor.has_more() {
     page = cursor.fetch(page_size)
@@ -15,6 +20,7 @@ test "pages of any size give each row once, and the last says that it's the last
 
   expect cursor.fetch(1).is_empty()
   expect all == [
+    "TERMS beta 0.00 0.00 100.00 100.00 100.00 200.00",
     "LOSS a 2026-01-01 5.00 5.00 - storm",
     "LOSS b 2026-01-01 30.00 60.00 - -",
     "SHARE b alpha 20.00 50.00 loss -",

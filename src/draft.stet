@@ -10,7 +10,8 @@ import ./agreement {
   shows_payments, still_holds,
 }
 import ./changes {
-  Change, find_changes, has_payments, is_paid, is_unchanged, lists_affected, Versions,
+  Change, find_amendments, find_changes, has_payments, is_paid, is_unchanged, lists_affected,
+  lists_amended, Preview, Versions,
 }
 import ./ledger { allowed_payments_are_harmless, are_allowed, is_harmless, Ledger }
 import ./payment { Entry, Payment }
@@ -32,7 +33,9 @@ pub type Draft {
   pub readonly tower: Name,
   edits: Map<Name, Edit> = Map(),
   payments: Map<Name, Payment> = Map(),  // by reference, as they were entered
+  amended: Map<Name, Policy> = Map(),    // by insurer
 }
+  claim every insurer, policy in @amended { policy.insurer == insurer }
 
 pub fn Draft.begin(state: State, tower: Name) -> Draft {
   _ = state.tower(tower)
@@ -43,7 +46,7 @@ pub fn Draft.begin(state: State, tower: Name) -> Draft {
 
 pub fn Draft.add(edit self, state: State, loss: Loss) {
   claim if fails { identical(self, old self) }
-  claim identical(@payments, old @payments)
+  claim identical(@payments, old @payments) and identical(@amended, old @amended)
   claim if succeeds {
     @edits.get(loss.id)
         == Edit { added_on: loss.date, amount: loss.amount, incident: loss.incident }
@@ -61,7 +64,7 @@ pub fn Draft.add(edit self, state: State, loss: Loss) {
 
 pub fn Draft.revise(edit self, state: State, id: Name, amount: Amount) {
   claim if fails { identical(self, old self) }
-  claim identical(@payments, old @payments)
+  claim identical(@payments, old @payments) and identical(@amended, old @amended)
   claim if succeeds {
     @edits.get(id) == Edit { ..(old self).edit_of(id), amount }
       and @keeps_others(old self, [id])
@@ -74,7 +77,7 @@ pub fn Draft.revise(edit self, state: State, id: Name, amount: Amount) {
 
 pub fn Draft.group(edit self, state: State, ids: [Name], incident: Incident) {
   claim if fails { identical(self, old self) }
-  claim identical(@payments, old @payments)
+  claim identical(@payments, old @payments) and identical(@amended, old @amended)
   claim if succeeds {
     every id in ids {
       @edits.get(id) == Edit { ..(old self).edit_of(id), incident }
@@ -99,7 +102,7 @@ pub fn Draft.group(edit self, state: State, ids: [Name], incident: Incident) {
 // that.
 pub fn Draft.pay(edit self, state: State, entry: Entry, entered_by: Str) {
   claim if fails { identical(self, old self) }
-  claim @tower == old @tower and identical(@edits, old @edits)
+  claim @tower == old @tower and identical(@edits, old @edits) and identical(@amended, old @amended)
   claim if succeeds {
     @payments.values().last() is some(payment)
       and @payments.values() == (old @payments).values() + [payment]
@@ -131,11 +134,33 @@ pub fn Draft.pay(edit self, state: State, entry: Entry, entered_by: Str) {
   @payments[reference] = Payment { reference, claim_id, layer, date, amount, entered_by }
 }
 
+// Replaces the terms of this policy's insurer.
+pub fn Draft.amend(edit self, state: State, policy: Policy) {
+  claim succeeds
+    == (state.tower(@tower) returns tower
+      and any other in tower.policies { other.insurer == policy.insurer })
+  claim if fails { identical(self, old self) }
+  claim @tower == old @tower and identical(@edits, old @edits)
+  claim identical(@payments, old @payments)
+  claim if succeeds {
+    every insurer: Name {
+      @amended.get(insurer)
+        == if insurer == policy.insurer { some(policy) } else { (old @amended).get(insurer) }
+    }
+  }
+
+  if not state.tower(@tower).policies.any(other => other.insurer == policy.insurer) {
+    fail Rejection.no_insurer(policy.insurer)
+  }
+
+  @amended[policy.insurer] = policy
+}
+
 // Forgets all of this draft's edits to a claim, including adding it and its payments.
 pub fn Draft.undo(edit self, id: Name) {
   claim succeeds == ((old @edits).has(id) or (old @payments).any((_, paid) => paid.claim_id == id))
   claim if fails { identical(self, old self) }
-  claim @keeps_others(old self, [id])
+  claim @keeps_others(old self, [id]) and identical(@amended, old @amended)
   claim @edits.keys() == (old @edits).keys().filter(other => other != id)
   claim @payments.values() == (old @payments).values().filter(payment => payment.claim_id != id)
 
@@ -178,7 +203,7 @@ pub fn Draft.replay_size(self, state: State) -> Size {
 }
 
 // Returns what a commit would change, if it were made on this state.
-pub fn Draft.preview(self, state: State) -> List<Change> {
+pub fn Draft.preview(self, state: State) -> Preview {
   claim succeeds
     == (state.has_tower(@tower)
       and @fits(state)
@@ -186,38 +211,39 @@ pub fn Draft.preview(self, state: State) -> List<Change> {
       and are_allowed(
         @payments.values(),
         state.payments_of(@tower),
-        state.tower(@tower).policies,
-        replay(state.tower(@tower).policies, @line_up(state).map(versions => versions.after)),
+        @policies(state),
+        replay(@policies(state), @line_up(state).map(versions => versions.after)),
       ))
   claim if succeeds {
-    result == find_changes(
-      state.tower(@tower).policies,
-      state.tower(@tower).policies,
-      @line_up(state),
-      @ledger(state),
-    )
+    result.amendments == find_amendments(state.tower(@tower).policies, @policies(state))
+      and result.changes == find_changes(
+        state.tower(@tower).policies,
+        @policies(state),
+        @line_up(state),
+        @ledger(state),
+      )
   }
 
   claim if succeeds {
-    shows_payments(result, state.payments_of(@tower), @payments.values())
+    shows_payments(result.changes, state.payments_of(@tower), @payments.values())
   }
 
   // It's the difference between the committed year, as CLAIMS lists it, and the edited one.
   claim if succeeds and state.is_numbered() and state.year(@tower) returns was {
     shows_difference(
-      result,
+      result.changes,
       was,
-      replay(state.tower(@tower).policies, @line_up(state).map(versions => versions.after)),
+      replay(@policies(state), @line_up(state).map(versions => versions.after)),
     )
   }
 
   claims = @line_up(state)
-  policies = state.tower(@tower).policies
-  changes = find_changes(policies, policies, claims, @ledger(state))
+  (old_policies, policies) = (state.tower(@tower).policies, @policies(state))
+  changes = find_changes(old_policies, policies, claims, @ledger(state))
   proof payments_are_listed(
     changes,
     claims,
-    replay(policies, claims.map(versions => versions.before)),
+    replay(old_policies, claims.map(versions => versions.before)),
     replay(policies, claims.map(versions => versions.after)),
     @payments.values(),
   )
@@ -225,16 +251,30 @@ pub fn Draft.preview(self, state: State) -> List<Change> {
     changes_are_true(
       self,
       state,
+      old_policies,
       policies,
       claims,
       changes,
       was,
-      replay(policies, claims.map(versions => versions.before)),
+      replay(old_policies, claims.map(versions => versions.before)),
       replay(policies, claims.map(versions => versions.after)),
     )
   }
 
-  changes
+  Preview { amendments: find_amendments(old_policies, policies), changes }
+}
+
+// Returns the tower's policies, with this draft's terms in place of the committed ones.
+fn Draft.policies(self, state: State) -> List<Policy> {
+  claim succeeds == state.has_tower(@tower)
+  claim if succeeds and state.tower(@tower) returns tower {
+    result.size == tower.policies.size and every layer, policy in tower.policies {
+      result[layer].insurer == policy.insurer
+        and result[layer] == (@amended.get(policy.insurer) else policy)
+    }
+  }
+
+  state.tower(@tower).policies.map(policy => @amended.get(policy.insurer) else policy)
 }
 
 // Returns the tower's claims and the new ones, in the order of the replay.
@@ -334,10 +374,20 @@ fn Draft.versions(self, before: Loss, is_new: Bool) -> Versions {
 }
 
 // Saves the edits, if they'd still make the changes that were previewed.
-pub fn Draft.commit(self, edit state: State, previewed: [Change]) {
+pub fn Draft.commit(self, edit state: State, previewed: Preview) {
   // **Refused only if it's stale,** and then nothing is saved.
   claim succeeds == (@preview(old state) returns current and still_holds(previewed, current))
   claim if fails { identical(state, old state) }
+
+  // **The terms that were shown** are saved, and no other policy changes.
+  claim if succeeds {
+    state.has_policies(old state, @tower, @policies(old state))
+      and lists_amended(
+        previewed.amendments,
+        (old state).tower(@tower).policies,
+        state.tower(@tower).policies,
+      )
+  }
 
   // **The year that's saved** is the one that the preview replayed, in the same order.
   claim if succeeds and (old state).is_numbered() and state.losses(@tower) returns saved {
@@ -350,14 +400,15 @@ pub fn Draft.commit(self, edit state: State, previewed: [Change]) {
       and (old state).is_numbered()
       and (old state).year(@tower) returns was
       and state.year(@tower) returns now {
-    shows_difference(previewed, was, now)
+    shows_difference(previewed.changes, was, now)
   }
 
   // **The payments that were shown** are saved after the earlier ones, each once and as entered.
   claim if succeeds
       and (old state).payments_of(@tower) returns earlier
       and state.payments_of(@tower) returns all {
-    all == earlier + @payments.values() and shows_payments(previewed, earlier, @payments.values())
+    all == earlier + @payments.values()
+      and shows_payments(previewed.changes, earlier, @payments.values())
   }
 
   // **Nobody is billed too much,** or refunded more than they paid.
@@ -370,36 +421,33 @@ pub fn Draft.commit(self, edit state: State, previewed: [Change]) {
   }
 
   claim if (old state).is_numbered() { state.is_numbered() }
-  claim state.differs_only_in(old state, @tower) and state.has_same_towers(old state)
+  claim state.differs_only_in(old state, @tower)
 
   // If a new preview would be rejected, it's someone else's commit that has made the difference.
   claims = @line_up(state) catch _ { fail Rejection.stale }
-  current = find_changes(
-    state.tower(@tower).policies,
-    state.tower(@tower).policies,
-    claims,
-    @ledger(state),
-  ) catch _ {
+  (old_policies, policies) = (state.tower(@tower).policies, @policies(state))
+  changes = find_changes(old_policies, policies, claims, @ledger(state)) catch _ {
     fail Rejection.stale
   }
 
+  current = Preview { amendments: find_amendments(old_policies, policies), changes }
   if not still_holds(previewed, current) { fail Rejection.stale }
 
   @save(edit state, claims)
   @save_payments(edit state)
+  if policies != old_policies { state.save_policies(@tower, policies) }
   proof {
-    policies = state.tower(@tower).policies
     now = replay(policies, claims.map(versions => versions.after))
     payments_are_listed(
-      current,
+      current.changes,
       claims,
-      replay(policies, claims.map(versions => versions.before)),
+      replay(old_policies, claims.map(versions => versions.before)),
       now,
       @payments.values(),
     )
     agreeing_payments_are_true(
-      previewed,
-      current,
+      previewed.changes,
+      current.changes,
       (old state).payments_of(@tower),
       @payments.values(),
     )
@@ -418,18 +466,18 @@ pub fn Draft.commit(self, edit state: State, previewed: [Change]) {
   proof if (old state).is_numbered()
       and (old state).year(@tower) returns was
       and state.year(@tower) returns now {
-    policies = state.tower(@tower).policies
     changes_are_true(
       self,
       old state,
+      old_policies,
       policies,
       claims,
-      current,
+      current.changes,
       was,
-      replay(policies, claims.map(versions => versions.before)),
+      replay(old_policies, claims.map(versions => versions.before)),
       now,
     )
-    agreeing_changes_are_true(previewed, current, was, now)
+    agreeing_changes_are_true(previewed.changes, current.changes, was, now)
   }
 }
 

@@ -221,5 +221,64 @@ test "a tower holds 200,000 payments, and the largest don't overflow" {
   }
 
   expect paying(state, [entry("more", "a", 1)]).preview(state) fails :too_many(200_000, _)
-  expect revising(state, "a", 30).preview(state)[0].balances.is_empty()
+  expect revising(state, "a", 30).preview(state).changes[0].balances.is_empty()
+}
+
+// ## Amendments
+
+fn terms(insurer: Name, deductible: Amount, incident_limit: Amount, year_limit: Amount) -> Policy {
+  Policy { insurer, deductible, incident_limit, year_limit }
+}
+
+fn amending(state: State, amended: [Policy]) -> Draft {
+  var draft = Draft.begin(state, "acme")
+  for policy in amended { draft.amend(state, policy) }
+  draft
+}
+
+test "an amended tower has the shares of one that was loaded with its terms" {
+  losses = [loss("a", 70, :named("storm")), loss("b", 90), loss("c", 40, :named("storm"))]
+  (alpha, beta) = (terms("alpha", 3, 60, 100), terms("beta", 5, 20, 30))
+  var state = state_with(losses)
+  commit_now(edit state, amending(state, [terms("alpha", 0, 0, 0), beta, alpha]))
+
+  loaded = state_with(losses, [alpha, beta])
+  expect state.tower("acme") == loaded.tower("acme") and state.year("acme") == loaded.year("acme")
+}
+
+test "an amendment needs one of the tower's insurers, and UNDO doesn't forget it" {
+  state = state_with([])
+  var draft = amending(state, [terms("beta", 1, 2, 3)])
+  expect draft.amend(state, terms(each("gamma", "customer", "Beta"), 0, 1, 1)) fails :no_insurer(_)
+  expect draft.undo("beta") fails :not_edited("beta")
+  draft.add(state, loss("beta", 1))
+  draft.undo("beta")
+  expect draft.preview(state).amendments.map(amended => amended.after) == [terms("beta", 1, 2, 3)]
+}
+
+test "two people can amend different insurers, and both are kept" {
+  var state = state_with([loss("a", 20)])
+  (alpha, beta) = (terms("alpha", 5, 50, 80), terms("beta", 1, 2, 3))
+  mine = amending(state, [alpha])
+  previewed = mine.preview(state)
+  commit_now(edit state, amending(state, [beta]))
+  mine.commit(edit state, previewed)
+  expect state.tower("acme").policies == [alpha, beta]
+}
+
+test "a commit is refused if its TERMS row would now differ, appear or go away" {
+  state = state_with([])
+  mine = amending(state, [each(terms("beta", 0, 100, 200), terms("beta", 1, 2, 3), policies[1])])
+  expect not commits_after(state, mine, amending(state, [terms("beta", 1, 2, 3)]))
+}
+
+// No share moves, so neither commit changes a row of the other's preview.
+test "a payment and a lower year limit can't together pass that limit, in either order" {
+  var state = state_with([loss("a", 60), loss("b", 20)])
+  commit_now(edit state, paying(state, [entry("p", "a", 50)]))
+  commit_now(edit state, revising(state, "a", 0))
+  lowering = amending(state, [terms("alpha", 10, 50, 55)])
+  (fitting, passing) = (paying(state, [entry("q", "b", 5)]), paying(state, [entry("q", "b", 5.01)]))
+  expect commits_after(state, lowering, fitting) and commits_after(state, fitting, lowering)
+  expect not commits_after(state, lowering, passing) and not commits_after(state, passing, lowering)
 }

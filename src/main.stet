@@ -14,10 +14,11 @@ import ./session { Session }
 import ./state { database, State }
 import ./talk
 
-// Only a session's requests write, and only a commit saves a claim or a payment.
+// Only a session's requests write, and only a commit saves a claim, a payment or new terms.
 claim never uses saved_state.Database.change except [Session.run]
 claim never uses State.save_claim except [Draft.commit]
 claim never uses State.save_payment except [Draft.commit]
+claim never uses State.save_policies except [Draft.commit]
 
 data Options is cli.Cli {
   listen: net.Address,  // where clients connect

@@ -2,7 +2,7 @@
 // model that hands out a loss one cent at a time. The model calls none of the code that it checks.
 import random
 import time
-import ./changes { Change }
+import ./changes { Preview }
 import ./draft { Draft }
 import ./payment
 import ./rejection { Rejection }
@@ -292,7 +292,7 @@ fn dues_rows(layers: Int, year: [Outcome], saved: [Transfer]) -> List<Text> {
 type Desk {
   draft: Draft,
   steps: List<Step> = [],
-  preview: List<Change>? = none,
+  preview: Preview? = none,
   relied_on: List<Text> = [],
 }
 
@@ -356,9 +356,9 @@ fn Desk.undo(edit self, id: Str) {
   @preview = none
 }
 
-// Checks that these changes are what the steps would do to the year as it is now.
-fn Office.check_preview(self, steps: [Step], changes: [Change]) {
-  shown = changes.flat_map(change => rows.of_change(@policies, change))
+// Checks that this preview is what the steps would do to the year as it is now.
+fn Office.check_preview(self, steps: [Step], preview: Preview) {
+  shown = preview.changes.flat_map(change => rows.of_change(@policies, change))
   after = outcomes(@layers, after_steps(@committed, steps))
   expect shown == expected_rows(outcomes(@layers, @committed), after, @saved, transfers(steps))
 }
@@ -384,7 +384,7 @@ fn Office.rejection(self, steps: [Step]) -> (Text, Text)? {
 }
 
 fn Office.preview(self, edit desk: Desk) {
-  changes = desk.draft.preview(@state) catch Rejection(reason) {
+  preview = desk.draft.preview(@state) catch Rejection(reason) {
     (words, id) = @rejection(desk.steps) else panic("rejected with {reason.explain()}")
     expect reason.explain().starts_with(words)
     desk.undo(id)
@@ -392,8 +392,8 @@ fn Office.preview(self, edit desk: Desk) {
   }
 
   expect @rejection(desk.steps) is none
-  @check_preview(desk.steps, changes)
-  desk.preview = changes
+  @check_preview(desk.steps, preview)
+  desk.preview = preview
   desk.relied_on = @relied_on(desk.steps)
 }
 

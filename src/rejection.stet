@@ -13,6 +13,7 @@ pub type Rejection =
   | bad_stack
   | no_tower(Name)
   | tower_exists(Name)
+  | no_insurer(Name)
   | no_claim(Name)
   | claim_exists(Name)
   | not_edited(Name)
@@ -43,6 +44,7 @@ pub fn Rejection.explain(self) -> Text {
     :bad_stack => "bad-stack give 1 to {max_layers} different insurers, none named {customer_name}"
     :no_tower(name) => "no-tower {name} hasn't been loaded"
     :tower_exists(name) => "tower-exists {name} is loaded already"
+    :no_insurer(name) => "no-insurer {name} isn't one of this tower's insurers"
     :no_claim(id) => "no-claim {id} isn't one of this tower's claims"
     :claim_exists(id) => "claim-exists {id} has been added already"
     :not_edited(id) => "not-edited {id} hasn't been edited in this session"

@@ -1,6 +1,6 @@
 // The lines of a listing. Each begins with a word that says what it is, and "-" stands for nothing.
 import ./causes { Cause, cause_of }
-import ./changes { Balance, Change }
+import ./changes { Amendment, Balance, Change }
 import ./dues { Due, OpenClaim, Total }
 import ./payment { Payment }
 import ./settlement { Incident, Party, Settlement }
@@ -23,6 +23,13 @@ pub fn of_claim(policies: [Policy], settled: Settlement) -> Text {
   }
 
   row
+}
+
+pub fn of_amendment(amendment: Amendment) -> Text {
+  Amendment { before, after } = amendment
+  deductibles = "{before.deductible} {after.deductible}"
+  incident_limits = "{before.incident_limit} {after.incident_limit}"
+  "TERMS {after.insurer} {deductibles} {incident_limits} {before.year_limit} {after.year_limit}"
 }
 
 // Returns a LOSS row if the claim itself is edited, and then a SHARE row for each share that moves.

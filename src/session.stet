@@ -1,7 +1,7 @@
 // One connection's open session, and the commands that act on it.
 import server/rules
 import server/saved_state
-import ./changes { Change }
+import ./changes { Preview }
 import ./cursor { Cursor }
 import ./draft { Draft }
 import ./pacing { check_memory, commit_in_turn, has_memory, read_in_turn }
@@ -20,7 +20,7 @@ const few_rows = 10
 pub type Session {
   user: Text,
   draft: Draft? = none,
-  preview: Frozen<List<Change>>? = none,
+  preview: Frozen<Preview>? = none,
   cursor: Cursor? = none,
 }
 
@@ -131,11 +131,11 @@ fn Session.apply(edit self, step: Edit) {
 fn Session.make_preview(edit self) -> Size {
   @discard_preview()
   draft = @draft else fail Rejection.no_session
-  changes =
+  preview =
     read_in_turn(state => draft.replay_size(state), state => Frozen.of(draft.preview(state)))
-  @cursor = Cursor(database.state().tower(draft.tower).policies, :preview(changes))
-  @preview = changes
-  changes.size
+  @cursor = Cursor(database.state().tower(draft.tower).policies, :preview(preview))
+  @preview = preview
+  preview.changes.size
 }
 
 fn Session.fetch(edit self, count: FetchCount) -> Text {
@@ -160,7 +160,7 @@ fn Session.commit(edit self) {
     () => database.change(rules.no_caller(), (state, _) => draft.commit(edit state, previewed)),
   )
 
-  Log.line("{@user} committed changes to {previewed.size} claims of {draft.tower}")
+  Log.line("{@user} committed changes to {previewed.changes.size} claims of {draft.tower}")
   @end()
 }
 

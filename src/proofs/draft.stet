@@ -5,6 +5,7 @@ part of draft
 proof fn changes_are_true(
   draft: Draft,
   state: State,
+  old_policies: [Policy],
   policies: [Policy],
   claims: [Versions],
   changes: [Change],
@@ -12,9 +13,9 @@ proof fn changes_are_true(
   padded: [Settlement],
   now: [Settlement],
 ) {
-  require state.is_numbered(), draft.is_line_up(state, claims)
-  require is_replay(policies, was), state.is_year(draft.tower, was.map(settled => settled.loss))
-  require is_replay(policies, padded),
+  require state.is_numbered(), draft.is_line_up(state, claims), old_policies.size == policies.size
+  require is_replay(old_policies, was), state.is_year(draft.tower, was.map(settled => settled.loss))
+  require is_replay(old_policies, padded),
     padded.map(settled => settled.loss) == claims.map(versions => versions.before)
   require is_replay(policies, now),
     now.map(settled => settled.loss) == claims.map(versions => versions.after)
@@ -32,7 +33,12 @@ proof fn changes_are_true(
     padded[at].loss == versions.before and now[at].loss == versions.after
   }
 
-  empty_losses_change_nothing(policies, padded, was, loss => state.is_saved(draft.tower, loss.id))
+  empty_losses_change_nothing(
+    old_policies,
+    padded,
+    was,
+    loss => state.is_saved(draft.tower, loss.id),
+  )
   prove every at, versions in claims {
     if versions.is_new { not has_claim(was, versions.after.id) } else { was.has(padded[at]) }
   }
