@@ -74,7 +74,7 @@ test "a tower that can't be saved isn't loaded" {
 
 test "a session's commands have to come in order" {
   with_server(() => {
-    for request in ["ADD a 2026-01-01 1", "PREVIEW", "COMMIT", "ROLLBACK"] {
+    for request in ["ADD a 2026-01-01 1", "AMEND alpha 0 1 1", "PREVIEW", "COMMIT", "ROLLBACK"] {
       expect send("ann", request).starts_with("ERR no-session ")
     }
 
@@ -93,12 +93,14 @@ test "an edit needs a new preview, unless it was rejected" {
     "UNGROUP a",
     "UNDO a",
     "PAY p a alpha 2026-01-01 1",
+    "AMEND alpha 0 1 1",
   )
   with_server(() => {
     send_all("ann", [load_acme, "BEGIN acme", "ADD a 2026-01-01 11", "PREVIEW", request])
     expect send("ann", "COMMIT").starts_with("ERR no-preview ")
     send_all("ann", ["PREVIEW"])
     expect send("ann", "REVISE nothing 1").starts_with("ERR no-claim ")
+    expect send("ann", "AMEND nobody 0 1 1").starts_with("ERR no-insurer ")
     expect send("ann", "COMMIT") == "OK"
   })
 }
@@ -474,7 +476,7 @@ test "a tower with no claims has no dues, and a total for each insurer" {
 // ## A year at the shop
 // Each step starts from where the one before it ended.
 
-test "a shop's claims are paid, revised, refunded and raced for" {
+test "a shop's claims are paid, revised, refunded and raced for, and its terms are amended" {
   with_server(() => {
     open_shop()
     pay_both_claims()
@@ -490,6 +492,18 @@ test "a shop's claims are paid, revised, refunded and raced for" {
     pay_the_same_due("ann again", "bob again")
     pay_under_a_revision("ann again", "bob again")
     pay_different_dues("ann again", "bob again")
+    raise_a_year_limit("ann again", "bob again")
+
+    power_loss()
+    start([])
+    sign_in("ann at last", "ann")
+    sign_in("bob at last", "bob")
+    find_the_terms_kept("bob at last")
+    try_a_higher_deductible("ann at last")
+    amend_without_moving_a_share("ann at last")
+    amend_the_same_insurer("ann at last", "bob at last")
+    add_under_an_amendment("ann at last", "bob at last")
+    revise_under_an_amendment("ann at last", "bob at last")
   })
 }
 
@@ -614,7 +628,84 @@ fn pay_different_dues(ann: Str, bob: Str) {
     """
 }
 
-test "a new claim can be paid at once, and a grouping can use up an incident's limit" {
+fn raise_a_year_limit(ann: Str, bob: Str) {
+  send_all(ann, ["BEGIN shop", "AMEND alpha 10 50 100"])
+  expect listing(ann, "PREVIEW") == """
+    OK 1
+    TERMS alpha 10.00 10.00 50.00 50.00 80.00 100.00
+    SHARE flood alpha 30.00 50.00 year-limit alpha
+    SHARE flood beta 20.00 0.00 year-limit alpha
+    BALANCE flood alpha 30.00 30.00 0.00 20.00
+    BALANCE flood beta 20.00 20.00 0.00 -20.00
+    """
+  expect send(bob, "POLICIES shop").lines().has("POLICY alpha 10.00 50.00 80.00 80.00")
+  expect send(ann, "COMMIT") == "OK"
+}
+
+fn find_the_terms_kept(bob: Str) {
+  expect send(bob, "POLICIES shop") == """
+    POLICY alpha 10.00 50.00 100.00 100.00
+    POLICY beta 0.00 100.00 100.00 10.00
+    OK 2026-01-01
+    """
+}
+
+fn try_a_higher_deductible(ann: Str) {
+  send_all(ann, ["BEGIN shop", "AMEND alpha 15 50 100"])
+  expect listing(ann, "PREVIEW") == """
+    OK 2
+    TERMS alpha 10.00 15.00 50.00 50.00 100.00 100.00
+    SHARE fire beta 10.00 5.00 deductible alpha
+    SHARE fire customer 10.00 15.00 deductible alpha
+    BALANCE fire beta 9.00 9.00 1.00 -4.00
+    SHARE flood alpha 50.00 45.00 deductible alpha
+    SHARE flood customer 10.00 15.00 deductible alpha
+    BALANCE flood alpha 30.00 30.00 20.00 15.00
+    """
+  send_all(ann, ["ROLLBACK"])
+}
+
+fn amend_without_moving_a_share(ann: Str) {
+  expect send(ann, "AMEND beta 0 100 200").starts_with("ERR no-session ")
+  send_all(ann, ["BEGIN shop"])
+  expect send(ann, "AMEND gamma 0 1 1").starts_with("ERR no-insurer ")
+  expect send(ann, "AMEND beta 0 100").starts_with("ERR usage ")
+  expect send(ann, "AMEND beta 0 100 -5").starts_with("ERR bad-amount ")
+
+  send_all(ann, ["AMEND beta 0 100 200"])
+  expect listing(ann, "PREVIEW") == "OK 0\nTERMS beta 0.00 0.00 100.00 100.00 100.00 200.00"
+  send_all(ann, ["AMEND beta 0 100 100"])
+  expect send(ann, "COMMIT").starts_with("ERR no-preview ")
+  expect listing(ann, "PREVIEW") == "OK 0"
+  send_all(ann, ["ROLLBACK"])
+}
+
+fn amend_the_same_insurer(ann: Str, bob: Str) {
+  send_all(ann, ["BEGIN shop", "AMEND beta 0 100 200", "PREVIEW"])
+  commit(bob, "shop", ["AMEND beta 0 90 100"])
+  expect send(ann, "COMMIT").starts_with("ERR stale ")
+  expect listing(ann, "PREVIEW") == "OK 0\nTERMS beta 0.00 0.00 90.00 100.00 100.00 200.00"
+  send_all(ann, ["ROLLBACK"])
+}
+
+fn add_under_an_amendment(ann: Str, bob: Str) {
+  send_all(ann, ["BEGIN shop", "ADD hail 2026-08-01 40", "PREVIEW"])
+  commit(bob, "shop", ["AMEND beta 0 90 300"])
+  expect send(ann, "COMMIT") == "OK"
+  expect listing(ann, "CLAIMS shop")
+    .ends_with("\nCLAIM hail 2026-08-01 40.00 - alpha=0.00 beta=30.00 customer=10.00")
+  expect send(ann, "POLICIES shop").lines().has("POLICY beta 0.00 90.00 300.00 40.00")
+}
+
+fn revise_under_an_amendment(ann: Str, bob: Str) {
+  send_all(ann, ["BEGIN shop", "REVISE hail 50"])
+  expect listing(ann, "PREVIEW").lines().has("SHARE hail beta 30.00 40.00 year-limit alpha")
+  commit(bob, "shop", ["AMEND alpha 10 50 120"])
+  expect send(ann, "COMMIT").starts_with("ERR stale ")
+  expect listing(ann, "PREVIEW").lines().has("SHARE hail beta 10.00 20.00 year-limit alpha")
+}
+
+test "a new claim is paid at once, a grouping uses up an incident's limit, and AMEND raises it" {
   with_server(() => {
     send_all("ann", ["LOAD yard 2026-01-01 alpha 0 50 500", "BEGIN yard"])
     send_all("ann", ["ADD roof 2026-03-01 20", "ADD wall 2026-03-02 50"])
@@ -624,5 +715,18 @@ test "a new claim can be paid at once, and a grouping can use up an incident's l
     expect listing("ann", "PREVIEW").ends_with("\nBALANCE wall alpha 50.00 50.00 0.00 -20.00")
     send_all("ann", ["COMMIT", "BEGIN yard", "PAY p2 roof alpha 2026-04-02 20"])
     expect send("ann", "PREVIEW").starts_with("ERR over-limit roof alpha ")
+
+    send_all("ann", ["AMEND alpha 0 70 500"])
+    expect listing("ann", "PREVIEW") == """
+      OK 2
+      TERMS alpha 0.00 0.00 50.00 70.00 500.00 500.00
+      PAYMENT p2 roof alpha 2026-04-02 20.00 ann
+      BALANCE roof alpha 0.00 20.00 20.00 0.00
+      SHARE wall alpha 30.00 50.00 incident-limit alpha
+      SHARE wall customer 20.00 0.00 incident-limit alpha
+      BALANCE wall alpha 50.00 50.00 -20.00 0.00
+      """
+    expect send("ann", "COMMIT") == "OK"
+    expect listing("ann", "DUES yard") == "OK 0\nTOTAL alpha 70.00 70.00 0.00 0.00"
   })
 }

@@ -28,6 +28,7 @@ pub type Edit =
   | revise(id: Name, amount: Amount)
   | group(ids: List<Name>, incident: Incident)
   | pay(Entry)
+  | amend(Policy)
   | undo(id: Name)
 
 const forms: List<Text> = [
@@ -44,6 +45,7 @@ const forms: List<Text> = [
   "UNGROUP claim...",
   "PAY reference claim insurer date amount",
   "REFUND reference claim insurer date amount",
+  "AMEND insurer deductible incident-limit year-limit",
   "UNDO claim",
   "PREVIEW",
   "FETCH rows",
@@ -77,6 +79,7 @@ pub fn parse(line: [u8]) -> Request {
       date: parse_date(date),
       amount: if words[0] == "PAY" { parse_amount(amount) } else { 0 - parse_amount(amount) },
     }))
+    ["AMEND", _, _, _, _] => :draft(:amend(parse_policy(words[1..])))
     ["UNDO", id] => :draft(:undo(parse_name(id)))
     ["PREVIEW"] => :preview
     ["FETCH", count] => :fetch(parse_fetch_count(count))
@@ -93,17 +96,19 @@ pub fn parse(line: [u8]) -> Request {
 
 fn parse_tower(starts: Str, words: [Str]) -> Tower {
   var policies = List<Policy>()
-  for terms in words.chunks(4) {
-    policies.push(Policy {
-      insurer: parse_name(terms[0]),
-      deductible: parse_amount(terms[1]),
-      incident_limit: parse_amount(terms[2]),
-      year_limit: parse_amount(terms[3]),
-    })
-  }
+  for terms in words.chunks(4) { policies.push(parse_policy(terms)) }
 
   if not is_valid_stack(policies) { fail Rejection.bad_stack }
   Tower { starts: parse_date(starts), policies }
+}
+
+fn parse_policy(words: [Str]) -> Policy {
+  Policy {
+    insurer: parse_name(words[0]),
+    deductible: parse_amount(words[1]),
+    incident_limit: parse_amount(words[2]),
+    year_limit: parse_amount(words[3]),
+  }
 }
 
 fn parse_loss(id: Str, date: Str, amount: Str, incident: Incident) -> Loss {

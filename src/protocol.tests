@@ -50,3 +50,13 @@ test "a refund is a payment with a minus sign, which can't be typed" {
     "PAY reference claim insurer date amount"
   )
 }
+
+test "an amendment is written as a layer of LOAD is" {
+  expect parse("AMEND alpha 1 2.5 3") is :draft(:amend(policy))
+    and policy == Policy { insurer: "alpha", deductible: 1, incident_limit: 2.50, year_limit: 3 }
+  expect parse(each("AMEND alpha 1 2", "AMEND alpha 1 2 3 beta 1 2 3")) fails :usage(
+    "AMEND insurer deductible incident-limit year-limit"
+  )
+  expect parse("AMEND alpha 1.000 2 3") fails :bad_amount
+  expect parse("AMEND -alpha 1 2 3") fails :bad_name
+}

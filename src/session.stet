@@ -121,6 +121,7 @@ fn Session.apply(edit self, step: Edit) {
     :revise(id, amount) => draft.revise(state, id, amount)
     :group(ids, incident) => draft.group(state, ids, incident)
     :pay(entry) => draft.pay(state, entry, @user)
+    :amend(policy) => draft.amend(state, policy)
     :undo(id) => draft.undo(id)
   }
 
@@ -161,6 +162,10 @@ fn Session.commit(edit self) {
   )
 
   Log.line("{@user} committed changes to {previewed.changes.size} claims of {draft.tower}")
+  for amendment in previewed.amendments {
+    Log.line("{@user} amended the terms of {amendment.after.insurer} in {draft.tower}")
+  }
+
   @end()
 }
 
