@@ -367,7 +367,7 @@ test "a preview that waits for a commit to end starts from that commit" {
 
 test "a read that has waited for its turn shows the same as one that's made afterward" {
   request = each("PREVIEW", "CLAIMS acme", "POLICIES acme")
-  revision = each("ADD fire 2026-02-01 60", "REVISE c0 60")
+  revision = each("ADD fire 2026-02-01 60", "REVISE c0 60", "AMEND alpha 5 40 70")
   with_server(() => {
     load_large_acme()
     send_all("ann", ["BEGIN acme", revision, "PREVIEW"])

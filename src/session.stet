@@ -101,14 +101,16 @@ fn reply(take lines: List<Text>, status: Str) -> Text {
   lines.join("\n")
 }
 
+// The tower comes from the state that the work is given, since it may be amended during the wait.
 fn read_tower<T: Copy + Owned>(
   name: Name,
   work: pure fn(State) -> T fails Rejection,
 ) -> (Tower, Frozen<T>) {
-  tower = database.state().tower(name)
-  found = read_in_turn(state => state.replay_size(name), state => Frozen.of(work(state)))
-
-  (tower, found)
+  _ = database.state().tower(name)  // An unknown tower is rejected without a wait.
+  read_in_turn(
+    state => state.replay_size(name),
+    state => (state.tower(name), Frozen.of(work(state))),
+  )
 }
 
 fn Session.apply(edit self, step: Edit) {
