@@ -730,3 +730,57 @@ test "a new claim is paid at once, a grouping uses up an incident's limit, and A
     expect listing("ann", "DUES yard") == "OK 0\nTOTAL alpha 70.00 70.00 0.00 0.00"
   })
 }
+
+// ## Amendments
+
+test "a year limit can't be amended to below what's been paid, until the rest is refunded" {
+  with_server(() => {
+    open_shop()
+    commit("ann", "shop", ["PAY p flood alpha 2026-06-01 50"])
+    send_all("ann", ["BEGIN shop", "AMEND alpha 10 50 40"])
+    expect send("ann", "PREVIEW")
+      == "ERR over-limit - alpha would have paid 50.00, which is more than its year limit"
+    send_all("ann", ["REFUND r flood alpha 2026-07-01 10", "PREVIEW", "COMMIT"])
+    expect listing("bob", "DUES shop").lines().has("TOTAL alpha 40.00 40.00 20.00 20.00")
+  })
+}
+
+test "whatever fails, terms are saved with the session's claim and payment, or nothing is" {
+  with_server(() => {
+    send_all("ann", ["LOAD acme 2026-01-01 alpha 10 50 80", "BEGIN acme", "AMEND alpha 0 60 90"])
+    send_all("ann", ["ADD a 2026-01-01 70", "PAY p a alpha 2026-01-01 60", "PREVIEW"])
+    reply = simulate(() => send("ann", "COMMIT"))
+
+    sign_in("later", "bob")
+    found = "{send("later", "POLICIES acme")}\n{send("later", "PAYMENTS acme")}"
+    is_saved = found == "POLICY alpha 0.00 60.00 90.00 60.00\nOK 2026-01-01\nOK 1"
+    is_untouched = found == "POLICY alpha 10.00 50.00 80.00 0.00\nOK 2026-01-01\nOK 0"
+    if reply == "OK" {
+      expect is_saved
+    } else if reply.starts_with("ERR not-saved ") {
+      expect is_untouched
+    } else {
+      expect is_saved or is_untouched
+    }
+
+    expect send("later", "CLAIMS acme") == if is_saved { "OK 1" } else { "OK 0" }
+  })
+}
+
+test "when three people amend at once, each insurer gets the terms of just one of them" {
+  amendments: List<Text> = ["alpha 1.00 2.00 3.00", "alpha 4.00 5.00 6.00", "beta 7.00 8.00 9.00"]
+  with_server(() => {
+    send_all("ann", [load_acme])
+    for i, terms in amendments {
+      sign_in("desk-{i}", "ann")
+      send_all("desk-{i}", ["BEGIN acme", "AMEND {terms}", "PREVIEW"])
+    }
+
+    replies = simulate(only: [], () => tasks.map_index(3, i => send("desk-{i}", "COMMIT")))
+    winner = if replies[0] == "OK" { 0 } else { 1 }
+    expect replies[winner] == "OK" and replies[2] == "OK"
+    expect replies[1 - winner].starts_with("ERR stale ")
+    expect send("bob", "POLICIES acme")
+      == "POLICY {amendments[winner]} 0.00\nPOLICY {amendments[2]} 0.00\nOK 2026-01-01"
+  })
+}
