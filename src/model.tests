@@ -1,5 +1,5 @@
-// Two people edit, pay, undo, preview and commit at random, and each row is compared with a slow
-// model that hands out a loss one cent at a time. The model calls none of the code that it checks.
+// Two people edit, pay, amend, undo, preview and commit at random, and each row is compared with a
+// slow model that hands out a loss a cent at a time. It calls none of the code that it checks.
 import random
 import time
 import ./changes { Preview }
@@ -24,6 +24,7 @@ type Step =
   | revise(id: Text, cents: Int)
   | group(id: Text, incident: Text)
   | pay(Transfer)
+  | amend(at: Int, layer: Layer)
 
 // A place in the tower is a number. From 0, each layer has one for its deductible and one for its
 // limits, and what's uncovered comes last. So the customer pays at the even ones.
@@ -32,7 +33,7 @@ data Outcome {
   places: List<Int>,     // where each cent went
   terms: List<Text>,     // a cause's words for each place below the top
   shares: List<Int>,     // each layer's, and then the customer's
-  used: Map<Text, Int>,  // how much of each term earlier claims had used, by a cause's words
+  left: Map<Text, Int>,  // how much of each term earlier claims had left, by a cause's words
 }
 
 fn Step.id(self) -> Text {
@@ -40,6 +41,7 @@ fn Step.id(self) -> Text {
     :add(entry) => entry.id
     :revise(id, _) | :group(id, _) => id
     :pay(transfer) => transfer.id
+    :amend(_, _) => "-"
   }
 }
 
@@ -61,17 +63,29 @@ fn after_steps(committed: [Entry], steps: [Step]) -> List<Entry> {
   entries
 }
 
+fn amended(committed: [Layer], steps: [Step]) -> List<Layer> {
+  var layers = copy committed
+  for step in steps {
+    if step is :amend(at, layer) { layers[at] = layer }
+  }
+
+  layers
+}
+
 fn outcomes(layers: [Layer], entries: [Entry]) -> List<Outcome> {
   var year = List<Outcome>(), used = Map<Text, Int>()
   for entry in entries.sorted_by(entry => entry.day) {
     incident = if entry.incident == "-" { entry.id } else { entry.incident }
     var outcome = nothing_paid(entry, layers.size + 1)
-    for at in 0..layers.size {
-      for term in ["deductible", "incident-limit"] {
-        outcome.used["{term} i{at}"] = used.get("{term} {at} {incident}") else 0
+    for at, layer in layers {
+      for (term, size) in [
+        ("deductible", layer.deductible),
+        ("incident-limit", layer.incident_limit),
+      ] {
+        outcome.left["{term} i{at}"] = size - (used.get("{term} {at} {incident}") else 0)
       }
 
-      outcome.used["year-limit i{at}"] = used.get("year-limit {at}") else 0
+      outcome.left["year-limit i{at}"] = layer.year_limit - (used.get("year-limit {at}") else 0)
     }
 
     for _ in 0..entry.cents {
@@ -93,7 +107,7 @@ fn outcomes(layers: [Layer], entries: [Entry]) -> List<Outcome> {
 }
 
 fn nothing_paid(entry: Entry, parties: Int) -> Outcome {
-  Outcome { entry, places: [], terms: [], shares: List.filled(parties, 0), used: Map() }
+  Outcome { entry, places: [], terms: [], shares: List.filled(parties, 0), left: Map() }
 }
 
 fn place_of_cent(layers: [Layer], incident: Str, edit used: Map<Text, Int>) -> Int {
@@ -165,6 +179,25 @@ fn claim_row(outcome: Outcome) -> Text {
   row
 }
 
+fn terms_rows(before: [Layer], after: [Layer]) -> List<Text> {
+  var expected = List<Text>()
+  for at, now in after {
+    was = before[at]
+    if was == now { continue }
+    amounts = [
+      was.deductible,
+      now.deductible,
+      was.incident_limit,
+      now.incident_limit,
+      was.year_limit,
+      now.year_limit,
+    ]
+    expected.push("TERMS i{at} {all_dollars(amounts)}")
+  }
+
+  expected
+}
+
 fn expected_rows(
   before: [Outcome],
   after: [Outcome],
@@ -187,7 +220,7 @@ fn expected_rows(
 
       // If the amount is the same, only a term that has more or less left can be the cause.
       term = cause(was, now, at)
-      if was.entry.cents == cents { expect now.used.get(term) != was.used.get(term) }
+      if was.entry.cents == cents { expect now.left.get(term) != was.left.get(term) }
       amounts = "{dollars(was.shares[at])} {dollars(share)}"
       expected.push("SHARE {id} {party(now.shares, at)} {amounts} {term}")
     }
@@ -265,6 +298,12 @@ fn fault(layers: [Layer], year: [Outcome], saved: [Transfer], new: [Transfer]) -
     }
   }
 
+  for at, layer in layers {
+    if year.sum(outcome => paid(made, outcome.entry.id, at)) > layer.year_limit {
+      return "over-limit - i{at} "
+    }
+  }
+
   none
 }
 
@@ -305,16 +344,23 @@ type Office {
 }
 
 fn Office.new(layers: [Layer]) -> Office {
-  policies = List.filled_by(layers.size, at => Policy {
-    insurer: "i{at}",
-    deductible: Money.units(layers[at].deductible),
-    incident_limit: Money.units(layers[at].incident_limit),
-    year_limit: Money.units(layers[at].year_limit),
-  })
-
+  policies = policies_of(layers)
   var state = State.new()
   state.load("acme", Tower { starts: date(1), policies })
   Office { layers: copy layers, policies, state }
+}
+
+fn policies_of(layers: [Layer]) -> List<Policy> {
+  List.filled_by(layers.size, at => policy_of(at, layers[at]))
+}
+
+fn policy_of(at: Int, layer: Layer) -> Policy {
+  Policy {
+    insurer: "i{at}",
+    deductible: Money.units(layer.deductible),
+    incident_limit: Money.units(layer.incident_limit),
+    year_limit: Money.units(layer.year_limit),
+  }
 }
 
 fn date(day: Int) -> time.Date { time.Date { year: 2026, month: 1, day } }
@@ -344,6 +390,7 @@ fn Office.take_step(self, edit desk: Desk, step: Step) {
 
       desk.draft.pay(@state, entry, "ann")
     }
+    :amend(at, layer) => desk.draft.amend(@state, policy_of(at, layer))
   }
 
   desk.steps.push(step)
@@ -356,16 +403,24 @@ fn Desk.undo(edit self, id: Str) {
   @preview = none
 }
 
+// The year as these steps would leave it.
+fn Office.year_after(self, steps: [Step]) -> List<Outcome> {
+  outcomes(amended(@layers, steps), after_steps(@committed, steps))
+}
+
 // Checks that this preview is what the steps would do to the year as it is now.
 fn Office.check_preview(self, steps: [Step], preview: Preview) {
+  expect preview.amendments.map(amendment => rows.of_amendment(amendment))
+    == terms_rows(@layers, amended(@layers, steps))
+
   shown = preview.changes.flat_map(change => rows.of_change(@policies, change))
-  after = outcomes(@layers, after_steps(@committed, steps))
+  after = @year_after(steps)
   expect shown == expected_rows(outcomes(@layers, @committed), after, @saved, transfers(steps))
 }
 
 fn Office.relied_on(self, steps: [Step]) -> List<Text> {
-  after = outcomes(@layers, after_steps(@committed, steps))
-  relied_on(outcomes(@layers, @committed), after, @saved, transfers(steps))
+  terms_rows(@layers, amended(@layers, steps))
+    + relied_on(outcomes(@layers, @committed), @year_after(steps), @saved, transfers(steps))
 }
 
 // The first words of the rejection that a preview of these steps has to get, and the claim to undo.
@@ -379,7 +434,7 @@ fn Office.rejection(self, steps: [Step]) -> (Text, Text)? {
     return ("payment-exists {transfer.reference} ", transfer.id)
   }
 
-  words = try fault(@layers, outcomes(@layers, after_steps(@committed, steps)), @saved, new)
+  words = try fault(amended(@layers, steps), @year_after(steps), @saved, new)
   (words, words.words().list()[1])
 }
 
@@ -387,7 +442,12 @@ fn Office.preview(self, edit desk: Desk) {
   preview = desk.draft.preview(@state) catch Rejection(reason) {
     (words, id) = @rejection(desk.steps) else panic("rejected with {reason.explain()}")
     expect reason.explain().starts_with(words)
-    desk.undo(id)
+    if id != "-" {
+      desk.undo(id)
+    } else {
+      desk = @new_desk()  // No claim is at fault, and UNDO is only for claims.
+    }
+
     return
   }
 
@@ -411,8 +471,11 @@ fn Office.commit(edit self, edit desk: Desk) {
   @check_preview(desk.steps, previewed)
   @committed = after_steps(@committed, desk.steps)
   @saved.append(transfers(desk.steps))
+  @layers = amended(@layers, desk.steps)
+  @policies = policies_of(@layers)
   desk = @new_desk()
 
+  expect @state.tower("acme") == Tower { starts: date(1), policies: @policies }
   year = @state.year("acme")
   expect year.map(settled => rows.of_claim(@policies, settled))
     == outcomes(@layers, @committed).map(outcome => claim_row(outcome))
@@ -427,7 +490,7 @@ fn Office.commit(edit self, edit desk: Desk) {
 
 // Most payments settle a due, since those are the ones that revisions can take past a limit.
 fn Office.pay(self, edit desk: Desk, edit rng: random.Rng) {
-  year = outcomes(@layers, after_steps(@committed, desk.steps))
+  year = @year_after(desk.steps)
   outcome = rng.choice(year) else return
   (id, layer, made) = (outcome.entry.id, rng.below(@layers.size), @saved + transfers(desk.steps))
   cents = if rng.below(4) == 0 {
@@ -446,37 +509,62 @@ fn Office.pay(self, edit desk: Desk, edit rng: random.Rng) {
   }
 }
 
+// Most amendments correct one term, and leave the others as they're committed.
+fn Office.amend(self, edit desk: Desk, edit rng: random.Rng) {
+  (at, drawn) = (rng.below(@layers.size), random_layer(edit rng))
+  layer = match rng.below(4) {
+    0 => Layer { ..@layers[at], deductible: drawn.deductible }
+    1 => Layer { ..@layers[at], incident_limit: drawn.incident_limit }
+    2 => Layer { ..@layers[at], year_limit: drawn.year_limit }
+    else => drawn
+  }
+
+  @take_step(edit desk, :amend(at, layer))
+}
+
+fn random_layer(edit rng: random.Rng) -> Layer {
+  Layer { deductible: rng.below(3), incident_limit: rng.below(7), year_limit: rng.below(16) }
+}
+
 test "previews and commits agree with a model that counts each cent" (seed: u32) {
   set_time_limit(120s)
-  work_at_random(seed, turns: 50, ids: 20, has_payments: false)
+  work_at_random(seed, turns: 50, ids: 20, up_to: :claims)
 }
 
 // With few claims, the two people often pay and revise the same ones.
 test "payments, balances and dues agree with the model too" (seed: u32) {
   set_time_limit(120s)
-  work_at_random(seed, turns: 150, ids: 5, has_payments: true)
+  work_at_random(seed, turns: 150, ids: 5, up_to: :payments)
 }
 
-fn work_at_random(seed: u32, turns: Int, ids: Int, has_payments: Bool) {
-  var rng = random.new(seed)
-  var office = Office(List.filled_by(1 + rng.below(3), _ => Layer {
-    deductible: rng.below(3),
-    incident_limit: rng.below(7),
-    year_limit: rng.below(16),
-  }))
+test "amendments agree with the model too" (seed: u32) {
+  set_time_limit(120s)
+  work_at_random(seed, turns: 150, ids: 5, up_to: :amendments)
+}
 
+// Each kind of work comes with those before it. A turn draws one of this many moves.
+table Work   | moves: Int {
+  claims     | 10
+  payments   | 14
+  amendments | 16
+}
+
+fn work_at_random(seed: u32, turns: Int, ids: Int, up_to: Work) {
+  var rng = random.new(seed)
+  var office = Office(List.filled_by(1 + rng.below(3), _ => random_layer(edit rng)))
   var desks = [office.new_desk(), office.new_desk()]
   for _ in 0..turns {
     edit desk = desks[rng.below(2)]
     (cents, incident) = (rng.below(14), ["-", "storm", "fire"][rng.below(3)])
     known = after_steps(office.committed, desk.steps)
-    match (rng.below(if has_payments { 14 } else { 10 }), rng.choice(known)) {
+    match (rng.below(up_to.moves), rng.choice(known)) {
       (0 | 1, _) => office.commit(edit desk)
       (2 | 3 | 4, _) => office.preview(edit desk)
       (5, some(entry)) => office.take_step(edit desk, :revise(entry.id, cents))
       (6, some(entry)) => office.take_step(edit desk, :group(entry.id, incident))
       (7, some(entry)) if desk.steps.any(step => step.id() == entry.id) => desk.undo(entry.id)
       (10..=13, _) => office.pay(edit desk, edit rng)
+      (14 | 15, _) => office.amend(edit desk, edit rng)
       else => {
         // The ids are in no order, and both people sometimes add the same one.
         entry = Entry { id: "c{rng.below(ids)}", day: 1 + rng.below(3), cents, incident }
