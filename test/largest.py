@@ -1,7 +1,8 @@
 #!/usr/bin/env python3
 """Runs the largest tower through the built server: 16 layers and 100,000 claims, with the longest
 names, and a session of 10,000 edits that takes all the coverage from 10,000 other claims. Then
-it gets 200,000 payments, and a revision leaves some of them overpaid."""
+it gets 200,000 payments, and a revision leaves some of them overpaid. Last, amendments move every
+share of every claim."""
 import signal
 from concurrent.futures import ThreadPoolExecutor
 
@@ -87,6 +88,20 @@ def check_payments(ann):
     ]
 
 
+def amend(ann):
+    """Each layer now takes 0.50 of a loss, and the 10,000 empty claims are losses again."""
+    insurers = [name("insurer", layer) for layer in range(LAYERS)]
+    ann.ok("BEGIN acme", *[f"REVISE {name('claim', n)} {LAYERS}" for n in range(EDITS)])
+    ann.ok(*[f"AMEND {insurer} 0.25 0.50 {CLAIMS}" for insurer in insurers])
+    assert ann.timed("PREVIEW")[1] == f"OK {CLAIMS}"
+    rows, _ = ann.ask(f"FETCH {LAYERS + 1}")
+    assert [row[0] for row in rows] == ["TERMS"] * LAYERS + ["LOSS"]
+    assert ann.timed("COMMIT")[1] == "OK"
+
+    terms = ["0.25", "0.50", f"{CLAIMS}.00", f"{CLAIMS // 2}.00"]
+    assert ann.ask("POLICIES acme")[0] == [["POLICY", insurer, *terms] for insurer in insurers]
+
+
 server = start_server("1G")
 try:
     ann = Client()
@@ -114,6 +129,7 @@ try:
 
     server = start_server("1500M")
     check_payments(Client())
+    amend(Client())
     crowd()
 finally:
     server.kill()
