@@ -9,17 +9,15 @@ import ./settlement { Settlement }
 import ./values { Name }
 
 pub fn still_holds(previewed: Preview, current: Preview) -> Bool {
-  previewed.amendments == current.amendments and changes_hold(previewed.changes, current.changes)
-}
-
-fn changes_hold(previewed: [Change], current: [Change]) -> Bool {
   claim result
-    == (previewed.size == current.size
-      and every at, shown in previewed { agrees(shown, current[at]) })
+    == (previewed.amendments == current.amendments
+      and previewed.changes.size == current.changes.size
+      and every at, shown in previewed.changes { agrees(shown, current.changes[at]) })
 
-  if previewed.size != current.size { return false }
-  for at, shown in previewed {
-    if shown != current[at] and not shows_same(shown, current[at]) { return false }
+  if previewed.amendments != current.amendments { return false }
+  if previewed.changes.size != current.changes.size { return false }
+  for at, shown in previewed.changes {
+    if shown != current.changes[at] and not shows_same(shown, current.changes[at]) { return false }
   }
 
   true

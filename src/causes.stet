@@ -50,7 +50,7 @@ pub fn cause_of(change: Change, party: Party) -> Cause {
 }
 
 // **No bystander is blamed.** If a claim's amount is the same, the term that's named is one that
-// earlier claims left a different amount of.
+// had a different amount left for it, after any amendment and the earlier claims.
 pub proof fn named_term_has_changed(change: Change, party: Party, was: [Room], now: [Room]) {
   require change.before == settle(change.before.loss, was),
     change.after == settle(change.after.loss, now)

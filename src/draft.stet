@@ -1,4 +1,5 @@
-// A session's edits and payments in one tower, which nobody else sees until they're committed.
+// A session's edits, payments and amendments in one tower, which nobody else sees until they're
+// committed.
 //
 // A draft holds only the edits, and no copy of the year. So each preview starts from the latest
 // commit, and a refused commit needs just another preview.
@@ -392,6 +393,11 @@ pub fn Draft.commit(self, edit state: State, previewed: Preview) {
   // **The year that's saved** is the one that the preview replayed, in the same order.
   claim if succeeds and (old state).is_numbered() and state.losses(@tower) returns saved {
     saved == @line_up(old state).map(versions => versions.after)
+  }
+
+  // **As if it had been loaded so.** The terms that a tower used to have leave no trace in a share.
+  claim if succeeds and (old state).is_numbered() and state.year(@tower) returns now {
+    now == replay(@policies(old state), @line_up(old state).map(versions => versions.after))
   }
 
   // **Exactly what was shown.** However long ago the preview was made, it's the whole difference

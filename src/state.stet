@@ -1,5 +1,6 @@
 // The stored data, and the rules that every change to it has to follow. Shares aren't stored. They
-// come from a replay whenever they're asked for, so they can't disagree with the losses.
+// come from a replay whenever they're asked for, so they can't disagree with the losses or
+// the terms.
 import time
 import server/saved_state
 import server/store
