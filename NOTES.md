@@ -4,8 +4,9 @@
 1. **May an amendment put a year limit below what that insurer has already paid?** AMEND was asked
    for with no such exception, but rule 7 says that no insurer's total paid passes its year limit.
    Here the rule wins, and PREVIEW is `ERR over-limit - insurer`. It goes through once the excess is
-   refunded, in the same session or an earlier one. So a limit that was typed too high, and then paid
-   against, can't be fully corrected until the money is back. Allowing that means weakening rule 7.
+   refunded, in the same session or an earlier one. So a limit that was typed too high, and then
+   paid against, can't be fully corrected until the money is back. Allowing that means weakening
+   rule 7.
 
 ## What must always hold
 1. The insurers' shares and the customer's share add up to each loss, to the cent.
@@ -34,7 +35,8 @@
   run out.
 - A preview relies on its rows, causes included, and on the loss and every share, before and after,
   of each claim that it changes, even if it only pays that claim. It doesn't rely on a paid that has
-  no BALANCE row, or on terms that have no TERMS row, unless they would now get it rejected.
+  no BALANCE row, unless that would now get it rejected. So someone else's amendment stops a commit
+  only if it changes one of those rows or shares, or would get it rejected.
 - A tower's year runs from its first day to the day before its anniversary. A loss outside it is
   rejected, and dates aren't compared with today's.
 - Claims are replayed by their own dates, even within an incident. Claims of one day go in the order

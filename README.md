@@ -3,7 +3,7 @@
 A claims server that runs a business's losses through deductibles and stacked policy limits. Staff
 try out a revision in a session, see how it changes the shares of every later claim and which limit
 is behind each change, and then commit it or roll it back. They also record what each insurer has
-paid, and see who owes whom.
+paid, see who owes whom, and correct a policy's terms.
 
 ## Running it
 
@@ -82,6 +82,7 @@ A request is one line of words, over TCP. A reply is any number of rows, and the
 | `UNGROUP claim...` | Makes each an incident by itself again | |
 | `PAY reference claim insurer date amount` | Records money from the insurer to the customer | |
 | `REFUND reference claim insurer date amount` | Records money that was returned | |
+| `AMEND insurer deductible incident-limit year-limit` | Replaces that insurer's terms, for the whole year | |
 | `UNDO claim` | Forgets this session's edits to a claim, and its payments on it | |
 | `PREVIEW` | Replays the year with the edits, and opens a cursor on the changes | how many claims change |
 | `FETCH rows` | Reads up to that many rows, at most 1,000 | `more` or `end` |
@@ -92,6 +93,7 @@ The rows are these, with `-` for nothing:
 
     POLICY insurer deductible incident-limit year-limit coverage-used
     CLAIM claim date amount incident insurer=share... customer=share
+    TERMS insurer old-deductible new-deductible old-incident-limit new-incident-limit old-year-limit new-year-limit
     LOSS claim date old-amount new-amount old-incident new-incident
     SHARE claim party old-share new-share cause insurer
     PAYMENT reference claim insurer date amount who
@@ -142,6 +144,33 @@ its paid isn't 0. Had alpha paid 20 on the fire and 50 on the flood before the r
 
 A TOTAL's `owed` sums the insurer's positive dues, and `overpaid` its negative ones, unsigned.
 
+### Amendments
+
+AMEND replaces an insurer's three terms as if the tower had been loaded with them. The insurers'
+names, their order and the first day can't change. An unknown insurer is `ERR no-insurer`. A second
+AMEND of the same insurer replaces the first, and UNDO is only for claims.
+
+A preview begins with a TERMS row for each policy that would change, lowest layer first, and these
+aren't in its count. Old shares are by the committed terms, and new shares by the amended ones. The
+session's payments are judged by the amended terms too. Going on from the dues above:
+
+    > BEGIN acme
+    OK
+    > AMEND alpha 10 50 100
+    OK
+    > PREVIEW
+    OK 1
+    > FETCH 100
+    TERMS alpha 10.00 10.00 50.00 50.00 80.00 100.00
+    SHARE flood alpha 30.00 50.00 year-limit alpha
+    SHARE flood beta 20.00 0.00 year-limit alpha
+    BALANCE flood alpha 50.00 50.00 -20.00 0.00
+    OK end
+
+An amendment may leave earlier payments above a share or an incident limit. But a year limit can't
+go below that insurer's total paid. PREVIEW is then `ERR over-limit - alpha …`, with `-` for the
+claim, until the session refunds the excess or amends the limit again.
+
 ## What's proved
 
 **Shares,** for any policies and any list of losses:
@@ -157,12 +186,14 @@ A TOTAL's `owed` sums the insurer's positive dues, and `overpaid` its negative o
 - A preview replays each of the tower's claims and each new one once, with the edits, by date.
   Within a day the saved claims keep their order, and the new ones follow as they were added.
 - It lists each claim that's new, is edited to something else, has a new payment or has a share that
-  moves, and no other. It finds each of those shares, and the old amounts are those of the committed
-  year.
+  moves, and no other. It finds each of those shares. The old amounts are those of the committed
+  year, and the new ones are by the amended terms.
+- It lists each policy whose terms would change, lowest layer first, and no other.
 - Each of the session's payments is listed under its claim, as entered. A listed claim has just the
   balances that it should, with the right paids and dues.
 - It's rejected exactly when someone else has used one of the same claims or references, the tower
-  would be too full, or a paid that it changes breaks one of the three rules for payments.
+  would be too full, a paid that it changes breaks one of the three rules for payments, or an
+  insurer's total paid would be above its year limit.
 
 **Causes:**
 
@@ -171,19 +202,22 @@ A TOTAL's `owed` sums the insurer's positive dues, and `overpaid` its negative o
   money to or from the insurers.
 - Otherwise the loss moved the same way as the share. The cause is then `loss`, or the term that a
   larger loss ran into, by the rule in NOTES.md.
-- If a claim's amount is the same, its cause is a term that earlier claims left a different amount
-  of, and never `loss`.
+- If a claim's amount is the same, its cause is a term that had a different amount left for it,
+  after any amendment and the earlier claims. It's never `loss`.
 
 **Commits,** whatever has been committed since the preview:
 
-- A commit goes through exactly when a new preview would list the same claims, with the same losses,
-  shares, causes, payments and balances. Otherwise it saves nothing.
+- A commit goes through exactly when a new preview would list the same terms and the same claims,
+  with the same losses, shares, causes, payments and balances. Otherwise it saves nothing.
 - The preview is then the whole difference between the committed year just before and just after.
-  The claims are saved in the order that was replayed, and no policy or other tower changes.
+  The claims are saved in the order that was replayed, and no other tower changes.
+- The tower then has the terms that the preview showed. Its other policies, its insurers, their
+  order and its first day stay the same. Every share is what a replay of its claims under those
+  terms gives, as it is for a tower that was loaded with them.
 - The tower's payments are then the earlier ones followed by the session's, each once, and those are
   the ones that the preview showed.
-- No commit takes an insurer's total paid past its year limit or a paid below 0, or raises a paid
-  above its share or past its incident's limit.
+- No commit leaves an insurer's total paid past its year limit, amended or not. None takes a paid
+  below 0, or raises a paid above its share or past its incident's limit.
 - No request but LOAD and COMMIT writes. Loading a tower changes no claim, no payment and no other
   tower. COMMIT uses the session's own edits and preview, and succeeds only if they passed that
   comparison and the store accepted the change.
@@ -201,18 +235,20 @@ tower's claims to have different numbers, all below their count. That's proved o
 kept by every change, but isn't checked of data that's read from disk, beyond the store's own check
 for damaged files.
 
-**Checked on every write:** the store refuses to change a tower, to remove a claim or move it in its
-year, or to add one outside that year. It refuses to change or remove a payment, or to add one that
-repeats a reference, is for 0, has no claim or insurer, or is dated before its claim. Each preview
-and commit also checks that the session's payments still have their claims.
+**Checked on every write:** the store refuses to remove a tower, or to change anything of it but its
+terms. It refuses to remove a claim or move it in its year, or to add one outside that year. It
+refuses to change or remove a payment, or to add one that repeats a reference, is for 0, has no
+claim or insurer, or is dated before its claim. Each preview and commit also checks that the
+session's payments still have their claims.
 
 **Only tested:** parsing, which edits are accepted, passing each request to the right edit, the text
 of the rows, the cursor, that an edit discards the preview, sign-in, `busy`, and that commits take
 turns and survive a crash. So are the quotas and the hour's idle limit, which rule and claim a
-rejected preview names, picking out one claim's PAYMENTS, and the count of DUE rows.
+rejected preview names, picking out one claim's PAYMENTS, the count of DUE rows, and that POLICIES
+gives its terms and its coverage from the same moment.
 
 Random sessions of two people are compared with a model that hands out each cent, and that says
 exactly which cause or fault is named and which commit is stale. Commits are simulated with races,
 crashes and bad disks. test/largest.py runs 100,000 claims and 200,000 payments through 16 layers,
-where a preview or a commit takes about half a second. test/memory.py crowds a server that has too
-little memory.
+where a preview or a commit takes about half a second, even of an amendment that moves every share.
+test/memory.py crowds a server that has too little memory.
