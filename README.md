@@ -185,23 +185,24 @@ claim, until the session refunds the excess or amends the limit again.
 - An edit that's accepted records just what was asked, and one that's rejected records nothing.
 - A preview replays each of the tower's claims and each new one once, with the edits, by date.
   Within a day the saved claims keep their order, and the new ones follow as they were added.
-- It lists each claim that's new, is edited to something else, has a new payment or has a share that
-  moves, and no other. It finds each of those shares. The old amounts are those of the committed
-  year, and the new ones are by the amended terms.
+- It lists just the claims that are new, have a new amount or incident, have a new payment or have a
+  share that moves, and it finds every share that moves. Old shares are the committed ones, and new
+  shares follow all of the edits, amendments included.
 - It lists each policy whose terms would change, lowest layer first, and no other.
 - Each of the session's payments is listed under its claim, as entered. A listed claim has just the
-  balances that it should, with the right paids and dues.
-- It's rejected exactly when someone else has used one of the same claims or references, the tower
-  would be too full, a paid that it changes breaks one of the three rules for payments, or an
-  insurer's total paid would be above its year limit.
+  balances that Payments describes, with the right paids and dues.
+- It's rejected exactly when someone else has added one of its new claims, one of its references is
+  found to be used, the tower would be too full, a paid that it changes breaks one of the three
+  rules under Payments, or an insurer's total paid would be above its year limit. Finding the used
+  references is only tested.
 
-**Causes:**
+**Causes,** where a *term* is a deductible or a limit:
 
-- If any term moved a share, the nearest one that did is named. Such a term ran out in one version
-  of the claim, and took more than that in the other. For the customer's share, it also shifted
-  money to or from the insurers.
-- Otherwise the loss moved the same way as the share. The cause is then `loss`, or the term that a
-  larger loss ran into, by the rule in NOTES.md.
+- If any term moved a share, the one that's nearest to that share in the tower is named. A term
+  counts if it runs out on that claim either before or after the edits, and takes more in the other
+  case. For the customer's share, it also has to shift money to or from the insurers.
+- If no term moved it, the share rose or fell with the loss. The cause is then `loss`, or the term
+  that a larger loss ran into, by the rule in NOTES.md.
 - If a claim's amount is the same, its cause is a term that had a different amount left for it,
   after any amendment and the earlier claims. It's never `loss`.
 
@@ -209,18 +210,20 @@ claim, until the session refunds the excess or amends the limit again.
 
 - A commit goes through exactly when a new preview would list the same terms and the same claims,
   with the same losses, shares, causes, payments and balances. Otherwise it saves nothing.
-- The preview is then the whole difference between the committed year just before and just after.
-  The claims are saved in the order that was replayed, and no other tower changes.
+- The claims and shares then change just as the preview showed. The claims are saved in the order
+  that was replayed, and no other tower changes.
 - The tower then has the terms that the preview showed. Its other policies, its insurers, their
   order and its first day stay the same. Every share is what a replay of its claims under those
   terms gives, as it is for a tower that was loaded with them.
 - The tower's payments are then the earlier ones followed by the session's, each once, and those are
   the ones that the preview showed.
 - No commit leaves an insurer's total paid past its year limit, amended or not. None takes a paid
-  below 0, or raises a paid above its share or past its incident's limit.
+  below 0, or raises a paid above its share or past its incident's limit. But a revision, a grouping
+  or an amendment may leave an earlier payment above either of those two.
+- COMMIT uses the session's own edits and preview, and says OK only if that preview still holds and
+  the store has accepted the change.
 - No request but LOAD and COMMIT writes. Loading a tower changes no claim, no payment and no other
-  tower. COMMIT uses the session's own edits and preview, and succeeds only if they passed that
-  comparison and the store accepted the change.
+  tower.
 
 **Dues,** for any committed claims and payments:
 
@@ -228,11 +231,12 @@ claim, until the session refunds the excess or amends the limit again.
 - Each total is the sum over all of the tower's claims, and an insurer's shares equal its paid, plus
   owed, less overpaid, to the cent.
 
-**Where the proofs stop.** They cover calls that return, from a session's edits to its list of
-changes and the rows that it saves, and take the store's word for what its tables do. A request can
-still get `busy`, and a write can still fail on the disk. Those about the committed year need a
-tower's claims to have different numbers, all below their count. That's proved of a new server and
-kept by every change, but isn't checked of data that's read from disk, beyond the store's own check
+**Where the proofs stop.** They cover working out shares, previews and dues, and what a commit hands
+to the store. They don't cover reading a request or writing its reply, and they trust the store. A
+request can still get `busy` or end in a panic, and a write can still fail on the disk.
+
+The proofs about committed claims also need the numbers that order a day's claims to be intact.
+Every change is proved to keep them so. Data that's read from disk gets only the store's own check
 for damaged files.
 
 **Checked on every write:** the store refuses to remove a tower, or to change anything of it but its
@@ -241,14 +245,19 @@ refuses to change or remove a payment, or to add one that repeats a reference, i
 claim or insurer, or is dated before its claim. Each preview and commit also checks that the
 session's payments still have their claims.
 
-**Only tested:** parsing, which edits are accepted, passing each request to the right edit, the text
-of the rows, the cursor, that an edit discards the preview, sign-in, `busy`, and that commits take
-turns and survive a crash. So are the quotas and the hour's idle limit, which rule and claim a
-rejected preview names, picking out one claim's PAYMENTS, the count of DUE rows, and that POLICIES
-gives its terms and its coverage from the same moment.
+**Only tested:**
+
+- Requests: sign-in, parsing, passing each to the right code, and which edits are accepted. That
+  includes where a tower's year ends and whether a reference is used, which the store's checks rely
+  on too.
+- Replies: turning a preview or a listing into rows, the cursor, the count of DUE rows, picking out
+  one claim's PAYMENTS, and which rule and claim a rejected preview names. So is POLICIES: its sum
+  of the coverage used, and that it's from the same moment as the terms.
+- Sessions: that COMMIT checks the preview that you were last shown, and that an edit discards it.
+- The server: that commits take turns and survive a crash, `busy`, the quotas and the idle limit.
 
 Random sessions of two people are compared with a model that hands out each cent, and that says
 exactly which cause or fault is named and which commit is stale. Commits are simulated with races,
 crashes and bad disks. test/largest.py runs 100,000 claims and 200,000 payments through 16 layers,
-where a preview or a commit takes about half a second, even of an amendment that moves every share.
+where a preview or a commit takes up to about a second, even of an amendment that moves every share.
 test/memory.py crowds a server that has too little memory.
