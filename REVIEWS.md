@@ -47,3 +47,53 @@ Each of these was seen. An owner could fairly accept them, but each could hurt a
    second half of `state.1` gone, the server started with 16 of 50 confirmed claims, and logged only
    that it had dropped 65 bytes. After a clean stop, it refuses the same damage. So a bad copy of a
    crashed server's folder can go unnoticed.
+
+## 2027-01-07, again, of 3020ce9
+
+**No bug found.** The code is the same as above, so this looked where that review didn't.
+
+### What was tried, on the built server
+- **Causes:** 1.1 million SHARE rows from 300,000 random previews, on 1 to 16 layers with many ties.
+  Every amount agreed with a separate model. No cause named a layer above the share, `loss` always
+  moved the share its own way, and an unrevised loss always named a term whose room had changed.
+- **Connections:** 600 clients that hung up or reset straight after COMMIT, all saved whole; 2,700
+  strangers at once, who evicted no session and kept no staff out; up to 20,000 requests sent
+  without waiting, which held up another client for 0.2 s at most; the server's own rows sent back
+  to it; and odd names and tokens in TOKENS.
+- **The disk, while the server ran:** syncs that failed, and ones that took 40 s. Nobody saw a
+  commit before it was on disk, and a COMMIT that was repeated after `ERR unsure` was saved once.
+  Also the folder or its file removed, moved or replaced (item 14). The release from before payments
+  refused today's data, and left it unharmed.
+- **Size and wear:** 100,000 towers, and an amendment at that quota; twelve towers of 100,000 claims
+  in 1G; and 60 commits that each moved every share of one, with no growth in memory. Servers that
+  were filled with claims and payments until `busy` restarted in the same memory, with all of them.
+
+### For the owner to decide
+These go on from the seven above. Each was seen, and could hurt a user.
+
+8. **A script can put one tower's claims in another, for good.** Sent together after a preview on A,
+   `COMMIT`, `BEGIN B`, `ADD two …`, `PREVIEW` and `COMMIT` got `ERR stale`, `ERR in-session` and
+   then three OKs. A had `two`, and the edits that had just been refused were saved at new shares.
+   No edit or preview names its tower, so a client has to stop at its first ERR.
+9. **Any word after ADD's amount is taken as an incident.** `ADD h 2026-03-01 1 200.50` is a loss of
+   1.00 in the incident `200.50`. On `a 10 5000 80000`, losses of `1200 USD` and `4500 USD` shared
+   one limit, so the customer had 690 of the second, and not 10. The preview's rows do show it.
+10. **Naming a claim as the incident doesn't join that claim.** On the same terms, after
+    `ADD fire … 4000` and `ADD smoke … 4000 fire`, the insurer has 7,980 against an incident limit
+    of 5,000, since `fire` is still by itself. `GROUP fire smoke` reads the same way. Nothing warns.
+11. **A cause can account for a cent of the change.** On `alpha 0 1000 1000 beta 0 5000 5000`, raise
+    an early loss from 0 to 0.01, and a later one, `z`, from 1500 to 4000. The row is
+    `SHARE z beta 500.00 3000.01 year-limit alpha`, though the change in that limit's room moved only
+    0.01. This follows NOTES.md: the nearest term is named, however little it moved.
+12. **A paid claim with the wrong date can't be put right without a refund that didn't happen.** On
+    `a 0 50 50`, with 50 paid, revise it to 0 and add it again. DUES then has 50 overpaid and 50
+    owed, and paying the new claim is `ERR over-limit`. A date can't change, nor a payment move.
+13. **A commit can leave its tower unreadable.** At 100M, one person added to a tower of one layer
+    until it had 12,683 claims. CLAIMS and DUES were then `busy` with nobody else connected, even
+    after a restart, when the process held 13 MB. README.md gives no size between 100M and 1G.
+14. **Swapping the data folder under a running server can strand a confirmed commit.** Just after
+    `data` was renamed and a copy put in its place, one COMMIT was `OK`, and later ones were refused.
+    That commit was only in the renamed folder, so a restart on `data` didn't have it.
+15. **A minute of not reading loses the session,** as with item 3. A client asked for all 170,000
+    rows of a preview, and paused for 75 s, as a pager might. It was reset with no BYE, and its
+    10,000 edits were gone.
