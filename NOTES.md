@@ -1,13 +1,5 @@
 # Notes
 
-## Open questions
-1. **May an amendment put a year limit below what that insurer has already paid?** AMEND was asked
-   for with no such exception, but rule 7 says that no insurer's total paid passes its year limit.
-   Here the rule wins, and PREVIEW is `ERR over-limit - insurer`. It goes through once the excess is
-   refunded, in the same session or an earlier one. So a limit that was typed too high, and then
-   paid against, can't be fully corrected until the money is back. Allowing that means weakening
-   rule 7.
-
 ## What must always hold
 1. The insurers' shares and the customer's share add up to each loss, to the cent.
 2. No insurer's shares come to more than its limit for one incident, or its limit for the year.
@@ -46,7 +38,9 @@
   claim, revise it to 0.
 - An amendment stays in its session even if it matches the committed terms. So if someone else then
   amends that insurer, the commit is `stale`, and the next preview shows the terms going back.
-- An amendment may leave earlier payments above a share or an incident limit, as a revision may.
+- An amendment may leave earlier payments above a share or an incident limit, as a revision may. But
+  a year limit can't go below the total paid until the excess is refunded, in the same session or an
+  earlier one.
 - A tower's insurers have different names, and none is named `customer`.
 - A name has 1 to 64 letters, digits, `-`, `_` or `.`, and begins with a letter or a digit. Case
   matters, in commands too. Claims and incidents belong to one tower.
