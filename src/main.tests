@@ -784,3 +784,76 @@ test "when three people amend at once, each insurer gets the terms of just one o
       == "POLICY {amendments[winner]} 0.00\nPOLICY {amendments[2]} 0.00\nOK 2026-01-01"
   })
 }
+
+// ## Incidents that have a claim's name
+
+test "a claim has to be in the incident that has its name, whichever of them came first" {
+  with_server(() => {
+    name_a_claim_as_the_incident()
+    take_the_claim_out_again()
+    add_a_claim_under_a_colleagues_incident()
+  })
+}
+
+fn name_a_claim_as_the_incident() {
+  send_all("ann", ["LOAD mill 2026-01-01 a 10 5000 80000", "BEGIN mill"])
+  send_all("ann", ["ADD fire 2026-03-01 4000", "ADD smoke 2026-03-02 4000 fire"])
+  rejection = send("ann", "PREVIEW")
+  expect rejection.starts_with("ERR outside-incident fire ")
+  expect rejection.contains("GROUP fire fire")
+  expect send("ann", "COMMIT").starts_with("ERR no-preview ")
+
+  send_all("ann", ["GROUP fire fire"])
+  expect send("ann", "PREVIEW") == "OK 2" and send("ann", "COMMIT") == "OK"
+  expect listing("ann", "CLAIMS mill") == """
+    OK 2
+    CLAIM fire 2026-03-01 4000.00 fire a=3990.00 customer=10.00
+    CLAIM smoke 2026-03-02 4000.00 fire a=1010.00 customer=2990.00
+    """
+}
+
+fn take_the_claim_out_again() {
+  send_all("ann", ["BEGIN mill"])
+  for request in ["UNGROUP fire", "GROUP blaze fire"] {
+    send_all("ann", [request])
+    expect send("ann", "PREVIEW").starts_with("ERR outside-incident fire ")
+  }
+
+  send_all("ann", ["GROUP blaze smoke"])
+  expect listing("ann", "PREVIEW") == """
+    OK 2
+    LOSS fire 2026-03-01 4000.00 4000.00 fire blaze
+    LOSS smoke 2026-03-02 4000.00 4000.00 fire blaze
+    """
+  send_all("ann", ["ROLLBACK"])
+}
+
+fn add_a_claim_under_a_colleagues_incident() {
+  send_all("ann", ["BEGIN mill", "ADD leak 2026-05-01 100 storm", "PREVIEW"])
+  commit("bob", "mill", ["ADD storm 2026-06-01 100"])
+  expect send("ann", "COMMIT").starts_with("ERR stale ")
+  expect send("ann", "PREVIEW").starts_with("ERR outside-incident storm ")
+
+  send_all("ann", ["GROUP storm storm"])
+  expect send("ann", "PREVIEW") == "OK 2" and send("ann", "COMMIT") == "OK"
+  expect listing("ann", "CLAIMS mill").ends_with("""
+    CLAIM leak 2026-05-01 100.00 storm a=90.00 customer=10.00
+    CLAIM storm 2026-06-01 100.00 storm a=100.00 customer=0.00
+    """)
+}
+
+// There's coverage for both, so neither changes a row of the other's preview.
+test "when a claim and an incident of one name are committed at once, only one of them is saved" {
+  adds: List<Text> = ["ADD storm 2026-02-01 20", "ADD leak 2026-03-01 20 storm"]
+  with_server(() => {
+    send_all("ann", [load_acme])
+    for i, add in adds {
+      sign_in("desk-{i}", "ann")
+      send_all("desk-{i}", ["BEGIN acme", add, "PREVIEW"])
+    }
+
+    replies = simulate(only: [], () => tasks.map_index(2, i => send("desk-{i}", "COMMIT")))
+    expect replies.has("OK") and replies.any(reply => reply.starts_with("ERR stale "))
+    expect send("bob", "CLAIMS acme") == "OK 1"
+  })
+}
