@@ -426,6 +426,13 @@ pub fn Draft.commit(self, edit state: State, previewed: Preview) {
     is_harmless(earlier, all, state.tower(@tower).policies, now)
   }
 
+  // **One name never gets a limit twice,** as a claim and as an incident, unless it already did.
+  claim if (old state).is_numbered() {
+    every id: Name {
+      if state.is_outside(@tower, id) { (old state).is_outside(@tower, id) }
+    }
+  }
+
   claim if (old state).is_numbered() { state.is_numbered() }
   claim state.differs_only_in(old state, @tower)
 

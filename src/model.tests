@@ -63,6 +63,16 @@ fn after_steps(committed: [Entry], steps: [Step]) -> List<Entry> {
   entries
 }
 
+// The claims that aren't in the incident that has their name, in the order of the replay.
+fn outsiders(entries: [Entry]) -> List<Text> {
+  entries
+    .sorted_by(entry => entry.day)
+    .filter(
+      entry => entry.incident != entry.id and entries.any(other => other.incident == entry.id)
+    )
+    .map(entry => entry.id)
+}
+
 fn amended(committed: [Layer], steps: [Step]) -> List<Layer> {
   var layers = copy committed
   for step in steps {
@@ -75,7 +85,7 @@ fn amended(committed: [Layer], steps: [Step]) -> List<Layer> {
 fn outcomes(layers: [Layer], entries: [Entry]) -> List<Outcome> {
   var year = List<Outcome>(), used = Map<Text, Int>()
   for entry in entries.sorted_by(entry => entry.day) {
-    incident = if entry.incident == "-" { entry.id } else { entry.incident }
+    incident: Text = if entry.incident == "-" { "{entry.id} by itself" } else { entry.incident }
     var outcome = nothing_paid(entry, layers.size + 1)
     for at, layer in layers {
       for (term, size) in [
@@ -247,8 +257,12 @@ fn relied_on(
   new: [Transfer],
 ) -> List<Text> {
   shown = expected_rows(before, after, saved, new)
-  listed = (before + after).filter(outcome => shown.any(row => row.words().has(outcome.entry.id)))
+  listed = (before + after).filter(outcome => shown.any(row => is_about(row, outcome.entry.id)))
   shown + listed.map(outcome => claim_row(outcome))
+}
+
+fn is_about(row: Str, id: Str) -> Bool {
+  row.words().get(if row.starts_with("PAYMENT ") { 2 } else { 1 }) == id
 }
 
 // ## The model's payments
@@ -369,14 +383,22 @@ fn incident_of(name: Str) -> Incident {
   if name == "-" { :alone } else { :named(name) }
 }
 
+fn loss_of(entry: Entry) -> Loss {
+  Entry { id, day, cents, incident } = entry
+  Loss { id, date: date(day), amount: Money.units(cents), incident: incident_of(incident) }
+}
+
+// Saves a claim with no preview, as it may be found in an earlier release's data.
+fn Office.inherit(edit self, entry: Entry) {
+  @state.save_claim("acme", loss_of(entry))
+  @committed.push(entry)
+}
+
 fn Office.new_desk(self) -> Desk { Desk { draft: Draft.begin(@state, "acme") } }
 
 fn Office.take_step(self, edit desk: Desk, step: Step) {
   match step {
-    :add(Entry { id, day, cents, incident }) => {
-      amount = Money.units(cents)
-      desk.draft.add(@state, Loss { id, date: date(day), amount, incident: incident_of(incident) })
-    }
+    :add(entry) => desk.draft.add(@state, loss_of(entry))
     :revise(id, cents) => desk.draft.revise(@state, id, Money.units(cents))
     :group(id, incident) => desk.draft.group(@state, [id], incident_of(incident))
     :pay(Transfer { reference, id, layer, cents }) => {
@@ -423,7 +445,7 @@ fn Office.relied_on(self, steps: [Step]) -> List<Text> {
     + relied_on(outcomes(@layers, @committed), @year_after(steps), @saved, transfers(steps))
 }
 
-// The first words of the rejection that a preview of these steps has to get, and the claim to undo.
+// The first words of the rejection that a preview of these steps has to get, and its claim.
 fn Office.rejection(self, steps: [Step]) -> (Text, Text)? {
   if steps.first_where(step => clashes(@committed, [step])) is some(step) {
     return ("claim-exists {step.id()} ", step.id())
@@ -434,15 +456,22 @@ fn Office.rejection(self, steps: [Step]) -> (Text, Text)? {
     return ("payment-exists {transfer.reference} ", transfer.id)
   }
 
-  words = try fault(amended(@layers, steps), @year_after(steps), @saved, new)
-  (words, words.words().list()[1])
+  if fault(amended(@layers, steps), @year_after(steps), @saved, new) is some(words) {
+    return (words, words.words().list()[1])
+  }
+
+  already = outsiders(@committed)
+  outsider = try outsiders(after_steps(@committed, steps)).first_where(id => not already.has(id))
+  ("outside-incident {outsider} ", outsider)
 }
 
 fn Office.preview(self, edit desk: Desk) {
   preview = desk.draft.preview(@state) catch Rejection(reason) {
     (words, id) = @rejection(desk.steps) else panic("rejected with {reason.explain()}")
     expect reason.explain().starts_with(words)
-    if id != "-" {
+    if words.starts_with("outside-incident ") {
+      @take_step(edit desk, :group(id, id))
+    } else if id != "-" {
       desk.undo(id)
     } else {
       desk = @new_desk()  // No claim is at fault, and UNDO is only for claims.
@@ -542,6 +571,14 @@ test "amendments agree with the model too" (seed: u32) {
   work_at_random(seed, turns: 150, ids: 5, up_to: :amendments)
 }
 
+test "so do incidents that have a claim's name, even in data that has claims outside them" (
+  seed: u32,
+) {
+  set_time_limit(120s)
+  incidents: List<Str> = ["-", "storm", "c0", "c1", "c2"]
+  work_at_random(seed, turns: 100, ids: 6, up_to: :amendments, incidents, inherited: seed % 4)
+}
+
 // Each kind of work comes with those before it. A turn draws one of this many moves.
 table Work   | moves: Int {
   claims     | 10
@@ -549,13 +586,25 @@ table Work   | moves: Int {
   amendments | 16
 }
 
-fn work_at_random(seed: u32, turns: Int, ids: Int, up_to: Work) {
+fn work_at_random(
+  seed: u32,
+  turns: Int,
+  ids: Int,
+  up_to: Work,
+  incidents: [Str] = ["-", "storm", "fire"],
+  inherited: Int = 0,
+) {
   var rng = random.new(seed)
   var office = Office(List.filled_by(1 + rng.below(3), _ => random_layer(edit rng)))
+  for i in 0..inherited {
+    incident = incidents[rng.below(incidents.size)]
+    office.inherit(Entry { id: "c{i}", day: 1 + rng.below(3), cents: rng.below(14), incident })
+  }
+
   var desks = [office.new_desk(), office.new_desk()]
   for _ in 0..turns {
     edit desk = desks[rng.below(2)]
-    (cents, incident) = (rng.below(14), ["-", "storm", "fire"][rng.below(3)])
+    (cents, incident) = (rng.below(14), incidents[rng.below(incidents.size)])
     known = after_steps(office.committed, desk.steps)
     match (rng.below(up_to.moves), rng.choice(known)) {
       (0 | 1, _) => office.commit(edit desk)

@@ -204,6 +204,13 @@ pub spec fn State.holds(self, tower: Name, loss: Loss) -> Bool {
     and row.incident == loss.incident
 }
 
+// Some claim is in an incident that has this claim's name, and this one isn't.
+pub spec fn State.is_outside(self, tower: Name, id: Name) -> Bool {
+  @claims.row((tower, id)) is some(row)
+    and row.incident != :named(id)
+    and any other: Name { @claims.row((tower, other))?.incident == Incident.named(id) }
+}
+
 pub spec fn State.number(self, tower: Name, id: Name) -> Int {
   @claims.row((tower, id))?.number else -1
 }
