@@ -18,6 +18,8 @@
     the same claims.
 11. A commit saves the terms that its preview showed, together with its other edits, or saves
     nothing.
+12. No commit newly leaves a claim outside an incident that has its name, however many people commit
+    at once.
 
 ## Other rules
 - A layer is offered whatever the one below didn't take, so it drops down when that one's limit for
@@ -63,8 +65,10 @@
 - A payment is checked for `payment-exists`, then `no-claim`, `bad-payment` and the session's quota.
 - PREVIEW checks for `claim-exists`, `payment-exists` and the tower's quotas before it judges any
   paid. If several paids break the same rule, it names the first in replay order, and then the
-  lowest layer. A year limit that's amended to below the total paid is judged last, lowest layer
-  first.
+  lowest layer. A year limit that's amended to below the total paid is judged next, lowest layer
+  first, and then `outside-incident`, which names the first such claim in replay order.
+- A saved claim that's already outside the incident of its name stops no edit, even one that adds to
+  that incident. It counts again once a commit has joined them or emptied the incident.
 - A connection has one session and one cursor. A cursor shows the moment when it was opened, and
   closes at its end or when another opens. A preview's also closes at an edit or the session's end.
 - A session isn't saved. It's lost at a restart, or after an hour of silence.

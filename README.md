@@ -111,6 +111,14 @@ kept, so PREVIEW again. After `ERR busy` or `ERR not-saved`, try again later. Af
 no reply, a write may have been saved, so look before you repeat it. The server says `BYE reason` if
 it's full or stopping, or if a client is idle or sends too long a line. NOTES.md has the finer rules.
 
+### Incidents
+
+An incident exists while any claim is in it, and naming it after a claim doesn't put that claim in
+it. So PREVIEW is `ERR outside-incident fire …` if the edits would leave the claim `fire` outside an
+incident named `fire`, whichever came first. `GROUP fire fire` joins them. If they aren't one
+incident, give the incident another name. A claim that's already outside in saved data doesn't
+count, and keeps its shares.
+
 ### Payments
 
 An insurer's *paid* on a claim is its PAYs less its REFUNDs. Its *due* is its share less its paid,
@@ -193,8 +201,8 @@ claim, until the session refunds the excess or amends the limit again.
   balances that Payments describes, with the right paids and dues.
 - It's rejected exactly when someone else has added one of its new claims, one of its references is
   found to be used, the tower would be too full, a paid that it changes breaks one of the three
-  rules under Payments, or an insurer's total paid would be above its year limit. Finding the used
-  references is only tested.
+  rules under Payments, an insurer's total paid would be above its year limit, or a claim would
+  newly be outside the incident that has its name. Finding the used references is only tested.
 
 **Causes,** where a *term* is a deductible or a limit:
 
@@ -220,6 +228,7 @@ claim, until the session refunds the excess or amends the limit again.
 - No commit leaves an insurer's total paid past its year limit, amended or not. None takes a paid
   below 0, or raises a paid above its share or past its incident's limit. But a revision, a grouping
   or an amendment may leave an earlier payment above either of those two.
+- No commit leaves a claim outside an incident that has its name, unless it already was.
 - COMMIT uses the session's own edits and preview, and says OK only if that preview still holds and
   the store has accepted the change.
 - No request but LOAD and COMMIT writes. Loading a tower changes no claim, no payment and no other

@@ -14,6 +14,7 @@ import ./changes {
   Change, find_amendments, find_changes, has_payments, is_paid, is_unchanged, lists_affected,
   lists_amended, Preview, Versions,
 }
+import ./incidents { first_outsider, leaves_none_outside }
 import ./ledger { allowed_payments_are_harmless, are_allowed, is_harmless, Ledger }
 import ./payment { Entry, Payment }
 import ./rejection { Rejection }
@@ -214,7 +215,8 @@ pub fn Draft.preview(self, state: State) -> Preview {
         state.payments_of(@tower),
         @policies(state),
         replay(@policies(state), @line_up(state).map(versions => versions.after)),
-      ))
+      )
+      and leaves_none_outside(@line_up(state)))
   claim if succeeds {
     result.amendments == find_amendments(state.tower(@tower).policies, @policies(state))
       and result.changes == find_changes(
@@ -241,6 +243,7 @@ pub fn Draft.preview(self, state: State) -> Preview {
   claims = @line_up(state)
   (old_policies, policies) = (state.tower(@tower).policies, @policies(state))
   changes = find_changes(old_policies, policies, claims, @ledger(state))
+  if first_outsider(claims) is some(id) { fail Rejection.outside_incident(id) }
   proof payments_are_listed(
     changes,
     claims,
@@ -443,6 +446,8 @@ pub fn Draft.commit(self, edit state: State, previewed: Preview) {
     fail Rejection.stale
   }
 
+  if first_outsider(claims) is not none { fail Rejection.stale }
+
   current = Preview { amendments: find_amendments(old_policies, policies), changes }
   if not still_holds(previewed, current) { fail Rejection.stale }
 
@@ -472,6 +477,7 @@ pub fn Draft.commit(self, edit state: State, previewed: Preview) {
     )
   }
 
+  proof if (old state).is_numbered() { outsiders_are_old(self, old state, state, claims) }
   proof if (old state).is_numbered() and state.losses(@tower) returns saved {
     year_is_unique(state, @tower, saved, claims.map(versions => versions.after))
   }

@@ -136,6 +136,18 @@ test "a full draft can still edit the claims that it has" {
   draft.revise(state, "c1", 2)
 }
 
+test "a saved claim that's outside the incident of its name keeps its shares, and stops no edit" {
+  var state = state_with([], [terms("a", 10, 5000, 80000)])
+  state.save_claim("acme", on("2026-03-01", "fire", 4000))
+  state.save_claim("acme", on("2026-03-02", "smoke", 4000, :named("fire")))
+  expect state.year("acme").map(settled => settled.layers[0].paid) == [3990, 3990]
+
+  draft = revising(state, "smoke", 3000)
+  expect draft.preview(state).changes.size == 1
+  commit_now(edit state, draft)
+  expect state.year("acme").map(settled => settled.layers[0].paid) == [3990, 2990]
+}
+
 // ## Payments
 
 fn entry(reference: Name, claim_id: Name, amount: Amount, insurer: Name = "alpha") -> Entry {

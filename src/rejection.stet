@@ -24,6 +24,7 @@ pub type Rejection =
   | over_share(claim_id: Name, insurer: Name)
   | over_limit(claim_id: Name, insurer: Name)
   | limit_below_paid(insurer: Name, paid: Money)
+  | outside_incident(claim_id: Name)
   | no_session
   | in_session(tower: Name)
   | no_preview
@@ -56,6 +57,8 @@ pub fn Rejection.explain(self) -> Text {
     :over_limit(id, insurer) => "over-limit {id} {insurer} would have paid more than its limit"
     :limit_below_paid(insurer, paid) =>
       "over-limit - {insurer} would have paid {paid}, which is more than its year limit"
+    :outside_incident(id) =>
+      "outside-incident {id} wouldn't be in the incident {id}, and GROUP {id} {id} joins them"
     :no_session => "no-session BEGIN one first"
     :in_session(tower) => "in-session COMMIT or ROLLBACK the session on {tower} first"
     :no_preview => "no-preview PREVIEW after the last edit"

@@ -95,6 +95,19 @@ proof fn agreeing_payments_are_true(
   claim shows_payments(previewed, saved, entered)
 }
 
+proof fn outsiders_are_old(draft: Draft, was: State, now: State, claims: [Versions]) {
+  require draft.is_line_up(was, claims), leaves_none_outside(claims)
+  require now.is_year(draft.tower, claims.map(versions => versions.after))
+  claim every id: Name {
+    if now.is_outside(draft.tower, id) { was.is_outside(draft.tower, id) }
+  }
+
+  prove every versions in claims { now.holds(draft.tower, versions.after) }
+  prove every id: Name {
+    if now.is_saved(draft.tower, id) { lists(claims, id) }
+  }
+}
+
 proof fn saved_claims_are_the_year(draft: Draft, state: State, claims: [Versions], losses: [Loss]) {
   require state.is_numbered(), draft.is_line_up(state, claims), state.is_year(draft.tower, losses)
   claim losses
