@@ -857,3 +857,33 @@ test "when a claim and an incident of one name are committed at once, only one o
     expect send("bob", "CLAIMS acme") == "OK 1"
   })
 }
+
+// ## Taking back an amendment
+
+test "an AMEND takes one back just if it gives the terms that are committed at that moment" {
+  with_server(() => {
+    take_back_before_a_colleague_amends()
+    give_terms_that_a_colleague_has_replaced()
+  })
+}
+
+fn take_back_before_a_colleague_amends() {
+  send_all("ann", ["LOAD barn 2026-01-01 a 0 50 800", "BEGIN barn"])
+  send_all("ann", ["AMEND a 0 5 800", "AMEND a 0 50 800", "ADD c 2026-02-01 10"])
+  commit("bob", "barn", ["AMEND a 0 50 900"])
+  expect listing("ann", "PREVIEW") == """
+    OK 1
+    LOSS c 2026-02-01 - 10.00 - -
+    SHARE c a 0.00 10.00 loss -
+    """
+  expect send("ann", "COMMIT") == "OK"
+  expect send("ann", "POLICIES barn") == "POLICY a 0.00 50.00 900.00 10.00\nOK 2026-01-01"
+}
+
+fn give_terms_that_a_colleague_has_replaced() {
+  send_all("ann", ["BEGIN barn", "AMEND a 0 5 900"])
+  commit("bob", "barn", ["AMEND a 0 50 1000"])
+  send_all("ann", ["AMEND a 0 50 900"])
+  expect listing("ann", "PREVIEW") == "OK 0\nTERMS a 0.00 0.00 50.00 50.00 1000.00 900.00"
+  send_all("ann", ["ROLLBACK"])
+}
