@@ -415,7 +415,13 @@ fn Office.take_step(self, edit desk: Desk, step: Step) {
     :amend(at, layer) => desk.draft.amend(@state, policy_of(at, layer))
   }
 
-  desk.steps.push(step)
+  if step is :amend(at, layer) and layer == @layers[at] {
+    // It's taken back, so the desk goes on as if it had never amended that layer.
+    desk.steps.retain(earlier => not (earlier is :amend(other, _) and other == at))
+  } else {
+    desk.steps.push(step)
+  }
+
   desk.preview = none
 }
 
@@ -538,13 +544,14 @@ fn Office.pay(self, edit desk: Desk, edit rng: random.Rng) {
   }
 }
 
-// Most amendments correct one term, and leave the others as they're committed.
+// Most amendments correct one term, and leave the others as they're committed. Some take one back.
 fn Office.amend(self, edit desk: Desk, edit rng: random.Rng) {
   (at, drawn) = (rng.below(@layers.size), random_layer(edit rng))
-  layer = match rng.below(4) {
+  layer = match rng.below(5) {
     0 => Layer { ..@layers[at], deductible: drawn.deductible }
     1 => Layer { ..@layers[at], incident_limit: drawn.incident_limit }
     2 => Layer { ..@layers[at], year_limit: drawn.year_limit }
+    3 => @layers[at]
     else => drawn
   }
 
