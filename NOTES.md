@@ -20,6 +20,7 @@
     nothing.
 12. No commit newly leaves a claim outside an incident that has its name, however many people commit
     at once.
+13. A commit changes no terms that its session has taken back.
 
 ## Other rules
 - A layer is offered whatever the one below didn't take, so it drops down when that one's limit for
@@ -38,8 +39,8 @@
 - A tower's first day, its insurers and their order, and a claim's date never change, and nothing is
   removed. To correct a tower's first day or insurers, load it under another name. To withdraw a
   claim, revise it to 0.
-- An amendment stays in its session even if it matches the committed terms. So if someone else then
-  amends that insurer, the commit is `stale`, and the next preview shows the terms going back.
+- Whether an AMEND takes an amendment back is settled when it's entered. One that differed from the
+  committed terms then stays in its session, even if someone else goes on to commit the same terms.
 - An amendment may leave earlier payments above a share or an incident limit, as a revision may. But
   a year limit can't go below the total paid until the excess is refunded, in the same session or an
   earlier one.

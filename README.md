@@ -156,7 +156,9 @@ A TOTAL's `owed` sums the insurer's positive dues, and `overpaid` its negative o
 
 AMEND replaces an insurer's three terms as if the tower had been loaded with them. The insurers'
 names, their order and the first day can't change. An unknown insurer is `ERR no-insurer`. A second
-AMEND of the same insurer replaces the first, and UNDO is only for claims.
+AMEND of the same insurer replaces the first. To take an amendment back, give the terms that are
+committed at that moment, which leaves the session with no amendment of that insurer. Like any edit,
+that needs a new preview. UNDO is only for claims.
 
 A preview begins with a TERMS row for each policy that would change, lowest layer first, and these
 aren't in its count. Old shares are by the committed terms, and new shares by the amended ones. The
@@ -190,7 +192,8 @@ claim, until the session refunds the excess or amends the limit again.
 
 **Previews,** for any saved claims and any edits:
 
-- An edit that's accepted records just what was asked, and one that's rejected records nothing.
+- An edit that's accepted records just what was asked, and one that's rejected records nothing. An
+  AMEND that gives the committed terms leaves no amendment of that insurer.
 - A preview replays each of the tower's claims and each new one once, with the edits, by date.
   Within a day the saved claims keep their order, and the new ones follow as they were added.
 - It lists just the claims that are new, have a new amount or incident, have a new payment or have a
@@ -220,9 +223,9 @@ claim, until the session refunds the excess or amends the limit again.
   with the same losses, shares, causes, payments and balances. Otherwise it saves nothing.
 - The claims and shares then change just as the preview showed. The claims are saved in the order
   that was replayed, and no other tower changes.
-- The tower then has the terms that the preview showed. Its other policies, its insurers, their
-  order and its first day stay the same. Every share is what a replay of its claims under those
-  terms gives, as it is for a tower that was loaded with them.
+- The tower then has the terms that the preview showed. Its insurers, their order and its first day
+  stay the same, and so does each policy that the session has no amendment of. Every share is what a
+  replay of its claims under those terms gives, as it is for a tower that was loaded with them.
 - The tower's payments are then the earlier ones followed by the session's, each once, and those are
   the ones that the preview showed.
 - No commit leaves an insurer's total paid past its year limit, amended or not. None takes a paid

@@ -136,7 +136,8 @@ pub fn Draft.pay(edit self, state: State, entry: Entry, entered_by: Str) {
   @payments[reference] = Payment { reference, claim_id, layer, date, amount, entered_by }
 }
 
-// Replaces the terms of this policy's insurer.
+// Replaces the terms of this policy's insurer. Giving the committed terms takes an amendment back,
+// so that a commit leaves the insurer with whatever terms it has by then.
 pub fn Draft.amend(edit self, state: State, policy: Policy) {
   claim succeeds
     == (state.tower(@tower) returns tower
@@ -144,18 +145,24 @@ pub fn Draft.amend(edit self, state: State, policy: Policy) {
   claim if fails { identical(self, old self) }
   claim @tower == old @tower and identical(@edits, old @edits)
   claim identical(@payments, old @payments)
-  claim if succeeds {
-    every insurer: Name {
-      @amended.get(insurer)
-        == if insurer == policy.insurer { some(policy) } else { (old @amended).get(insurer) }
-    }
+  claim if succeeds and state.tower(@tower) returns tower {
+    @amended.get(policy.insurer) == if tower.policies.has(policy) { none } else { some(policy) }
   }
 
-  if not state.tower(@tower).policies.any(other => other.insurer == policy.insurer) {
+  claim every insurer: Name {
+    insurer == policy.insurer or @amended.get(insurer) == (old @amended).get(insurer)
+  }
+
+  committed = state.tower(@tower).policies
+  if not committed.any(other => other.insurer == policy.insurer) {
     fail Rejection.no_insurer(policy.insurer)
   }
 
-  @amended[policy.insurer] = policy
+  if committed.has(policy) {
+    @amended.swap_remove(policy.insurer)
+  } else {
+    @amended[policy.insurer] = policy
+  }
 }
 
 // Forgets all of this draft's edits to a claim, including adding it and its payments.

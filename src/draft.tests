@@ -279,9 +279,23 @@ test "two people can amend different insurers, and both are kept" {
 }
 
 test "a commit is refused if its TERMS row would now differ, appear or go away" {
-  state = state_with([])
-  mine = amending(state, [each(terms("beta", 0, 100, 200), terms("beta", 1, 2, 3), policies[1])])
+  var state = state_with([])
+  mine = amending(state, [each(terms("beta", 0, 100, 200), terms("beta", 1, 2, 3))])
   expect not commits_after(state, mine, amending(state, [terms("beta", 1, 2, 3)]))
+
+  // Once someone else has committed the same terms, mine has no row until they change again.
+  commit_now(edit state, mine)
+  expect not commits_after(state, mine, amending(state, [policies[1]]))
+}
+
+test "taking back one amendment keeps the others, and a colleague's then stops no commit" {
+  var state = state_with([])
+  (alpha, beta) = (terms("alpha", 5, 50, 80), terms("beta", 1, 2, 3))
+  mine = amending(state, [terms("beta", 0, 0, 0), alpha, policies[1]])
+  previewed = mine.preview(state)
+  commit_now(edit state, amending(state, [beta]))
+  mine.commit(edit state, previewed)
+  expect state.tower("acme").policies == [alpha, beta]
 }
 
 // No share moves, so neither commit changes a row of the other's preview.
