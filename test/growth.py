@@ -1,10 +1,13 @@
 #!/usr/bin/env python3
 """Grows a tower until a server with 100M says busy. Someone who's alone must then still be able to
 read it and revise it, before a restart and after."""
+import itertools
+import random
 import shutil
+from concurrent.futures import ThreadPoolExecutor
 from contextlib import contextmanager
 
-from client import Client, start_server
+from client import Client, name, start_server
 
 
 @contextmanager
@@ -61,4 +64,52 @@ def add_claims_of_ten():
     return "acme", "c0"
 
 
+def grow_at_random(seed):
+    """The seeds up to 8 give each mix of payments, people and other towers. The rest is drawn."""
+    rng, numbers = random.Random(seed), itertools.count()
+    is_paid, is_crowded, has_neighbors = seed & 1, seed & 2, seed & 4
+    layers = rng.choice([1, 5, 16])
+    named = rng.choice([name, lambda kind, number: f"{kind}{number}"])
+    terms = " ".join(f"{named('insurer', n)} 0 1000000000 1000000000" for n in range(layers))
+
+    def add(claim, amount):
+        return f"ADD {claim} 2026-06-01 {amount} {named('incident', next(numbers))}"
+
+    def grow(desk):
+        new = named(f"{rng.randrange(1000)}-", next(numbers))  # These are saved in no order.
+        if is_paid and rng.randrange(8) > 0:
+            return f"PAY {new} {named('claim', desk)} {named('insurer', 0)} 2026-06-01 0.01"
+        return add(new, 10)
+
+    # Other towers take memory too.
+    desks = [Client() for _ in range(8 if is_crowded else 1)]
+    ann = desks[0]
+    if has_neighbors:
+        ann.ok(*[f"LOAD {named('empty', n)} 2026-01-01 {terms}" for n in range(rng.randrange(2000))])
+        for tower in [named("tower", n) for n in range(rng.randrange(5, 15))]:
+            adds = [add(named("claim", n), 10) for n in range(4000)]
+            ann.ok(f"LOAD {tower} 2026-01-01 {terms}", f"BEGIN {tower}", *adds, "PREVIEW", "COMMIT")
+
+    # Each desk pays its own claim, and there's coverage for all, so no commit is stale.
+    ann.ok(f"LOAD acme 2026-01-01 {terms}", "BEGIN acme")
+    ann.ok(*[add(named("claim", desk), 1000) for desk in range(len(desks))], "PREVIEW", "COMMIT")
+
+    # Everyone previews before anyone commits, so what fits for each may not fit for all.
+    batch = rng.randrange(500, 2000)
+    while batch:
+        for desk, client in enumerate(desks):
+            client.ok("BEGIN acme", *[grow(desk) for _ in range(batch)])
+        previewed = [client for client in desks if is_accepted(client, "PREVIEW")]
+        with ThreadPoolExecutor(len(desks)) as pool:
+            if not any(list(pool.map(lambda client: is_accepted(client, "COMMIT"), previewed))):
+                batch //= 2
+
+    for client in desks:
+        client.leave()
+    return "acme", named("claim", 0)
+
+
 check_full(add_claims_of_ten)
+for seed in range(8):
+    print(f"seed {seed}", flush=True)
+    check_full(lambda: grow_at_random(seed))
