@@ -1,5 +1,11 @@
 # Notes
 
+## Open questions
+1. **Should one tower stop growing to keep another readable?** Rule 14 is taken to be about the
+   commit's own tower. So once a tower is full, enough LOADs or commits to other towers can still
+   make its reads `busy`, until the server gets more memory. Preventing that means refusing work on
+   every tower because one is full.
+
 ## What must always hold
 1. The insurers' shares and the customer's share add up to each loss, to the cent.
 2. No insurer's shares come to more than its limit for one incident, or its limit for the year.
@@ -21,6 +27,8 @@
 12. No commit newly leaves a claim outside an incident that has its name, however many people commit
     at once.
 13. A commit changes no terms that its session has taken back.
+14. A confirmed commit leaves its tower readable by someone who is alone on the server, with the
+    same memory.
 
 ## Other rules
 - A layer is offered whatever the one below didn't take, so it drops down when that one's limit for
@@ -84,3 +92,8 @@
   everyone's edits and cursors. UNDO and ROLLBACK still work, and FETCH gives 10 rows at a time.
   A cursor opens only if it leaves room for a commit that replays as many claims. Nobody has a
   memory quota, so one person's idle cursors or open edits can make others' requests `busy`.
+- A tower grows only while a read of it would fit with 6 MB and 2% of the memory to spare. That's
+  judged after a preview's other rejections and after `stale`, and only if the session adds a claim
+  or a payment, which includes a refund. A commit goes by the memory that its preview found, less
+  what's been saved since, so a new PREVIEW may find more.
+- Someone who's alone on a full tower may have to read one cursor to its end before opening another.

@@ -19,6 +19,11 @@ it at least 100M, and 1G for a tower of 100,000 claims. That's enough for two or
 such a tower, so add 250M for each further one. Four payments need about as much as one claim, so
 with 200,000 payments as well, start from 1500M.
 
+100M holds a tower of about 11,000 claims, on up to 16 layers, and fewer if it has payments or other
+towers take much of the memory. A preview or a commit is `ERR busy` if its new claims or payments
+would leave the tower too large for one person to read and revise. If that goes on when nobody else
+is connected, the cure is more memory.
+
 Data from a release without payments opens as it is, but that release can't open what this one has
 saved. Keep a copy if you may need to go back.
 
@@ -267,9 +272,11 @@ session's payments still have their claims.
   of the coverage used, and that it's from the same moment as the terms.
 - Sessions: that COMMIT checks the preview that you were last shown, and that an edit discards it.
 - The server: that commits take turns and survive a crash, `busy`, the quotas and the idle limit.
+  That a commit leaves its tower readable rests on measured sizes, with some memory to spare.
 
 Random sessions of two people are compared with a model that hands out each cent, and that says
 exactly which cause or fault is named and which commit is stale. Commits are simulated with races,
 crashes and bad disks. test/largest.py runs 100,000 claims and 200,000 payments through 16 layers,
 where a preview or a commit takes up to about a second, even of an amendment that moves every share.
-test/memory.py crowds a server that has too little memory.
+test/memory.py crowds a server that has too little memory, and test/growth.py reads and revises
+towers that have grown until they were refused.

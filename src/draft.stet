@@ -20,7 +20,7 @@ import ./payment { Entry, Payment }
 import ./rejection { Rejection }
 import ./replay { empty_losses_change_nothing, is_replay, replay }
 import ./settlement { Incident, Loss, Settlement }
-import ./state { max_claims, max_payments, State, year_is_unique }
+import ./state { Growth, max_claims, max_payments, State, year_is_unique }
 import ./tower { Policy }
 import ./values { Amount, Name }
 
@@ -209,6 +209,11 @@ fn Draft.check_room(self, ids: [Name]) {
 // The most claims that a preview or a commit would replay. Saving a payment costs as much.
 pub fn Draft.replay_size(self, state: State) -> Size {
   state.replay_size(@tower) + @edits.size + @payments.size
+}
+
+pub fn Draft.growth(self) -> Growth {
+  claims = @edits.count((_, pending) => pending.added_on is not none)
+  Growth { claims, payments: @payments.size }
 }
 
 // Returns what a commit would change, if it were made on this state.

@@ -3,7 +3,8 @@ import cores
 import runtime
 import server/slots
 import ./rejection { Rejection }
-import ./state { database, State }
+import ./state { database, Growth, State }
+import ./values { Name }
 
 const max_quick_claims = 1_000  // A replay of this many takes a few milliseconds.
 const max_wait = 30s
@@ -20,18 +21,24 @@ const read_bytes = commit_bytes + cursor_bytes
 // which loses their edits.
 const max_memory_percent = 60
 
+// A tower stops growing this far short of what a read needs, since the memory in use drifts.
+// Buffers and half-empty pages were measured at up to 7 MB, and GROUP lengthens saved rows.
+const spare_bytes = 6 << 20
+const spare_percent = 2
+
 // Runs a replay that only reads, and lets other clients be served meanwhile. It's given the state
-// as it is when its turn comes, since it may have waited behind a commit.
+// as it is when its turn comes, since it may have waited behind a commit, and the budget then.
 pub fn read_in_turn<R: Copy + Owned>(
   claims: fn(State) -> Size,
-  work: pure fn(State) -> R fails Rejection,
+  work: pure fn(State, Budget) -> R fails Rejection,
 ) -> R {
   // Quick ones take turns too, or they could all find the same memory free.
   queue: Str = if is_quick(claims(database.state())) { "quick replays" } else { "replays" }
   in_turn(queue, () => {
     state = database.state()
     check_memory(claims(state) * read_bytes)
-    cores.compute(() => work(state)) else fail Rejection.busy
+    budget = Budget.measure(state)
+    cores.compute(() => work(state, budget)) else fail Rejection.busy
   })
 }
 
@@ -63,4 +70,29 @@ pub fn has_memory(bytes: Int) -> Bool {
 
 pub fn check_memory(bytes: Int) {
   if not has_memory(bytes) { fail Rejection.busy }
+}
+
+// ## Growing a tower
+
+// The memory that the saved rows and one read may take between them. A preview measures it for its
+// commit, since by then the preview itself is taking memory.
+pub type Budget { bytes: Int? = none }
+
+pub const unlimited: Budget = Budget {}
+
+fn Budget.measure(state: State) -> Budget {
+  limit = runtime.read(:memory_limit) else return unlimited
+  used = runtime.read(:memory) else return unlimited
+
+  // Edits and cursors don't count, as they're gone once a reader is alone. The rows count at their
+  // longest, unless there isn't that much memory in use.
+  overestimate = max(state.max_bytes() - used, 0)
+  Budget { bytes: limit / 100 * (max_memory_percent - spare_percent) - spare_bytes + overestimate }
+}
+
+// Whether someone who's alone could still read and revise the tower after this growth.
+pub fn Budget.allows(self, state: State, tower: Name, growth: Growth) -> Bool {
+  bytes = @bytes else return true
+  growth == Growth {}
+    or state.max_bytes(growth) + state.replay_size(tower, growth) * read_bytes <= bytes
 }

@@ -4,7 +4,7 @@ import server/saved_state
 import ./changes { Preview }
 import ./cursor { Cursor }
 import ./draft { Draft }
-import ./pacing { check_memory, commit_in_turn, has_memory, read_in_turn }
+import ./pacing { Budget, check_memory, commit_in_turn, has_memory, read_in_turn, unlimited }
 import ./protocol { Edit, FetchCount, Request }
 import ./rejection { Rejection }
 import ./rows
@@ -21,6 +21,7 @@ pub type Session {
   user: Text,
   draft: Draft? = none,
   preview: Frozen<Preview>? = none,
+  budget: Budget = unlimited,  // as the preview measured it
   cursor: Cursor? = none,
 }
 
@@ -109,7 +110,7 @@ fn read_tower<T: Copy + Owned>(
   _ = database.state().tower(name)  // An unknown tower is rejected without a wait.
   read_in_turn(
     state => state.replay_size(name),
-    state => (state.tower(name), Frozen.of(work(state))),
+    (state, _) => (state.tower(name), Frozen.of(work(state))),
   )
 }
 
@@ -134,10 +135,18 @@ fn Session.apply(edit self, step: Edit) {
 fn Session.make_preview(edit self) -> Size {
   @discard_preview()
   draft = @draft else fail Rejection.no_session
-  preview =
-    read_in_turn(state => draft.replay_size(state), state => Frozen.of(draft.preview(state)))
+  (preview, budget) = read_in_turn(
+    state => draft.replay_size(state),
+    (state, measured) => {
+      found = draft.preview(state)
+      if not measured.allows(state, draft.tower, draft.growth()) { fail Rejection.busy }
+      (Frozen.of(found), measured)
+    },
+  )
+
   @cursor = Cursor(database.state().tower(draft.tower).policies, :preview(preview))
   @preview = preview
+  @budget = budget
   preview.changes.size
 }
 
@@ -160,7 +169,13 @@ fn Session.commit(edit self) {
   previewed = @preview else fail Rejection.no_preview
   commit_in_turn(
     state => draft.replay_size(state),
-    () => database.change(rules.no_caller(), (state, _) => draft.commit(edit state, previewed)),
+    () => database.change(rules.no_caller(), (state, _) => {
+      // Others may have grown the tower since the preview. Being stale is the better reason to
+      // give, and the store saves nothing of a change that fails.
+      has_room = @budget.allows(state, draft.tower, draft.growth())
+      draft.commit(edit state, previewed)
+      if not has_room { fail Rejection.busy }
+    }),
   )
 
   Log.line("{@user} committed changes to {previewed.changes.size} claims of {draft.tower}")

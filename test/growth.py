@@ -29,12 +29,17 @@ def is_accepted(client, request):
     return status.startswith("OK")
 
 
+def count_rows(client, request):
+    client.ok(request)
+    return sum(1 for _ in client.fetch_all())
+
+
 def use_alone(tower, claim, amount):
     ann = Client()
-    for request in ["CLAIMS", "DUES", "POLICIES", "PAYMENTS"]:
-        ann.ok(f"{request} {tower}")
-        while request != "POLICIES" and (status := ann.ask("FETCH 1000")[1]) != "OK end":
-            assert status == "OK more", status
+    count_rows(ann, f"CLAIMS {tower}")
+    count_rows(ann, f"DUES {tower}")
+    ann.ok(f"POLICIES {tower}")
+    count_rows(ann, f"PAYMENTS {tower}")
     ann.ok(f"BEGIN {tower}", f"REVISE {claim} {amount}", "PREVIEW", "COMMIT")
 
 
@@ -85,7 +90,8 @@ def grow_at_random(seed):
     desks = [Client() for _ in range(8 if is_crowded else 1)]
     ann = desks[0]
     if has_neighbors:
-        ann.ok(*[f"LOAD {named('empty', n)} 2026-01-01 {terms}" for n in range(rng.randrange(2000))])
+        empty = [named("empty", n) for n in range(rng.randrange(2000))]
+        ann.ok(*[f"LOAD {tower} 2026-01-01 {terms}" for tower in empty])
         for tower in [named("tower", n) for n in range(rng.randrange(5, 15))]:
             adds = [add(named("claim", n), 10) for n in range(4000)]
             ann.ok(f"LOAD {tower} 2026-01-01 {terms}", f"BEGIN {tower}", *adds, "PREVIEW", "COMMIT")
@@ -95,15 +101,20 @@ def grow_at_random(seed):
     ann.ok(*[add(named("claim", desk), 1000) for desk in range(len(desks))], "PREVIEW", "COMMIT")
 
     # Everyone previews before anyone commits, so what fits for each may not fit for all.
-    batch = rng.randrange(500, 2000)
+    batch, saved = rng.randrange(500, 2000), len(desks)
     while batch:
         for desk, client in enumerate(desks):
             client.ok("BEGIN acme", *[grow(desk) for _ in range(batch)])
         previewed = [client for client in desks if is_accepted(client, "PREVIEW")]
         with ThreadPoolExecutor(len(desks)) as pool:
-            if not any(list(pool.map(lambda client: is_accepted(client, "COMMIT"), previewed))):
-                batch //= 2
+            commits = sum(pool.map(lambda client: is_accepted(client, "COMMIT"), previewed))
+        saved += commits * batch
+        if commits == 0:
+            batch //= 2
+            if len(desks) > 1:
+                desks.pop().leave()
 
+    assert count_rows(ann, "CLAIMS acme") + count_rows(ann, "PAYMENTS acme") == saved
     for client in desks:
         client.leave()
     return "acme", named("claim", 0)
