@@ -887,3 +887,53 @@ fn give_terms_that_a_colleague_has_replaced() {
   expect listing("ann", "PREVIEW") == "OK 0\nTERMS a 0.00 0.00 50.00 50.00 1000.00 900.00"
   send_all("ann", ["ROLLBACK"])
 }
+
+// ## Pauses
+
+// Sends text that needn't end a line, and returns what has arrived within a second.
+fn type_in(connection: Str, text: Str) -> Text {
+  write_bytes(connection, text, 1s).bytes().utf8_lossy()
+}
+
+test "a half-typed line doesn't lose the session" {
+  with_server(() => {
+    send_all("ann", ["LOAD barn 2026-01-01 a 0 50 800"])
+    commit("ann", "barn", ["ADD c 2026-02-01 10"])
+    send_all("ann", ["BEGIN barn"])
+    expect type_in("ann", "REVISE c") == ""
+    wait(75s)
+    expect send("ann", " 20") == "OK"
+    expect send("ann", "PREVIEW") == "OK 1" and send("ann", "COMMIT") == "OK"
+  })
+}
+
+test "a stranger has a minute to finish the first line, from its first byte" {
+  silence = each(0s, 30m)
+  with_server(() => {
+    expect type_in("stranger", "") == ""
+    wait(silence, jumps: 10)
+    for key in ["A", "U", "T"] {
+      expect type_in("stranger", key) == ""
+      wait(18s)
+    }
+
+    expect type_in("stranger", "H") == ""
+    wait(2s)
+    expect type_in("stranger", "") == "BYE idle\n"
+  })
+}
+
+test "a shutdown waits less than ten seconds for the rest of a line" {
+  connection = each("ann", "stranger")
+  with_server(() => {
+    expect type_in(connection, "AU") == ""
+    stop_within(10s)
+  })
+}
+
+fn stop_within(limit: Duration) {
+  since = checkpoint()
+  send_sigterm()
+  expect since.exit_codes() == [0]
+  expect checkpoint().at - since.at < limit.ms()
+}
