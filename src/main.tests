@@ -1,4 +1,5 @@
 // These tests run the real main on a simulated network, disk and clock.
+import random
 import tasks
 import server/scenarios {
   checkpoint, power_loss, send_sigterm, set_disk_fault, start, wait, write_bytes,
@@ -904,6 +905,27 @@ test "a half-typed line doesn't lose the session" {
     wait(75s)
     expect send("ann", " 20") == "OK"
     expect send("ann", "PREVIEW") == "OK 1" and send("ann", "COMMIT") == "OK"
+  })
+}
+
+// A line may be cut more than once, and so take hours in all.
+test "staff may pause for up to an hour, anywhere in what they type" {
+  seed = each(0..6)
+  with_server(() => {
+    var rng = random.new(seed), replies = ""
+    typed = "{load_acme}\r\nBEGIN acme\r\nADD fire 2026-02-01 30\r\nPREVIEW\r\nCOMMIT\r\n"
+    var done = 0
+    while done < typed.size {
+      next = min(done + 1 + rng.below(20), typed.size)
+      wait([2m, 20m, 59m][rng.below(3)], jumps: 10)
+      replies.add(type_in("ann", typed[done..next]))
+      done = next
+    }
+
+    expect replies == "OK\nOK\nOK\nOK 1\nOK\n"
+    expect type_in("ann", "BEGIN") == ""
+    wait(61m, jumps: 10)
+    expect type_in("ann", "") == "BYE idle\n"
   })
 }
 
