@@ -1,6 +1,7 @@
 // Handles one connection: it signs the client in, and then answers each line.
 import error
 import net
+import tasks
 import server/auth_throttle
 import server/config
 import server/listener
@@ -9,11 +10,11 @@ import ./rejection { Rejection }
 import ./session { Session }
 
 const max_sign_in_size = 1_024
+const max_sign_in_time = 1m  // from its first byte
 const max_line_size = 65_536
 
 pub const options: listener.Options = listener.Options {
-  idle_timeout: 1h,  // People take their time over a preview.
-  request_read_timeout: 1m,
+  idle_timeout: 1h,  // People take their time over a preview, and may stop partway through a line.
   shutdown_timeout: 10s,
 }
 
@@ -47,7 +48,9 @@ pub fn handle_connection(edit connection: listener.Connection, tokens: config.To
 // a valid AUTH closes it, since the client may be guessing or speaking some other protocol.
 fn sign_in(edit connection: listener.Connection, tokens: config.Tokens) -> Text? {
   connection.mark_idle()
-  line = connection.read_line(max_sign_in_size).utf8_lossy()
+  connection.fill_buffer()
+  line =
+    tasks.limit_waits(max_sign_in_time, () => connection.read_line(max_sign_in_size)).utf8_lossy()
   ["AUTH", token] = line.words().list() else {
     connection.send("ERR sign-in begin with AUTH token\n")
     return none
