@@ -959,3 +959,39 @@ fn stop_within(limit: Duration) {
   expect since.exit_codes() == [0]
   expect checkpoint().at - since.at < limit.ms()
 }
+
+// Previews 300 claims on 16 layers, which is 5,100 rows and more than a connection holds unread.
+fn preview_many_rows() {
+  terms = List.filled_by(16, layer => "i{layer} 0 10 1000000000").join(" ")
+  send_all("ann", ["LOAD tall 2026-01-01 {terms}", "BEGIN tall"])
+  adds = List.filled_by(300, i => "ADD c{i} 2026-06-01 160")
+  expect send("ann", adds.join("\n")).lines().count(line => line == "OK") == adds.size
+  expect send("ann", "PREVIEW") == "OK 300"
+}
+
+// A scene reads whatever is answered at once, so the requests go behind a LOAD on a slow disk.
+fn send_and_look_away(requests: Str) {
+  set_disk_fault(:slow(2s))
+  expect type_in("ann", "{load_acme}\n{requests}") == ""
+}
+
+test "a pause in reading doesn't lose the session" {
+  with_server(() => {
+    preview_many_rows()
+    send_and_look_away("FETCH 1000\n".repeat(6))
+    wait(75s)
+    fetched = type_in("ann", "")
+    expect fetched.lines().count(line => not line.starts_with("OK")) == 5_100
+    expect fetched.ends_with("\nOK end\n")
+    expect send("ann", "COMMIT") == "OK"
+  })
+}
+
+test "a shutdown waits less than ten seconds for someone who isn't reading" {
+  with_server(() => {
+    preview_many_rows()
+    send_and_look_away("FETCH 1000\n".repeat(6))
+    wait(30s)
+    stop_within(10s)
+  })
+}
