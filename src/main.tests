@@ -987,6 +987,30 @@ test "a pause in reading doesn't lose the session" {
   })
 }
 
+test "staff may leave any long listing unread for up to an hour, and get the same rows" {
+  (request, pause) = (each("PREVIEW", "CLAIMS tall", "DUES tall"), each(2m, 59m))
+  with_server(() => {
+    preview_many_rows()
+    send_all("ann", ["COMMIT", "BEGIN tall", "AMEND i0 160 0 0"])
+    requests = "{request}\n{"FETCH 1000\n".repeat(6)}".repeat(2)
+    at_once = type_in("ann", requests)
+    send_and_look_away(requests)
+    wait(pause, jumps: 10)
+    expect type_in("ann", "") == "OK\n{at_once}"
+    expect send("ann", "ROLLBACK") == "OK"
+  })
+}
+
+test "someone who reads nothing for over an hour is cut off" {
+  with_server(() => {
+    preview_many_rows()
+    send_and_look_away("FETCH 1000\n".repeat(6))
+    wait(5s)
+    wait(61m, jumps: 10)
+    expect write_bytes("ann", "", 1s).is_closed()
+  })
+}
+
 test "a shutdown waits less than ten seconds for someone who isn't reading" {
   with_server(() => {
     preview_many_rows()
