@@ -81,7 +81,8 @@
 - A connection has one session and one cursor. A cursor shows the moment when it was opened, and
   closes at its end or when another opens. A preview's also closes at an edit or the session's end.
 - A session isn't saved. It's lost at a restart, or after an hour of silence, even partway through a
-  line. Someone who hasn't signed in has a minute to finish their first line once it's begun.
+  line, or an hour of leaving a reply unread. Someone who hasn't signed in has a minute to finish
+  their first line once it's begun.
 - The quotas are 100,000 towers, 16 layers and 100,000 claims in a tower, 10,000 claims edited in a
   session, and 65,536 bytes in a line. Payments have their own, of 10,000 in a session and 200,000
   in a tower, and don't count as claims edited. Nor do amendments, however many claims they

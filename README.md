@@ -271,7 +271,7 @@ session's payments still have their claims.
   one claim's PAYMENTS, and which rule and claim a rejected preview names. So is POLICIES: its sum
   of the coverage used, and that it's from the same moment as the terms.
 - Sessions: that COMMIT checks the preview that you were last shown, and that an edit discards it.
-- The server: that commits take turns and survive a crash, `busy`, the quotas and the idle limit.
+- The server: that commits take turns and survive a crash, `busy`, the quotas and the time limits.
   That a commit leaves its tower readable rests on measured sizes, with some memory to spare.
 
 Random sessions of two people are compared with a model that hands out each cent, and that says
@@ -279,4 +279,5 @@ exactly which cause or fault is named and which commit is stale. Commits are sim
 crashes and bad disks. test/largest.py runs 100,000 claims and 200,000 payments through 16 layers,
 where a preview or a commit takes up to about a second, even of an amendment that moves every share.
 test/memory.py crowds a server that has too little memory, and test/growth.py reads and revises
-towers that have grown until they were refused.
+towers that have grown until they were refused. slow/pauses.py, which is run by hand, pauses on real
+sockets.

@@ -13,13 +13,17 @@ const max_sign_in_size = 1_024
 const max_sign_in_time = 1m  // from its first byte
 const max_line_size = 65_536
 
+// People take their time over a preview, and may stop partway through a line or a reply.
+const max_pause = 1h
+
 pub const options: listener.Options = listener.Options {
-  idle_timeout: 1h,  // People take their time over a preview, and may stop partway through a line.
+  idle_timeout: max_pause,
   shutdown_timeout: 10s,
 }
 
 pub fn handle_connection(edit connection: listener.Connection, tokens: config.Tokens) {
   user = sign_in(edit connection, tokens) else return
+  connection.write_timeout = max_pause
   connection.send("OK {user}\n")
   var session = Session(user)
   loop {
