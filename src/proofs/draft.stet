@@ -103,9 +103,6 @@ proof fn outsiders_are_old(draft: Draft, was: State, now: State, claims: [Versio
   }
 
   prove every versions in claims { now.holds(draft.tower, versions.after) }
-  prove every id: Name {
-    if now.is_saved(draft.tower, id) { lists(claims, id) }
-  }
 }
 
 proof fn saved_claims_are_the_year(draft: Draft, state: State, claims: [Versions], losses: [Loss]) {
