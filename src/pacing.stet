@@ -27,7 +27,7 @@ const spare_bytes = 6 << 20
 const spare_percent = 2
 
 // Runs a replay that only reads, and lets other clients be served meanwhile. It's given the state
-// as it is when its turn comes, since it may have waited behind a commit, and the budget then.
+// and the budget as they are when its turn comes, since it may have waited behind a commit.
 pub fn read_in_turn<R: Copy + Owned>(
   claims: fn(State) -> Size,
   work: pure fn(State, Budget) -> R fails Rejection,
@@ -84,8 +84,8 @@ fn Budget.measure(state: State) -> Budget {
   limit = runtime.read(:memory_limit) else return unlimited
   used = runtime.read(:memory) else return unlimited
 
-  // Edits and cursors don't count, as they're gone once a reader is alone. The rows count at their
-  // longest, unless there isn't that much memory in use.
+  // `used` includes edits and cursors, which are gone once a reader is alone, and `max_bytes` takes
+  // every name to be the longest. Each is too high for the rows, so go by the lower.
   overestimate = max(state.max_bytes() - used, 0)
   Budget { bytes: limit / 100 * (max_memory_percent - spare_percent) - spare_bytes + overestimate }
 }
