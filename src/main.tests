@@ -889,6 +889,132 @@ fn give_terms_that_a_colleague_has_replaced() {
   send_all("ann", ["ROLLBACK"])
 }
 
+// ## Edge cases
+
+// This leaves fire and smoke in the incident fire, and leak and storm in the incident storm.
+fn open_mill() {
+  send_all("ann", ["LOAD mill 2026-01-01 a 10 5000 80000"])
+  commit("ann", "mill", ["ADD fire 2026-03-01 4000 fire", "ADD smoke 2026-03-02 4000 fire"])
+  commit("ann", "mill", ["ADD leak 2026-05-01 100 storm", "ADD storm 2026-06-01 100 storm"])
+}
+
+test "payments are judged before incidents, and the first claim that's left outside is named" {
+  with_server(() => {
+    open_mill()
+    send_all("ann", ["BEGIN mill", "UNGROUP storm fire"])
+    expect send("ann", "PREVIEW").starts_with("ERR outside-incident fire ")
+    send_all("ann", ["PAY p1 leak a 2026-07-01 90.01"])
+    expect send("ann", "PREVIEW").starts_with("ERR over-share leak a ")
+    send_all("ann", ["UNDO leak", "UNDO fire"])
+    expect send("ann", "PREVIEW").starts_with("ERR outside-incident storm ")
+    send_all("ann", ["UNGROUP leak"])
+    expect listing("ann", "PREVIEW") == """
+      OK 2
+      LOSS leak 2026-05-01 100.00 100.00 storm -
+      LOSS storm 2026-06-01 100.00 100.00 storm -
+      SHARE storm a 100.00 90.00 deductible a
+      SHARE storm customer 0.00 10.00 deductible a
+      """
+    send_all("ann", ["ROLLBACK"])
+  })
+}
+
+// The claims are on the last day of the year and the first, and a has paid its share of y.
+fn open_dock() {
+  send_all("ann", ["LOAD dock 2028-02-29 a 10 50 60 b 5 100 100"])
+  commit("ann", "dock", ["ADD z 2029-02-28 70", "ADD y 2028-02-29 62", "PAY p1 y a 2028-03-01 50"])
+}
+
+test "a year that starts on February 29 ends on February 28" {
+  with_server(() => {
+    open_dock()
+    send_all("ann", ["BEGIN dock"])
+    expect send("ann", "ADD late 2029-03-01 1").starts_with("ERR outside-year ")
+    expect listing("ann", "CLAIMS dock") == """
+      OK 2
+      CLAIM y 2028-02-29 62.00 - a=50.00 b=0.00 customer=12.00
+      CLAIM z 2029-02-28 70.00 - a=10.00 b=45.00 customer=15.00
+      """
+  })
+}
+
+test "withdrawing a paid claim leaves it overpaid, and frees its coverage for a later one" {
+  with_server(() => {
+    open_dock()
+    send_all("ann", ["BEGIN dock", "REVISE y 0"])
+    expect listing("ann", "PREVIEW") == """
+      OK 2
+      LOSS y 2028-02-29 62.00 0.00 - -
+      SHARE y a 50.00 0.00 loss -
+      SHARE y customer 12.00 0.00 loss -
+      BALANCE y a 50.00 50.00 0.00 -50.00
+      SHARE z a 10.00 50.00 year-limit a
+      SHARE z b 45.00 5.00 year-limit a
+      """
+    expect send("ann", "COMMIT") == "OK"
+  })
+}
+
+test "a rejected request leaves the cursor where it was" {
+  with_server(() => {
+    open_dock()
+    commit("ann", "dock", ["REVISE y 0"])
+    expect send("ann", "DUES dock") == "OK 3"
+    expect send("ann", "FETCH 1") == "DUE y a 0.00 50.00 -50.00\nOK more"
+    expect send("ann", "FETCH 0").starts_with("ERR bad-count ")
+    expect send("ann", "CLAIMS nowhere").starts_with("ERR no-tower ")
+    expect send("ann", "FETCH 4") == """
+      DUE z a 50.00 0.00 50.00
+      DUE z b 5.00 0.00 5.00
+      TOTAL a 50.00 50.00 50.00 50.00
+      TOTAL b 5.00 0.00 5.00 0.00
+      OK end
+      """
+  })
+}
+
+test "a payment's reference is checked first, then its claim, and then the rest" {
+  with_server(() => {
+    open_dock()
+    send_all("ann", ["BEGIN dock"])
+    expect send("ann", "PAY p1 x c 2020-01-01 0").starts_with("ERR payment-exists ")
+    expect send("ann", "PAY p2 x c 2020-01-01 0").starts_with("ERR no-claim ")
+    expect send("ann", "PAY p2 z c 2020-01-01 0").starts_with("ERR bad-payment ")
+    send_all("ann", ["ROLLBACK"])
+  })
+}
+
+test "any name after ADD's amount is an incident, and disconnecting ends the session" {
+  with_server(() => {
+    open_dock()
+    send_all("bob", ["BEGIN dock", "ADD h 2028-06-01 1 200.50"])
+    expect listing("bob", "PREVIEW") == """
+      OK 1
+      LOSS h 2028-06-01 - 1.00 - 200.50
+      SHARE h customer 0.00 1.00 deductible a
+      """
+
+    scenarios.close("bob")
+    sign_in("bob", "bob")
+    expect send("bob", "COMMIT").starts_with("ERR no-session ")
+    expect send("bob", "CLAIMS dock") == "OK 2"
+  })
+}
+
+test "an amendment stays in its session, even if a colleague commits the same terms" {
+  with_server(() => {
+    send_all("ann", ["LOAD barn 2026-01-01 a 0 50 1000"])
+    commit("ann", "barn", ["ADD c 2026-02-01 20"])
+    send_all("ann", ["BEGIN barn", "AMEND a 0 60 1000"])
+    commit("bob", "barn", ["AMEND a 0 60 1000"])
+    expect listing("ann", "PREVIEW") == "OK 0"
+    commit("bob", "barn", ["AMEND a 0 70 1000"])
+    expect send("ann", "COMMIT").starts_with("ERR stale ")
+    expect listing("ann", "PREVIEW") == "OK 0\nTERMS a 0.00 0.00 70.00 60.00 1000.00 1000.00"
+    send_all("ann", ["ROLLBACK"])
+  })
+}
+
 // ## Pauses
 
 // Sends text that needn't end a line, and returns what has arrived within a second.
