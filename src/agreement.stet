@@ -81,7 +81,7 @@ pub spec fn has_shares(year: [Settlement], wanted: Settlement) -> Bool {
 pub spec fn same_shares(a: Settlement, b: Settlement) -> Bool {
   a.loss == b.loss
     and a.layers.size == b.layers.size
-    and every layer, share in a.layers { share.paid == b.layers[layer].paid }
+    and every layer, share in a.layers { share.covered == b.layers[layer].covered }
     and a.customer_share() == b.customer_share()
 }
 
@@ -101,5 +101,5 @@ fn shows_same(shown: Change, current: Change) -> Bool {
 fn has_same_shares(a: Settlement, b: Settlement) -> Bool {
   claim result == same_shares(a, b)
 
-  a.loss == b.loss and a.layers.map(share => share.paid) == b.layers.map(share => share.paid)
+  a.loss == b.loss and a.layers.map(share => share.covered) == b.layers.map(share => share.covered)
 }

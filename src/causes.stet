@@ -1,6 +1,6 @@
-// Names the limit behind a share that moved.
+// Names the term behind a share that moved. A *term* is a deductible or a limit.
 //
-// It compares the settlement in which the party pays less with the one in which it pays more, and
+// It compares the settlement in which the party bears less with the one in which it bears more, and
 // looks down the tower from that party for the nearest term that accounts for the difference. That
 // can be a lower layer's, since what one layer has no room for falls on those above it.
 import ./changes { Change }
@@ -10,7 +10,7 @@ import ./values { Money }
 pub type Cause =
   | deductible(layer: Size)
   | limit(layer: Size, limit: Limit)
-  | loss  // The loss itself grew or shrank, and no limit came into it.
+  | loss  // The loss itself grew or shrank, and no term came into it.
 
 // The party's share has to have moved.
 pub fn cause_of(change: Change, party: Party) -> Cause {
@@ -31,22 +31,22 @@ pub fn cause_of(change: Change, party: Party) -> Cause {
   // The term that's named really did bite on this claim, before the revision or after it.
   claim result is :loss or bites(change.before, result) or bites(change.after, result)
 
-  // A claim whose amount wasn't revised always gets a limit for its cause.
+  // A claim whose amount wasn't revised always gets a term for its cause.
   claim if result is :loss { change.before.loss.amount != change.after.loss.amount }
 
   require change.before.share_of(party) != change.after.share_of(party)
 
   has_grown = change.after.share_of(party) > change.before.share_of(party)
   moved = if has_grown {
-    moved_limit(change.before, change.after, party)
+    moved_term(change.before, change.after, party)
   } else {
-    moved_limit(change.after, change.before, party)
+    moved_term(change.after, change.before, party)
   }
 
   if moved is some(cause) { return cause }
 
   // No term has more or less room than it had, so the loss itself has changed.
-  if has_grown { limit_met(change.before, change.after, party) else :loss } else { :loss }
+  if has_grown { term_met(change.before, change.after, party) else :loss } else { :loss }
 }
 
 // **No bystander is blamed.** If a claim's amount is the same, the term that's named is one that
@@ -65,7 +65,7 @@ pub proof fn named_term_has_changed(change: Change, party: Party, was: [Room], n
     :loss => false
   }
 
-  // Once every insurer pays its limit, a deductible makes no difference to anyone.
+  // Once every insurer reaches its limit, a deductible makes no difference to anyone.
   claim if change.before.uncovered > 0 and change.after.uncovered > 0 {
     cause_of(change, party) is :limit(_, _)
   }
@@ -84,7 +84,7 @@ proof fn all_capped_if_uncovered(settlement: Settlement) {
   }
 }
 
-fn moved_limit(less: Settlement, more: Settlement, party: Party) -> Cause? {
+fn moved_term(less: Settlement, more: Settlement, party: Party) -> Cause? {
   require less.layers.size == more.layers.size
   require less.share_of(party) < more.share_of(party)
   claim if result is some(cause) { has_moved(cause, less, more, party) }
@@ -121,7 +121,7 @@ fn moved_to_customer(less: Settlement, more: Settlement) -> Cause? {
       height(other) < 2 * layer or not has_moved(other, less, more, :customer)
     }
 
-    // With no such term so far, the customer pays no more up here, or the insurers pay no less.
+    // With no such term so far, the customer bears no more up here, or the insurers bear no less.
     invariant customer_is_open or customer_from(more, layer) <= customer_from(less, layer)
     invariant insurer_is_open or insurers_from(less, layer) <= insurers_from(more, layer)
     invariant customer_from(more, layer) <= customer_from(less, layer)
@@ -140,12 +140,12 @@ fn moved_to_customer(less: Settlement, more: Settlement) -> Cause? {
 
     (low, high) = (less.layers[layer], more.layers[layer])
     if high.capped_by is some(limit) {
-      if customer_is_open and high.paid < low.paid { return :limit(layer, limit) }
-    } else if low.paid > 0 or high.paid > 0 {
+      if customer_is_open and high.covered < low.covered { return :limit(layer, limit) }
+    } else if low.covered > 0 or high.covered > 0 {
       insurer_is_open = true
     }
 
-    if low.paid > 0 or low.capped_by is not none {
+    if low.covered > 0 or low.capped_by is not none {
       if insurer_is_open and high.deductible > low.deductible { return :deductible(layer) }
     } else if low.deductible > 0 or high.deductible > 0 {
       customer_is_open = true
@@ -175,7 +175,7 @@ fn moved_below(less: Settlement, more: Settlement, top: Size) -> Cause? {
   }
 
   for layer in reverse 0..top {
-    if more.layers[layer].paid < less.layers[layer].paid {
+    if more.layers[layer].covered < less.layers[layer].covered {
       return cap_at(more, layer) else panic("a layer that lets some through is capped")
     }
 
@@ -185,8 +185,9 @@ fn moved_below(less: Settlement, more: Settlement, top: Size) -> Cause? {
   none
 }
 
-// A loss that has grown may have run into the party's own limit, or overflowed the one below.
-fn limit_met(before: Settlement, after: Settlement, party: Party) -> Cause? {
+// A loss that has grown may have run into an insurer's own limit, or overflowed the one below. For
+// the customer, it may have passed the top limit, or gone further into a deductible.
+fn term_met(before: Settlement, after: Settlement, party: Party) -> Cause? {
   require before.layers.size == after.layers.size
   require before.share_of(party) < after.share_of(party)
   claim is_met_by_growth(result else :loss, before, after, party)
@@ -216,7 +217,7 @@ fn cap_at(settlement: Settlement, layer: Size) -> Cause? {
 
 // ## What the claims mean
 
-// Whether a term accounts for the party's paying more in one settlement than in the other. It has
+// Whether a term accounts for the party's bearing more in one settlement than in the other. It has
 // to have run out in one of them, and taken more than that in the other. So it had a different
 // amount left, and a term that applied equally to both never counts.
 spec fn has_moved(cause: Cause, less: Settlement, more: Settlement, party: Party) -> Bool {
@@ -244,19 +245,19 @@ spec fn ran_out_sooner(cause: Cause, tight: Settlement, roomy: Settlement) -> Bo
     :limit(layer, limit) => tight.layers.get(layer) is some(share)
       and roomy.layers.get(layer) is some(other)
       and share.capped_by == limit
-      and share.paid < other.paid
+      and share.covered < other.covered
     :loss => false
   }
 }
 
-spec fn passes_deductible(share: Share) -> Bool { share.paid > 0 or share.capped_by is not none }
+spec fn passes_deductible(share: Share) -> Bool { share.covered > 0 or share.capped_by is not none }
 
 // From this layer up, the loss reaches an insurer that has room for all that it's offered in
 // `more`.
 spec fn spares_an_insurer(less: Settlement, more: Settlement, lowest: Int) -> Bool {
   any layer in max(lowest, 0)..min(less.layers.size, more.layers.size) {
     more.layers[layer].capped_by is none
-      and (less.layers[layer].paid > 0 or more.layers[layer].paid > 0)
+      and (less.layers[layer].covered > 0 or more.layers[layer].covered > 0)
   }
 }
 
@@ -331,11 +332,11 @@ spec fn bites(settlement: Settlement, cause: Cause) -> Bool {
   }
 }
 
-// What each side pays, from this layer up.
+// What each side bears, from this layer up.
 spec fn customer_from(settlement: Settlement, layer: Int) -> Money {
   settlement.layers[layer..].sum(share => share.deductible) + settlement.uncovered
 }
 
 spec fn insurers_from(settlement: Settlement, layer: Int) -> Money {
-  settlement.layers[layer..].sum(share => share.paid)
+  settlement.layers[layer..].sum(share => share.covered)
 }

@@ -65,7 +65,7 @@ test "a loss that shrinks is its own cause" {
   expect causes([revised("a", 500, 20)]) == ["alpha: loss", "beta: loss", "customer: loss"]
 }
 
-// Alpha pays its limit either way, so the deductible that's saved is left uncovered instead.
+// Alpha reaches its limit either way, so the deductible that's saved is left uncovered instead.
 test "a deductible that's saved isn't blamed when the customer's share grows" {
   raised = Versions { ..kept("b", 100), after: loss("b", 120, :named("storm")) }
   expect causes([grouped("a", 10, "storm"), raised], [policies[0]])
@@ -73,7 +73,7 @@ test "a deductible that's saved isn't blamed when the customer's share grows" {
 }
 
 // Claim c gets a deductible of 10, and alpha has 10 less for it, so just as much is uncovered.
-test "a deductible isn't blamed for what the customer would pay without it" {
+test "a deductible isn't blamed for what the customer would bear without it" {
   claims = [
     Versions { ..kept("a", 10), before: loss("a", 10, :named("storm")) },
     revised("b", 40, 50),

@@ -121,8 +121,8 @@ fn find_balances(
       and layer < before.layers.size
       and is_balance(
         balance,
-        before.layers[layer].paid,
-        after.layers[layer].paid,
+        before.layers[layer].covered,
+        after.layers[layer].covered,
         was[layer],
         now[layer],
       )
@@ -131,7 +131,7 @@ fn find_balances(
   claim every layer, share in after.layers {
     layer < max_layers
       and layer < before.layers.size
-      and if needs_balance(before.layers[layer].paid, share.paid, was[layer], now[layer]) {
+      and if needs_balance(before.layers[layer].covered, share.covered, was[layer], now[layer]) {
         any balance in result { balance.layer == layer }
       }
   }
@@ -140,9 +140,9 @@ fn find_balances(
 
   var balances = List<Balance>()
   for layer, share in after.layers {
-    (old_share, old_paid, new_paid) = (before.layers[layer].paid, was[layer], now[layer])
-    if new_paid != old_paid or (share.paid != old_share and new_paid != 0) {
-      (old_due, new_due) = (old_share - old_paid, share.paid - new_paid)
+    (old_share, old_paid, new_paid) = (before.layers[layer].covered, was[layer], now[layer])
+    if new_paid != old_paid or (share.covered != old_share and new_paid != 0) {
+      (old_due, new_due) = (old_share - old_paid, share.covered - new_paid)
       balances.push(Balance { layer, old_paid, new_paid, old_due, new_due })
     }
   }
@@ -161,16 +161,16 @@ pub spec fn has_payments(change: Change, saved: [Payment], entered: [Payment]) -
       layer < after.layers.size
         and is_balance(
           balance,
-          before.layers[layer].paid,
-          after.layers[layer].paid,
+          before.layers[layer].covered,
+          after.layers[layer].covered,
           paid_on(saved, id, layer),
           paid_on(saved + entered, id, layer),
         )
     }
     and every layer, share in after.layers {
       if needs_balance(
-        before.layers[layer].paid,
-        share.paid,
+        before.layers[layer].covered,
+        share.covered,
         paid_on(saved, id, layer),
         paid_on(saved + entered, id, layer),
       ) {
@@ -198,7 +198,7 @@ spec fn is_balance(
     and balance.new_due == new_share - now
 }
 
-pub spec fn is_paid(entered: [Payment], id: Name) -> Bool {
+pub spec fn has_new_payment(entered: [Payment], id: Name) -> Bool {
   any payment in entered { payment.claim_id == id }
 }
 
@@ -215,7 +215,7 @@ pub spec fn lists_affected(
   new_shares = after.get(at) else return false
   if not versions.is_new
       and is_unchanged(old_shares, new_shares)
-      and not is_paid(entered, new_shares.loss.id) {
+      and not has_new_payment(entered, new_shares.loss.id) {
     return lists_affected(changes, claims[..at], before, after, entered)
   }
 
@@ -229,7 +229,7 @@ pub spec fn lists_affected(
 // Each settlement adds up, so the customer's share can't move unless one of these does.
 pub spec fn is_unchanged(before: Settlement, after: Settlement) -> Bool {
   before.loss == after.loss
-    and every layer, share in before.layers { after.layers.get(layer)?.paid == share.paid }
+    and every layer, share in before.layers { after.layers.get(layer)?.covered == share.covered }
 }
 
 fn differs(before: Settlement, after: Settlement) -> Bool {
@@ -237,7 +237,7 @@ fn differs(before: Settlement, after: Settlement) -> Bool {
 
   if before.loss != after.loss { return true }
   for layer, share in before.layers {
-    if share.paid != after.layers[layer].paid { return true }
+    if share.covered != after.layers[layer].covered { return true }
   }
 
   false
@@ -249,7 +249,7 @@ pub fn Change.is_edit(self) -> Bool { @is_new or @before.loss != @after.loss }
 // Lists the insurers from the lowest layer up, and then the customer.
 pub fn Change.moved_shares(self) -> List<MovedShare> {
   claim every layer, share in @after.layers {
-    if share.paid != @before.layers[layer].paid {
+    if share.covered != @before.layers[layer].covered {
       result.any(moved => moved.party == :insurer(layer))
     }
   }

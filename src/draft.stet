@@ -11,8 +11,8 @@ import ./agreement {
   shows_payments, still_holds,
 }
 import ./changes {
-  Change, find_amendments, find_changes, has_payments, is_paid, is_unchanged, lists_affected,
-  lists_amended, Preview, Versions,
+  Change, find_amendments, find_changes, has_payments, has_new_payment, is_unchanged,
+  lists_affected, lists_amended, Preview, Versions,
 }
 import ./incidents { first_outsider, leaves_none_outside }
 import ./ledger { allowed_payments_are_harmless, are_allowed, is_harmless, Ledger }
@@ -28,12 +28,12 @@ import ./values { Amount, Name }
 const max_edited_claims = 10_000
 const max_entered_payments = 10_000
 
-// A field that's none is left as it's committed.
-data Edit { added_on: time.Date? = none, amount: Amount? = none, incident: Incident? = none }
+// What a session has done to one claim. A field that's none is left as it's committed.
+data ClaimEdit { added_on: time.Date? = none, amount: Amount? = none, incident: Incident? = none }
 
 pub type Draft {
   pub readonly tower: Name,
-  edits: Map<Name, Edit> = Map(),
+  edits: Map<Name, ClaimEdit> = Map(),
   payments: Map<Name, Payment> = Map(),  // by reference, as they were entered
   amended: Map<Name, Policy> = Map(),    // by insurer
 }
@@ -51,7 +51,7 @@ pub fn Draft.add(edit self, state: State, loss: Loss) {
   claim identical(@payments, old @payments) and identical(@amended, old @amended)
   claim if succeeds {
     @edits.get(loss.id)
-        == Edit { added_on: loss.date, amount: loss.amount, incident: loss.incident }
+        == ClaimEdit { added_on: loss.date, amount: loss.amount, incident: loss.incident }
       and @keeps_others(old self, [loss.id])
       and @edits.keys() == (old @edits).keys() + [loss.id]
       and not state.is_saved(@tower, loss.id)
@@ -61,20 +61,20 @@ pub fn Draft.add(edit self, state: State, loss: Loss) {
   tower = state.tower(@tower)
   if not tower.covers(loss.date) { fail Rejection.outside_year(tower.starts) }
   @check_room([loss.id])
-  @edits[loss.id] = Edit { added_on: loss.date, amount: loss.amount, incident: loss.incident }
+  @edits[loss.id] = ClaimEdit { added_on: loss.date, amount: loss.amount, incident: loss.incident }
 }
 
 pub fn Draft.revise(edit self, state: State, id: Name, amount: Amount) {
   claim if fails { identical(self, old self) }
   claim identical(@payments, old @payments) and identical(@amended, old @amended)
   claim if succeeds {
-    @edits.get(id) == Edit { ..(old self).edit_of(id), amount }
+    @edits.get(id) == ClaimEdit { ..(old self).edit_of(id), amount }
       and @keeps_others(old self, [id])
       and (old @edits).keys().is_prefix_of(@edits.keys())
   }
 
   @check_editable(state, [id])
-  @edits.get_or_insert(id, Edit {}).amount = amount
+  @edits.get_or_insert(id, ClaimEdit {}).amount = amount
 }
 
 pub fn Draft.group(edit self, state: State, ids: [Name], incident: Incident) {
@@ -82,7 +82,7 @@ pub fn Draft.group(edit self, state: State, ids: [Name], incident: Incident) {
   claim identical(@payments, old @payments) and identical(@amended, old @amended)
   claim if succeeds {
     every id in ids {
-      @edits.get(id) == Edit { ..(old self).edit_of(id), incident }
+      @edits.get(id) == ClaimEdit { ..(old self).edit_of(id), incident }
     }
       and @keeps_others(old self, ids)
       and (old @edits).keys().is_prefix_of(@edits.keys())
@@ -91,12 +91,12 @@ pub fn Draft.group(edit self, state: State, ids: [Name], incident: Incident) {
   @check_editable(state, ids)
   for at, id in ids {
     invariant every done in ids[..at] {
-      @edits.get(done) == Edit { ..(old self).edit_of(done), incident }
+      @edits.get(done) == ClaimEdit { ..(old self).edit_of(done), incident }
     }
 
     invariant @keeps_others(old self, ids[..at]) and (old @edits).keys().is_prefix_of(@edits.keys())
 
-    @edits.get_or_insert(id, Edit {}).incident = incident
+    @edits.get_or_insert(id, ClaimEdit {}).incident = incident
   }
 }
 
@@ -167,7 +167,8 @@ pub fn Draft.amend(edit self, state: State, policy: Policy) {
 
 // Forgets all of this draft's edits to a claim, including adding it and its payments.
 pub fn Draft.undo(edit self, id: Name) {
-  claim succeeds == ((old @edits).has(id) or (old @payments).any((_, paid) => paid.claim_id == id))
+  claim succeeds
+    == ((old @edits).has(id) or (old @payments).any((_, payment) => payment.claim_id == id))
   claim if fails { identical(self, old self) }
   claim @keeps_others(old self, [id]) and identical(@amended, old @amended)
   claim @edits.keys() == (old @edits).keys().filter(other => other != id)
@@ -379,7 +380,7 @@ fn Draft.ledger(self, state: State) -> Ledger {
 }
 
 fn Draft.versions(self, before: Loss, is_new: Bool) -> Versions {
-  pending = @edits.get(before.id) else Edit {}
+  pending = @edits.get(before.id) else ClaimEdit {}
   after = Loss {
     ..before,
     amount: pending.amount else before.amount,
@@ -583,7 +584,7 @@ fn Draft.save_payments(self, edit state: State) {
 
 // ## What the claims mean
 
-spec fn Draft.edit_of(self, id: Name) -> Edit { @edits.get(id) else Edit {} }
+spec fn Draft.edit_of(self, id: Name) -> ClaimEdit { @edits.get(id) else ClaimEdit {} }
 
 spec fn Draft.keeps_others(self, was: Draft, ids: [Name]) -> Bool {
   @tower == was.tower and every id: Name { ids.has(id) or @edits.get(id) == was.edits.get(id) }
@@ -591,7 +592,7 @@ spec fn Draft.keeps_others(self, was: Draft, ids: [Name]) -> Bool {
 
 spec fn Draft.adds(self, id: Name) -> Bool { @edits.get(id)?.added_on is not none }
 
-spec fn new_count(edits: [MapEntry<Name, Edit>]) -> Int {
+spec fn new_count(edits: [MapEntry<Name, ClaimEdit>]) -> Int {
   edits.count(entry => entry.value.added_on is not none)
 }
 

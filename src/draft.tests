@@ -72,7 +72,8 @@ test "a commit isn't refused over which limit capped a share, unless its preview
   expect not commits_after(state, revising(state, "a", 95), theirs)
 }
 
-// Alpha's deductible is paid either way, first as a deductible and then as uncovered loss.
+// The customer bears alpha's deductible either way, first as a deductible and then as uncovered
+// loss.
 test "a commit isn't refused over how the customer's share is made up" {
   state = state_with([on("2026-06-01", "a", 90, :named("storm"))], [policies[0]])
   theirs = adding(state, [on("2026-02-01", "b", 10, :named("storm"))])
@@ -140,12 +141,12 @@ test "a saved claim that's outside the incident of its name keeps its shares, an
   var state = state_with([], [terms("a", 10, 5000, 80000)])
   state.save_claim("acme", on("2026-03-01", "fire", 4000))
   state.save_claim("acme", on("2026-03-02", "smoke", 4000, :named("fire")))
-  expect state.year("acme").map(settled => settled.layers[0].paid) == [3990, 3990]
+  expect state.year("acme").map(settled => settled.layers[0].covered) == [3990, 3990]
 
   draft = revising(state, "smoke", 3000)
   expect draft.preview(state).changes.size == 1
   commit_now(edit state, draft)
-  expect state.year("acme").map(settled => settled.layers[0].paid) == [3990, 2990]
+  expect state.year("acme").map(settled => settled.layers[0].covered) == [3990, 2990]
 }
 
 // ## Payments

@@ -28,8 +28,10 @@ pub fn Statement.of(layers: Size, year: [Settlement], payments: [Payment]) -> St
     invariant totals.size == layers and lists_dues(claims, year[..at], payments)
 
     paid = tally.get(settled.loss.id)
-    totals =
-      List.filled_by(layers, layer => totals[layer].plus(settled.layers[layer].paid, paid[layer]))
+    totals = List.filled_by(
+      layers,
+      layer => totals[layer].plus(settled.layers[layer].covered, paid[layer]),
+    )
     dues = open_dues(settled, paid)
     if not dues.is_empty() { claims.push(OpenClaim { id: settled.loss.id, dues }) }
   }
@@ -42,23 +44,24 @@ pub fn Statement.due_count(self) -> Size { @claims.sum(open => open.dues.size) }
 fn open_dues(settled: Settlement, paid: ByLayer) -> List<Due> {
   claim every due in result {
     due.layer < settled.layers.size
-      and due.share == settled.layers[due.layer].paid
+      and due.share == settled.layers[due.layer].covered
       and due.paid == paid[due.layer]
       and due.due == due.share - due.paid
       and due.due != 0
   }
 
   claim every layer, share in settled.layers {
-    layer < max_layers and (share.paid == paid[layer] or any due in result { due.layer == layer })
+    layer < max_layers
+      and (share.covered == paid[layer] or any due in result { due.layer == layer })
   }
 
   claim every at in 1..result.size { result[at - 1].layer < result[at].layer }
 
   var dues = List<Due>()
   for layer, share in settled.layers {
-    due = share.paid - paid[layer]
+    due = share.covered - paid[layer]
     if due != 0 {
-      dues.push(Due { layer, share: share.paid, paid: paid[layer], due })
+      dues.push(Due { layer, share: share.covered, paid: paid[layer], due })
     }
   }
 
@@ -84,7 +87,7 @@ pub spec fn Statement.is_true_of(self, year: [Settlement], payments: [Payment]) 
 }
 
 spec fn share_of(settled: Settlement, layer: Int) -> Money {
-  settled.layers.get(layer)?.paid else 0
+  settled.layers.get(layer)?.covered else 0
 }
 
 spec fn due_on(settled: Settlement, payments: [Payment], layer: Int) -> Money {

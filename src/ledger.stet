@@ -202,7 +202,7 @@ fn Ledger.moves(self, year: [Settlement]) -> List<Move> {
         layer,
         is_raise: now[layer] > was[layer],
         paid: now[layer],
-        share: share.paid,
+        share: share.covered,
         incident_paid: in_incident[layer],
       })
     }
@@ -260,12 +260,13 @@ spec fn are_moves_allowed(
     every layer, policy in policies {
       added = paid_on(entered, settled.loss.id, layer)
       (added == 0 or paid_on(saved + entered, settled.loss.id, layer) >= 0)
-        and (added <= 0 or is_covered(saved + entered, policy, year, settled, layer))
+        and (added <= 0
+          or is_within_share_and_limits(saved + entered, policy, year, settled, layer))
     }
   }
 }
 
-spec fn is_covered(
+spec fn is_within_share_and_limits(
   payments: [Payment],
   policy: Policy,
   year: [Settlement],
@@ -273,7 +274,7 @@ spec fn is_covered(
   layer: Int,
 ) -> Bool {
   settled.layers.get(layer) is some(share)
-    and paid_on(payments, settled.loss.id, layer) <= share.paid
+    and paid_on(payments, settled.loss.id, layer) <= share.covered
     and paid_for_incident(payments, year, settled, layer) <= policy.incident_limit
     and total_paid(payments, layer) <= policy.year_limit
 }
@@ -293,7 +294,7 @@ pub spec fn is_harmless(
         paid = paid_on(now, settled.loss.id, layer)
         if paid > paid_on(was, settled.loss.id, layer) {
           settled.layers.get(layer) is some(share)
-            and paid <= share.paid
+            and paid <= share.covered
             and paid_for_incident(now, year, settled, layer) <= policy.incident_limit
         }
       }
@@ -346,7 +347,7 @@ spec fn Ledger.describes(self, move: Move, year: [Settlement], settled: Settleme
   added != 0
     and move.is_raise == (added > 0)
     and move.paid == paid_on(@saved + @entered, settled.loss.id, move.layer)
-    and settled.layers.get(move.layer)?.paid == move.share
+    and settled.layers.get(move.layer)?.covered == move.share
     and move.incident_paid == paid_for_incident(@saved + @entered, year, settled, move.layer)
 }
 

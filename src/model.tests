@@ -27,7 +27,7 @@ type Step =
   | amend(at: Int, layer: Layer)
 
 // A place in the tower is a number. From 0, each layer has one for its deductible and one for its
-// limits, and what's uncovered comes last. So the customer pays at the even ones.
+// limits, and what's uncovered comes last. So the customer bears at the even ones.
 data Outcome {
   entry: Entry,
   places: List<Int>,     // where each cent went
@@ -86,7 +86,7 @@ fn outcomes(layers: [Layer], entries: [Entry]) -> List<Outcome> {
   var year = List<Outcome>(), used = Map<Text, Int>()
   for entry in entries.sorted_by(entry => entry.day) {
     incident: Text = if entry.incident == "-" { "{entry.id} by itself" } else { entry.incident }
-    var outcome = nothing_paid(entry, layers.size + 1)
+    var outcome = no_shares(entry, layers.size + 1)
     for at, layer in layers {
       for (term, size) in [
         ("deductible", layer.deductible),
@@ -116,7 +116,7 @@ fn outcomes(layers: [Layer], entries: [Entry]) -> List<Outcome> {
   year
 }
 
-fn nothing_paid(entry: Entry, parties: Int) -> Outcome {
+fn no_shares(entry: Entry, parties: Int) -> Outcome {
   Outcome { entry, places: [], terms: [], shares: List.filled(parties, 0), left: Map() }
 }
 
@@ -144,19 +144,19 @@ fn Outcome.cents_at(self, place: Int) -> Int { @places.count(other => other == p
 fn Outcome.end(self) -> Int { @places.last() else 0 }
 
 // The cause of a share that has moved, by the rules in NOTES.md.
-fn cause(was: Outcome, now: Outcome, payer: Int) -> Text {
+fn cause(was: Outcome, now: Outcome, bearer: Int) -> Text {
   top = now.terms.size
-  is_customer = payer == now.shares.size - 1
-  own = if is_customer { top } else { 2 * payer + 1 }
-  has_grown = now.shares[payer] > was.shares[payer]
+  is_customer = bearer == now.shares.size - 1
+  own = if is_customer { top } else { 2 * bearer + 1 }
+  has_grown = now.shares[bearer] > was.shares[bearer]
   (less, more) = if has_grown { (was, now) } else { (now, was) }
   for place in reverse 0..min(own + 1, top) {
-    // A party pays more when its own term has more room, or someone else's has less.
+    // A party bears more when its own term has more room, or someone else's has less.
     is_own = if is_customer { place % 2 == 0 } else { place == own }
     (tight, roomy) = if is_own { (less, more) } else { (more, less) }
     is_tighter = tight.end() > place and tight.cents_at(place) < roomy.cents_at(place)
 
-    // What a tighter term turns away is paid at the top of the loss.
+    // What a tighter term turns away falls at the top of the loss.
     changes_sides = (tight.places + roomy.places).any(other => {
       other > place and other >= roomy.end() and other % 2 != place % 2
     })
@@ -167,11 +167,11 @@ fn cause(was: Outcome, now: Outcome, payer: Int) -> Text {
   if not has_grown { return "loss -" }
   if is_customer and now.end() < top {
     grown = now.places.filter(place => place % 2 == 0 and now.cents_at(place) > was.cents_at(place))
-    return now.terms[grown.last() else panic("the customer pays no more")]
+    return now.terms[grown.last() else panic("the customer bears no more")]
   }
 
   if is_customer { return now.terms[top - 1] }
-  if now.end() > own { now.terms[own] } else if payer > 0 { now.terms[own - 2] } else { "loss -" }
+  if now.end() > own { now.terms[own] } else if bearer > 0 { now.terms[own - 2] } else { "loss -" }
 }
 
 fn dollars(cents: Int) -> Text {
@@ -218,7 +218,7 @@ fn expected_rows(
   for now in after {
     Entry { id, day, cents, incident } = now.entry
     found = before.first_where(outcome => outcome.entry.id == id)
-    was = found else nothing_paid(Entry { id, day, cents: 0, incident: "-" }, now.shares.size)
+    was = found else no_shares(Entry { id, day, cents: 0, incident: "-" }, now.shares.size)
     if found?.entry != now.entry {
       old_amount: Text = if found is none { "-" } else { dollars(was.entry.cents) }
       amounts_and_incidents = "{old_amount} {dollars(cents)} {was.entry.incident} {incident}"

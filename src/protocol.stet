@@ -23,6 +23,7 @@ pub type Request =
   | commit
   | rollback
 
+// A request that changes the session's draft.
 pub type Edit =
   | add(Loss)
   | revise(id: Name, amount: Amount)

@@ -7,17 +7,17 @@ pub fn replay(policies: [Policy], losses: [Loss]) -> List<Settlement> {
   claim result.size == losses.size
   claim every at, settled in result { settled.loss == losses[at] and adds_up(settled) }
 
-  // **Limits.** No layer pays more than its limit for the year, for a named incident, or for a
+  // **Limits.** No layer covers more than its limit for the year, for a named incident, or for a
   // claim that's an incident by itself.
-  claim every layer, policy in policies { paid_in_year(result, layer) <= policy.year_limit }
+  claim every layer, policy in policies { covered_in_year(result, layer) <= policy.year_limit }
   claim every layer, policy in policies {
     every name: Name {
-      paid_in_incident(result, layer, :named(name)) <= policy.incident_limit
+      covered_in_incident(result, layer, :named(name)) <= policy.incident_limit
     }
   }
 
   claim every layer, policy in policies {
-    every settled in result { paid(settled, layer) <= policy.incident_limit }
+    every settled in result { covered(settled, layer) <= policy.incident_limit }
   }
 
   // **In order.** Each loss gets all that the earlier ones have left for it.
@@ -66,14 +66,14 @@ pub proof fn empty_losses_change_nothing(
     one_settlement_fits(policies, earlier, rest, last, year[year.size - 1])
   } else {
     empty_losses_change_nothing(policies, earlier, year, is_kept)
-    prove every share in last.layers { share.paid == 0 and share.deductible == 0 }
+    prove every share in last.layers { share.covered == 0 and share.deductible == 0 }
   }
 }
 
 spec fn uses_the_same(a: [Settlement], b: [Settlement]) -> Bool {
   every layer: Size {
-    paid_in_year(a, layer) == paid_in_year(b, layer) and every incident: Incident {
-      paid_in_incident(a, layer, incident) == paid_in_incident(b, layer, incident)
+    covered_in_year(a, layer) == covered_in_year(b, layer) and every incident: Incident {
+      covered_in_incident(a, layer, incident) == covered_in_incident(b, layer, incident)
         and deducted_in_incident(a, layer, incident) == deducted_in_incident(b, layer, incident)
     }
   }
@@ -93,7 +93,9 @@ proof fn one_settlement_fits(
   prove every layer in 0..=policies.size { a.layers[..layer] == b.layers[..layer] }
 }
 
-spec fn paid(settled: Settlement, layer: Int) -> Money { settled.layers.get(layer)?.paid else 0 }
+spec fn covered(settled: Settlement, layer: Int) -> Money {
+  settled.layers.get(layer)?.covered else 0
+}
 
 spec fn deducted(settled: Settlement, layer: Int) -> Money {
   settled.layers.get(layer)?.deductible else 0
@@ -103,12 +105,12 @@ spec fn is_in(settled: Settlement, incident: Incident) -> Bool {
   incident is :named(_) and settled.loss.incident == incident
 }
 
-spec fn paid_in_year(earlier: [Settlement], layer: Int) -> Money {
-  earlier.sum(settled => paid(settled, layer))
+spec fn covered_in_year(earlier: [Settlement], layer: Int) -> Money {
+  earlier.sum(settled => covered(settled, layer))
 }
 
-spec fn paid_in_incident(earlier: [Settlement], layer: Int, incident: Incident) -> Money {
-  earlier.sum(settled => if is_in(settled, incident) { paid(settled, layer) } else { 0 })
+spec fn covered_in_incident(earlier: [Settlement], layer: Int, incident: Incident) -> Money {
+  earlier.sum(settled => if is_in(settled, incident) { covered(settled, layer) } else { 0 })
 }
 
 spec fn deducted_in_incident(earlier: [Settlement], layer: Int, incident: Incident) -> Money {
@@ -122,8 +124,8 @@ spec fn gets_what_is_left(policies: [Policy], earlier: [Settlement], settled: Se
       settled.layers[layer],
       reaching(settled.loss.amount, settled.layers, layer),
       policy.deductible - deducted_in_incident(earlier, layer, incident),
-      policy.incident_limit - paid_in_incident(earlier, layer, incident),
-      policy.year_limit - paid_in_year(earlier, layer),
+      policy.incident_limit - covered_in_incident(earlier, layer, incident),
+      policy.year_limit - covered_in_year(earlier, layer),
     )
   }
 }
@@ -140,7 +142,7 @@ type Year {
 }
   claim @year_left.size == @policies.size
   claim every layer, policy in @policies {
-    @year_left[layer] == policy.year_limit - paid_in_year(@settlements, layer)
+    @year_left[layer] == policy.year_limit - covered_in_year(@settlements, layer)
   }
   claim every name, rooms in @incidents { are_left(rooms, @policies, @settlements, :named(name)) }
   claim every settled in @settlements {
@@ -158,7 +160,8 @@ spec fn are_left(
 ) -> Bool {
   rooms.size == policies.size and every layer, policy in policies {
     rooms[layer].deductible == policy.deductible - deducted_in_incident(earlier, layer, incident)
-      and rooms[layer].limit == policy.incident_limit - paid_in_incident(earlier, layer, incident)
+      and rooms[layer].limit
+        == policy.incident_limit - covered_in_incident(earlier, layer, incident)
   }
 }
 
@@ -188,11 +191,11 @@ fn Year.add(edit self, loss: Loss) {
   settled = settle(loss, rooms)
 
   @year_left =
-    List.filled_by(rooms.size, layer => Amount(rooms[layer].year - settled.layers[layer].paid))
+    List.filled_by(rooms.size, layer => Amount(rooms[layer].year - settled.layers[layer].covered))
   if loss.incident is :named(name) {
     @incidents[name] = List.filled_by(rooms.size, layer => IncidentRoom {
       deductible: rooms[layer].deductible - settled.layers[layer].deductible,
-      limit: rooms[layer].incident - settled.layers[layer].paid,
+      limit: rooms[layer].incident - settled.layers[layer].covered,
     })
   }
 

@@ -3,11 +3,11 @@ import ./examples { loss, policies }
 // Each loss's shares, as alpha's, beta's and the customer's.
 fn shares(losses: [Loss]) -> List<Text> {
   replay(policies, losses).map(settled => {
-    "{settled.layers[0].paid} {settled.layers[1].paid} {settled.customer_share()}"
+    "{settled.layers[0].covered} {settled.layers[1].covered} {settled.customer_share()}"
   })
 }
 
-test "when a layer's year runs out, the next one drops down, and then the customer pays" {
+test "when a layer's year runs out, the next one drops down, and then the customer bears it" {
   expect shares([loss("a", 60), loss("b", 60), loss("c", 60), loss("d", 60), loss("e", 60)]) == [
     "50.00 0.00 10.00",
     "30.00 20.00 10.00",

@@ -10,7 +10,7 @@ import ./tower { customer_name, Policy }
 pub fn of_policies(policies: [Policy], year: [Settlement]) -> List<Text> {
   List.filled_by(policies.size, layer => {
     Policy { insurer, deductible, incident_limit, year_limit } = policies[layer]
-    used = year.sum(settled => settled.layers[layer].paid)
+    used = year.sum(settled => settled.layers[layer].covered)
     "POLICY {insurer} {deductible} {incident_limit} {year_limit} {used}"
   })
 }

@@ -1,4 +1,5 @@
-// How one loss is shared out, given what earlier losses have used.
+// How one loss is shared out, given what earlier losses have used. An insurer *covers* its share.
+// What it has *paid* is money that has changed hands, which payment.stet describes.
 import time
 import ./values { Amount, Money, Name }
 
@@ -14,15 +15,15 @@ pub type Limit = incident_limit | year_limit
 
 // What happened to a loss at one layer.
 pub data Share {
-  deductible: Amount,  // paid by the customer
-  paid: Amount,        // paid by the insurer
-  capped_by: Limit?,   // the limit that kept the insurer from paying the rest, if any was left
+  deductible: Amount,  // the customer's part
+  covered: Amount,     // the insurer's share
+  capped_by: Limit?,   // the limit that kept the insurer from covering the rest, if any was left
 }
 
 pub type Settlement {
   pub readonly loss: Loss,
   pub readonly layers: List<Share>,  // from the lowest up
-  pub readonly uncovered: Amount,    // what was left above the top layer, which the customer pays
+  pub readonly uncovered: Amount,    // what was left above the top layer, which the customer bears
 }
   claim adds_up(self)
 
@@ -34,7 +35,7 @@ pub type Settlement {
 
 pub Settlement is Equal
 
-// Who pays a share. An insurer is known by its layer, counting from the lowest.
+// Who bears a share. An insurer is known by its layer, counting from the lowest.
 pub type Party = insurer(layer: Size) | customer
 
 pub fn Settlement.parties(self) -> List<Party> {
@@ -48,25 +49,25 @@ pub fn Settlement.parties(self) -> List<Party> {
 pub fn Settlement.share_of(self, party: Party) -> Money {
   // Rows show these amounts, so it's these that have to add up to the loss.
   claim match party {
-    :insurer(layer) => result == @layers[layer].paid
-    :customer => @layers.sum(share => share.paid) + result == @loss.amount
+    :insurer(layer) => result == @layers[layer].covered
+    :customer => @layers.sum(share => share.covered) + result == @loss.amount
   }
 
   match party {
-    :insurer(layer) => @layers[layer].paid
+    :insurer(layer) => @layers[layer].covered
     :customer => @customer_share()
   }
 }
 
 pub fn Settlement.customer_share(self) -> Money {
-  claim @layers.sum(share => share.paid) + result == @loss.amount
+  claim @layers.sum(share => share.covered) + result == @loss.amount
 
   @layers.sum(share => share.deductible) + @uncovered
 }
 
 // **To the cent.** The insurers' shares and the customer's add up to the loss.
 pub spec fn adds_up(settlement: Settlement) -> Bool {
-  settlement.layers.sum(share => share.paid)
+  settlement.layers.sum(share => share.covered)
       + settlement.layers.sum(share => share.deductible)
       + settlement.uncovered
     == settlement.loss.amount
@@ -74,11 +75,11 @@ pub spec fn adds_up(settlement: Settlement) -> Bool {
 
 // How much of a loss the layers below this one left.
 pub spec fn reaching(amount: Money, shares: [Share], layer: Int) -> Money {
-  amount - shares[..layer].sum(share => share.deductible + share.paid)
+  amount - shares[..layer].sum(share => share.deductible + share.covered)
 }
 
-// **The waterfall.** The deductible comes off first, and the insurer pays all of the rest that both
-// of its limits have room for.
+// **The waterfall.** The deductible comes off first, and the insurer covers all of the rest that
+// both of its limits have room for.
 pub spec fn follows_terms(
   share: Share,
   offered: Money,
@@ -86,13 +87,13 @@ pub spec fn follows_terms(
   incident_left: Money,
   year_left: Money,
 ) -> Bool {
-  has_overflow = share.deductible + share.paid < offered
+  has_overflow = share.deductible + share.covered < offered
   share.deductible == min(offered, deductible_left)
-    and share.paid == min(offered - share.deductible, min(incident_left, year_left))
+    and share.covered == min(offered - share.deductible, min(incident_left, year_left))
     and match share.capped_by {
       none => not has_overflow
-      some(:incident_limit) => has_overflow and share.paid == incident_left < year_left
-      some(:year_limit) => has_overflow and share.paid == year_left
+      some(:incident_limit) => has_overflow and share.covered == incident_left < year_left
+      some(:year_limit) => has_overflow and share.covered == year_left
     }
 }
 
@@ -108,7 +109,7 @@ pub fn settle(loss: Loss, rooms: [Room]) -> Settlement {
   layers.reserve(rooms.size)
   for room in rooms {
     share = take_share(left, room)
-    left -= share.deductible + share.paid
+    left -= share.deductible + share.covered
     layers.push(share)
   }
 
@@ -119,10 +120,10 @@ fn take_share(offered: Amount, room: Room) -> Share {
   deductible = min(offered, room.deductible)
   claimed = offered - deductible
   if claimed <= min(room.incident, room.year) {
-    Share { deductible, paid: claimed, capped_by: none }
+    Share { deductible, covered: claimed, capped_by: none }
   } else if room.incident < room.year {
-    Share { deductible, paid: room.incident, capped_by: :incident_limit }
+    Share { deductible, covered: room.incident, capped_by: :incident_limit }
   } else {
-    Share { deductible, paid: room.year, capped_by: :year_limit }
+    Share { deductible, covered: room.year, capped_by: :year_limit }
   }
 }

@@ -20,12 +20,12 @@ test "a loss fills each deductible and each layer in turn" {
     (9501, 5000, 3000, 1501),
   ] {
     settlement = settle(loss_of(Money.units(amount)), rooms)
-    expect settlement.layers.map(share => share.paid.units) == [alpha, beta]
+    expect settlement.layers.map(share => share.covered.units) == [alpha, beta]
     expect settlement.customer_share().units == customer
   }
 }
 
-test "a limit caps a share only if there was more to pay" {
+test "a limit caps a share only if there was more to cover" {
   expect settle(loss_of(60), rooms).layers[0].capped_by is none
   expect settle(loss_of(60.01), rooms).layers[0].capped_by is some(:incident_limit)
   expect settle(loss_of(95.01), rooms).layers[1].capped_by is some(:year_limit)

@@ -7,7 +7,7 @@ pub const max_layers = 16
 // Replies list the customer's share beside the insurers' under this name.
 pub const customer_name = "customer"
 
-// One insurer's layer. The customer pays its deductible once for each incident.
+// One insurer's layer. The customer bears its deductible once for each incident.
 pub data Policy { insurer: Name, deductible: Amount, incident_limit: Amount, year_limit: Amount }
 
 // The policies go from the lowest layer up.

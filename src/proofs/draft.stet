@@ -147,14 +147,14 @@ proof fn lists_by_position(
         and change.after == after[at]
         and (versions.is_new
           or not is_unchanged(before[at], after[at])
-          or is_paid(entered, after[at].loss.id))
+          or has_new_payment(entered, after[at].loss.id))
     }
   }
 
   claim every at, versions in claims {
     (not versions.is_new
         and is_unchanged(before[at], after[at])
-        and not is_paid(entered, after[at].loss.id))
+        and not has_new_payment(entered, after[at].loss.id))
       or any change in changes { change.after == after[at] }
   }
 
@@ -162,7 +162,7 @@ proof fn lists_by_position(
   at = claims.size - 1
   is_skipped = not versions.is_new
     and is_unchanged(before[at], after[at])
-    and not is_paid(entered, after[at].loss.id)
+    and not has_new_payment(entered, after[at].loss.id)
   lists_by_position(
     if is_skipped { changes } else { changes[..changes.size - 1] },
     claims[..at],
