@@ -253,32 +253,23 @@ pub fn Draft.preview(self, state: State) -> Preview {
     )
   }
 
+  plan = @plan(state)
+  proof plan_is_true(self, state, plan)
+  take plan.preview
+}
+
+// What a commit would save, and the preview of it.
+data Plan { policies: List<Policy>, claims: List<Versions>, preview: Preview }
+
+// Every rejection of a preview comes from here, so each also stops a commit.
+fn Draft.plan(self, state: State) -> Plan {
   claims = @line_up(state)
   (old_policies, policies) = (state.tower(@tower).policies, @policies(state))
   changes = find_changes(old_policies, policies, claims, @ledger(state))
   if first_outsider(claims) is some(id) { fail Rejection.outside_incident(id) }
-  proof payments_are_listed(
-    changes,
-    claims,
-    replay(old_policies, claims.map(versions => versions.before)),
-    replay(policies, claims.map(versions => versions.after)),
-    @payments.values(),
-  )
-  proof if state.is_numbered() and state.year(@tower) returns was {
-    changes_are_true(
-      self,
-      state,
-      old_policies,
-      policies,
-      claims,
-      changes,
-      was,
-      replay(old_policies, claims.map(versions => versions.before)),
-      replay(policies, claims.map(versions => versions.after)),
-    )
-  }
 
-  Preview { amendments: find_amendments(old_policies, policies), changes }
+  preview = Preview { amendments: find_amendments(old_policies, policies), changes }
+  Plan { policies, claims, preview }
 }
 
 // Returns the tower's policies, with this draft's terms in place of the committed ones.
@@ -453,68 +444,17 @@ pub fn Draft.commit(self, edit state: State, previewed: Preview) {
   claim state.differs_only_in(old state, @tower)
 
   // If a new preview would be rejected, it's someone else's commit that has made the difference.
-  claims = @line_up(state) catch _ { fail Rejection.stale }
-  (old_policies, policies) = (state.tower(@tower).policies, @policies(state))
-  changes = find_changes(old_policies, policies, claims, @ledger(state)) catch _ {
-    fail Rejection.stale
-  }
+  plan = @plan(state) catch _ { fail Rejection.stale }
+  if not still_holds(previewed, plan.preview) { fail Rejection.stale }
 
-  if first_outsider(claims) is not none { fail Rejection.stale }
-
-  current = Preview { amendments: find_amendments(old_policies, policies), changes }
-  if not still_holds(previewed, current) { fail Rejection.stale }
-
-  @save(edit state, claims)
+  @save_claims(edit state, plan.claims)
   @save_payments(edit state)
-  if policies != old_policies { state.save_policies(@tower, policies) }
-  proof {
-    now = replay(policies, claims.map(versions => versions.after))
-    payments_are_listed(
-      current.changes,
-      claims,
-      replay(old_policies, claims.map(versions => versions.before)),
-      now,
-      @payments.values(),
-    )
-    agreeing_payments_are_true(
-      previewed.changes,
-      current.changes,
-      (old state).payments_of(@tower),
-      @payments.values(),
-    )
-    allowed_payments_are_harmless(
-      @payments.values(),
-      (old state).payments_of(@tower),
-      policies,
-      now,
-    )
-  }
-
-  proof if (old state).is_numbered() { outsiders_are_old(self, old state, state, claims) }
-  proof if (old state).is_numbered() and state.losses(@tower) returns saved {
-    year_is_unique(state, @tower, saved, claims.map(versions => versions.after))
-  }
-
-  proof if (old state).is_numbered()
-      and (old state).year(@tower) returns was
-      and state.year(@tower) returns now {
-    changes_are_true(
-      self,
-      old state,
-      old_policies,
-      policies,
-      claims,
-      current.changes,
-      was,
-      replay(old_policies, claims.map(versions => versions.before)),
-      now,
-    )
-    agreeing_changes_are_true(previewed.changes, current.changes, was, now)
-  }
+  if not plan.preview.amendments.is_empty() { state.save_policies(@tower, plan.policies) }
+  proof saved_plan_is_as_shown(self, old state, state, plan, previewed)
 }
 
 // New claims are numbered as they're saved, so this has to go in the order of the replay.
-fn Draft.save(self, edit state: State, claims: [Versions]) {
+fn Draft.save_claims(self, edit state: State, claims: [Versions]) {
   proved require @is_line_up(state, claims)
   claim state.differs_only_in(old state, @tower)
   claim state.has_same_towers(old state) and state.has_same_payments(old state)

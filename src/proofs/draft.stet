@@ -1,6 +1,74 @@
 // Why a preview is true of the committed year, though it's worked out from a padded one.
 part of draft
 
+proof fn plan_is_true(draft: Draft, state: State, plan: Plan) {
+  spec now = replay(plan.policies, plan.claims.map(versions => versions.after))
+
+  require draft.plan(state) returns made and made == plan
+
+  claim shows_payments(
+    plan.preview.changes,
+    state.payments_of(draft.tower),
+    draft.payments.values(),
+  )
+  claim every payment in draft.payments.values() { has_claim(now, payment.claim_id) }
+  claim if state.is_numbered() and state.year(draft.tower) returns was {
+    shows_difference(plan.preview.changes, was, now)
+  }
+
+  Plan { policies, claims, preview } = plan
+  old_policies = state.tower(draft.tower).policies
+  padded = replay(old_policies, claims.map(versions => versions.before))
+  payments_are_listed(preview.changes, claims, padded, now, draft.payments.values())
+  if state.is_numbered() and state.year(draft.tower) returns was {
+    changes_are_true(
+      draft, state, old_policies, policies, claims, preview.changes, was, padded, now,
+    )
+  }
+}
+
+// Once a plan is saved, an earlier preview that still held is true of what changed.
+proof fn saved_plan_is_as_shown(
+  draft: Draft,
+  before: State,
+  after: State,
+  plan: Plan,
+  shown: Preview,
+) {
+  spec losses = plan.claims.map(versions => versions.after)
+  spec now = replay(plan.policies, losses)
+  spec earlier = before.payments_of(draft.tower)
+  spec entered = draft.payments.values()
+
+  require draft.plan(before) returns made and made == plan
+  require still_holds(shown, plan.preview)
+  require if before.is_numbered() { after.is_numbered() and after.is_year(draft.tower, losses) }
+
+  claim shows_payments(shown.changes, earlier, entered)
+  claim is_harmless(earlier, earlier + entered, plan.policies, now)
+  claim if before.is_numbered() and after.losses(draft.tower) returns saved { saved == losses }
+  claim if before.is_numbered() and before.year(draft.tower) returns was {
+    shows_difference(shown.changes, was, now)
+  }
+
+  claim if before.is_numbered() {
+    every id: Name {
+      if after.is_outside(draft.tower, id) { before.is_outside(draft.tower, id) }
+    }
+  }
+
+  plan_is_true(draft, before, plan)
+  agreeing_payments_are_true(shown.changes, plan.preview.changes, earlier, entered)
+  allowed_payments_are_harmless(entered, earlier, plan.policies, now)
+  if before.is_numbered() {
+    outsiders_are_old(draft, before, after, plan.claims)
+    if after.losses(draft.tower) returns saved { year_is_unique(after, draft.tower, saved, losses) }
+    if before.year(draft.tower) returns was {
+      agreeing_changes_are_true(shown.changes, plan.preview.changes, was, now)
+    }
+  }
+}
+
 // `padded` is the committed year with a loss of nothing in the place of each new claim.
 proof fn changes_are_true(
   draft: Draft,
