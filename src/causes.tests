@@ -1,13 +1,13 @@
 import random
-import ./changes { find_changes, Versions }
-import ./examples { added, grouped, kept, loss, policies, revised }
+import ./changes { Versions }
+import ./examples { added, changes_of, grouped, kept, loss, policies, revised }
 import ./settlement { Room, settle }
 import ./tower { Policy }
 import ./values { Amount }
 
 // Gives the cause of each share that moves in the last claim.
 fn causes(claims: [Versions], stack: [Policy] = policies, amended: [Policy]? = none) -> List<Text> {
-  change = find_changes(stack, amended else stack, claims).last() else panic("nothing changed")
+  change = changes_of(claims, stack, amended).last() else panic("nothing changed")
   expect change.after.loss.id == claims[claims.size - 1].after.id
   change.moved_shares().map(moved => {
     party: Text = if moved.party is :insurer(layer) { stack[layer].insurer } else { "customer" }

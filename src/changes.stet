@@ -1,7 +1,6 @@
 // Compares a year before and after a revision, to find every share that it changes.
-import ./ledger { are_allowed, ByLayer, Ledger }
+import ./ledger { ByLayer, Ledger }
 import ./payment { Layer, paid_on, Payment }
-import ./replay { replay }
 import ./settlement { Loss, Party, Settlement }
 import ./tower { max_layers, Policy }
 import ./values { Money, Name }
@@ -59,40 +58,27 @@ pub spec fn lists_amended(amendments: [Amendment], before: [Policy], after: [Pol
     and lists_amended(amendments[..amendments.size - 1], lower_before, lower_after)
 }
 
-// The claims have to be in the order of the replay, and the changes are returned in that order.
-// This fails if the revised year doesn't allow the ledger's new payments.
+// Takes the claims in the order of the replay, and what the old year and the revised one give each
+// of them. The changes are returned in that order.
 pub fn find_changes(
-  old_policies: [Policy],
-  policies: [Policy],
   claims: [Versions],
-  ledger: Ledger = Ledger([], []),
+  before: [Settlement],
+  after: [Settlement],
+  ledger: Ledger,
 ) -> List<Change> {
-  spec old_year = replay(old_policies, claims.map(versions => versions.before))
-  spec new_year = replay(policies, claims.map(versions => versions.after))
-
-  require old_policies.size == policies.size
-  claim succeeds == are_allowed(ledger.entered, ledger.saved, policies, new_year)
+  proved require before.size == claims.size and after.size == claims.size
 
   // **Every change, and no other.** A claim is listed if it's new, is edited, has a new payment or
-  // has a share that moves, with what the two replays give it.
-  claim if succeeds {
-    lists_affected(result, claims, old_year, new_year, ledger.entered)
-  }
-
-  claim if succeeds {
-    every change in result { has_payments(change, ledger.saved, ledger.entered) }
-  }
-
-  before = replay(old_policies, claims.map(versions => versions.before))
-  after = replay(policies, claims.map(versions => versions.after))
-  ledger.check(policies, after)
+  // has a share that moves, with what the two years give it.
+  claim lists_affected(result, claims, before, after, ledger.entered)
+  claim every change in result { has_payments(change, ledger.saved, ledger.entered) }
 
   var changes = List<Change>()
   for at, versions in claims {
     invariant lists_affected(changes, claims[..at], before, after, ledger.entered)
     invariant every change in changes { has_payments(change, ledger.saved, ledger.entered) }
 
-    id = versions.after.id
+    id = after[at].loss.id
     payments = ledger.entered_on(id)
     if versions.is_new or differs(before[at], after[at]) or not payments.is_empty() {
       changes.push(Change {

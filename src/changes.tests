@@ -1,8 +1,8 @@
-import ./examples { added, grouped, kept, payment, policies, revised }
+import ./examples { added, changes_of, grouped, kept, payment, policies, revised }
 import ./rows
 
 fn moves(claims: [Versions]) -> List<Text> {
-  find_changes(policies, policies, claims).flat_map(change => change.moved_shares().map(moved => {
+  changes_of(claims).flat_map(change => change.moved_shares().map(moved => {
     party: Text = if moved.party is :insurer(layer) { policies[layer].insurer } else { "customer" }
     "{change.after.loss.id} {party} {moved.before} {moved.after}"
   }))
@@ -21,11 +21,11 @@ test "a new claim's shares move from nothing" {
 test "an edit is a change even if no share moves" {
   claims = [added("a", 0), grouped("b", 20, "storm"), kept("c", 20)]
   expect moves(claims).is_empty()
-  expect find_changes(policies, policies, claims).map(change => change.is_edit()) == [true, true]
+  expect changes_of(claims).map(change => change.is_edit()) == [true, true]
 }
 
 test "a year that isn't revised has no changes" {
-  expect find_changes(policies, policies, [kept("a", 500), revised("b", 7, 7)]).is_empty()
+  expect changes_of([kept("a", 500), revised("b", 7, 7)]).is_empty()
 }
 
 test "each policy whose terms differ has a TERMS row, lowest layer first" {
@@ -40,7 +40,7 @@ test "each policy whose terms differ has a TERMS row, lowest layer first" {
 }
 
 fn payment_rows(claims: [Versions], saved: [Payment], entered: [Payment]) -> List<Text> {
-  find_changes(policies, policies, claims, Ledger(saved, entered))
+  changes_of(claims, ledger: Ledger(saved, entered))
     .flat_map(change => rows.of_change(policies, change))
     .filter(row => row.starts_with("PAYMENT ") or row.starts_with("BALANCE "))
 }

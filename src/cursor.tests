@@ -1,5 +1,5 @@
-import ./changes { find_amendments, find_changes }
-import ./examples { added, grouped, kept, loss, payment, policies, revised }
+import ./changes { find_amendments }
+import ./examples { added, changes_of, grouped, kept, loss, payment, policies, revised }
 import ./replay { replay }
 
 test "pages of any size give each row once, and the last says that it's the last" {
@@ -7,7 +7,7 @@ test "pages of any size give each row once, and the last says that it's the last
   amended = [policies[0], Policy { ..policies[1], year_limit: 200 }]
   preview = Preview {
     amendments: find_amendments(policies, amended),
-    changes: find_changes(policies, amended, claims),
+    changes: changes_of(claims, amended: amended),
   }
 
   var cursor = Cursor(policies, :preview(Frozen.of(preview))), all = List<Text>()

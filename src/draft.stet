@@ -233,9 +233,9 @@ pub fn Draft.preview(self, state: State) -> Preview {
   claim if succeeds {
     result.amendments == find_amendments(state.tower(@tower).policies, @policies(state))
       and result.changes == find_changes(
-        state.tower(@tower).policies,
-        @policies(state),
         @line_up(state),
+        replay(state.tower(@tower).policies, @line_up(state).map(versions => versions.before)),
+        replay(@policies(state), @line_up(state).map(versions => versions.after)),
         @ledger(state),
       )
   }
@@ -264,11 +264,19 @@ data Plan { policies: List<Policy>, claims: List<Versions>, preview: Preview }
 // Every rejection of a preview comes from here, so each also stops a commit.
 fn Draft.plan(self, state: State) -> Plan {
   claims = @line_up(state)
+  ledger = @ledger(state)
   (old_policies, policies) = (state.tower(@tower).policies, @policies(state))
-  changes = find_changes(old_policies, policies, claims, @ledger(state))
+  before = replay(old_policies, claims.map(versions => versions.before))
+  after = replay(policies, claims.map(versions => versions.after))
+
+  ledger.check(policies, after)
   if first_outsider(claims) is some(id) { fail Rejection.outside_incident(id) }
 
-  preview = Preview { amendments: find_amendments(old_policies, policies), changes }
+  preview = Preview {
+    amendments: find_amendments(old_policies, policies),
+    changes: find_changes(claims, before, after, ledger),
+  }
+
   Plan { policies, claims, preview }
 }
 

@@ -1,7 +1,9 @@
 // A small tower and its losses, for the tests of several modules.
 import time
-import ./changes { Versions }
+import ./changes { Change, find_changes, Versions }
+import ./ledger { Ledger }
 import ./payment { Layer, Payment, SignedAmount }
+import ./replay { replay }
 import ./settlement { Incident, Loss }
 import ./tower { Policy }
 import ./values { Amount, Name }
@@ -33,4 +35,17 @@ pub fn grouped(id: Name, amount: Amount, incident: Name) -> Versions {
 pub fn payment(reference: Name, claim_id: Name, amount: SignedAmount, layer: Layer = 0) -> Payment {
   date = time.Date { year: 2026, month: 1, day: 1 }
   Payment { reference, claim_id, layer, date, amount, entered_by: "ann" }
+}
+
+// Replays the claims before and after their revision, and compares the two years.
+pub fn changes_of(
+  claims: [Versions],
+  stack: [Policy] = policies,
+  amended: [Policy]? = none,
+  ledger: Ledger = Ledger([], []),
+) -> List<Change> {
+  before = replay(stack, claims.map(versions => versions.before))
+  after = replay(amended else stack, claims.map(versions => versions.after))
+  ledger.check(amended else stack, after)
+  find_changes(claims, before, after, ledger)
 }
