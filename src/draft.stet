@@ -23,7 +23,7 @@ import ./payment { Entry, Payment }
 import ./rejection { Rejection }
 import ./replay { empty_losses_change_nothing, is_replay, replay }
 import ./settlement { Incident, Loss, Settlement }
-import ./state { Growth, max_claims, max_payments, State, year_is_unique }
+import ./state { max_claims, max_payments, State, year_is_unique }
 import ./tower { Policy }
 import ./values { Amount, Name }
 
@@ -206,10 +206,11 @@ fn Draft.check_room(self, ids: [Name]) {
   }
 }
 
-// The most claims that a preview or a commit would replay. Saving a payment costs as much.
-pub fn Draft.replay_size(self, state: State) -> Size {
-  state.replay_size(@tower) + @edits.size + @payments.size
-}
+// How many claims and payments it has edited or entered.
+pub fn Draft.row_count(self) -> Size { @edits.size + @payments.size }
+
+// The rows that a commit would add to its tower.
+pub data Growth { claims: Size = 0, payments: Size = 0 }
 
 pub fn Draft.growth(self) -> Growth {
   claims = @edits.count((_, pending) => pending.added_on is not none)

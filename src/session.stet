@@ -4,7 +4,8 @@ import server/saved_state
 import ./changes { Preview }
 import ./cursor { Cursor }
 import ./draft { Draft }
-import ./pacing { Budget, check_memory, commit_in_turn, has_memory, read_in_turn, unlimited }
+import ./memory { affordable_rows, Budget, check_room_to_edit, listing_size, revision_size }
+import ./pacing { commit_in_turn, read_in_turn }
 import ./protocol { Edit, FetchCount, Request }
 import ./rejection { Rejection }
 import ./rows
@@ -12,16 +13,14 @@ import ./state { database, State }
 import ./tower { Tower }
 import ./values { Name }
 
-const bytes_per_edit = 2 << 20  // A GROUP can edit thousands of claims.
-const bytes_per_row = 5_000     // The longest CLAIM row, and its copies on the way to the client.
-const few_rows = 10
+// A preview, and the memory that it found for its commit.
+data Previewed { preview: Frozen<Preview>, budget: Budget }
 
 // A preview is always of the draft as it is now, since an edit discards it.
 pub type Session {
   user: Text,
   draft: Draft? = none,
-  preview: Frozen<Preview>? = none,
-  budget: Budget = unlimited,  // as the preview measured it
+  previewed: Previewed? = none,
   cursor: Cursor? = none,
 }
 
@@ -41,8 +40,8 @@ pub fn Session.run(edit self, request: Request) -> Text {
   claim before Draft.commit(draft, _, previewed) {
     old @draft is some(open)
       and identical(draft, open)
-      and old @preview is some(shown)
-      and previewed == shown
+      and old @previewed is some(shown)
+      and previewed == shown.preview
   }
 
   claim if request is :commit and succeeds {
@@ -109,14 +108,14 @@ fn read_tower<T: Copy + Owned>(
 ) -> (Tower, Frozen<T>) {
   _ = database.state().tower(name)  // An unknown tower is rejected without a wait.
   read_in_turn(
-    state => state.replay_size(name),
+    state => listing_size(state, name),
     (state, _) => (state.tower(name), Frozen.of(work(state))),
   )
 }
 
 fn Session.apply(edit self, step: Edit) {
   edit draft = @draft else fail Rejection.no_session
-  if step is not :undo(_) { check_memory(bytes_per_edit) }
+  if step is not :undo(_) { check_room_to_edit() }
 
   state = database.state()
   match step {
@@ -136,7 +135,7 @@ fn Session.make_preview(edit self) -> Size {
   @discard_preview()
   draft = @draft else fail Rejection.no_session
   (preview, budget) = read_in_turn(
-    state => draft.replay_size(state),
+    state => revision_size(state, draft),
     (state, measured) => {
       found = draft.preview(state)
       if not measured.allows(state, draft.tower, draft.growth()) { fail Rejection.busy }
@@ -145,17 +144,13 @@ fn Session.make_preview(edit self) -> Size {
   )
 
   @cursor = Cursor(database.state().tower(draft.tower).policies, :preview(preview))
-  @preview = preview
-  @budget = budget
+  @previewed = Previewed { preview, budget }
   preview.changes.size
 }
 
 fn Session.fetch(edit self, count: FetchCount) -> Text {
   edit cursor = @cursor else fail Rejection.no_cursor
-
-  // This is never refused, since reading a cursor to its end is how a client frees its memory.
-  affordable = if has_memory(count * bytes_per_row) { count } else { min(count, few_rows) }
-  fetched = cursor.fetch(affordable)
+  fetched = cursor.fetch(affordable_rows(count))
   if cursor.has_more() { return reply(fetched, "OK more") }
 
   @cursor = none  // This frees its listing.
@@ -166,20 +161,20 @@ fn Session.fetch(edit self, count: FetchCount) -> Text {
 // saved, because the preview is stale if it was.
 fn Session.commit(edit self) {
   draft = @draft else fail Rejection.no_session
-  previewed = @preview else fail Rejection.no_preview
+  Previewed { preview, budget } = @previewed else fail Rejection.no_preview
   commit_in_turn(
-    state => draft.replay_size(state),
+    state => revision_size(state, draft),
     () => database.change(rules.no_caller(), (state, _) => {
       // Others may have grown the tower since the preview. Being stale is the better reason to
       // give, and the store saves nothing of a change that fails.
-      has_room = @budget.allows(state, draft.tower, draft.growth())
-      draft.commit(edit state, previewed)
+      has_room = budget.allows(state, draft.tower, draft.growth())
+      draft.commit(edit state, preview)
       if not has_room { fail Rejection.busy }
     }),
   )
 
-  Log.line("{@user} committed changes to {previewed.changes.size} claims of {draft.tower}")
-  for amendment in previewed.amendments {
+  Log.line("{@user} committed changes to {preview.changes.size} claims of {draft.tower}")
+  for amendment in preview.amendments {
     Log.line("{@user} amended the terms of {amendment.after.insurer} in {draft.tower}")
   }
 
@@ -187,7 +182,7 @@ fn Session.commit(edit self) {
 }
 
 fn Session.discard_preview(edit self) {
-  @preview = none
+  @previewed = none
   if @cursor is some(open) and open.listing is :preview(_) { @cursor = none }
 }
 

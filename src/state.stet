@@ -16,16 +16,8 @@ const max_towers = 100_000
 pub const max_claims = 100_000    // in each tower
 pub const max_payments = 200_000  // in each tower
 
-// Reading this many saved payments takes no more time or memory than replaying one claim.
-const payments_per_claim = 4
-
-// The memory that a saved row takes, with the longest names and some to spare.
-const tower_bytes = 2_500
-const claim_bytes = 250
-const payment_bytes = 600
-
-// The rows that a commit would add to its tower.
-pub data Growth { claims: Size = 0, payments: Size = 0 }
+// How many rows are saved, in all of the towers together.
+pub data RowCounts { towers: Size, claims: Size, payments: Size }
 
 data Claim {
   date: time.Date,
@@ -145,17 +137,8 @@ pub fn State.claim_date(self, tower: Name, id: Name) -> time.Date? {
 
 pub fn State.claim_count(self, tower: Name) -> Size { @claims.count_under(tower) }
 
-// The time and memory that it takes to read a whole tower, counted in claims.
-pub fn State.replay_size(self, tower: Name, growth: Growth = Growth {}) -> Size {
-  payments = @payment_count(tower) + growth.payments
-  @claim_count(tower) + growth.claims + payments / payments_per_claim
-}
-
-// The most memory that the rows of all of the towers could take.
-pub fn State.max_bytes(self, growth: Growth = Growth {}) -> Int {
-  @towers.size() * tower_bytes
-    + (@claims.size() + growth.claims) * claim_bytes
-    + (@payments.size() + growth.payments) * payment_bytes
+pub fn State.row_counts(self) -> RowCounts {
+  RowCounts { towers: @towers.size(), claims: @claims.size(), payments: @payments.size() }
 }
 
 // Returns a tower's losses in the order of the replay.
