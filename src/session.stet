@@ -5,7 +5,7 @@ import ./changes { Preview }
 import ./cursor { Cursor }
 import ./draft { Draft }
 import ./memory { affordable_rows, Budget, check_room_to_edit, listing_size, revision_size }
-import ./pacing { commit_in_turn, read_in_turn }
+import ./pacing { commit_in_turn, read_in_turn, without_stalling }
 import ./protocol { Edit, FetchCount, Request }
 import ./rejection { Rejection }
 import ./rows
@@ -109,7 +109,7 @@ fn read_tower<T: Copy + Owned>(
   _ = database.state().tower(name)  // An unknown tower is rejected without a wait.
   read_in_turn(
     state => listing_size(state, name),
-    (state, _) => (state.tower(name), Frozen.of(work(state))),
+    state => without_stalling(() => (state.tower(name), Frozen.of(work(state)))),
   )
 }
 
@@ -134,18 +134,19 @@ fn Session.apply(edit self, step: Edit) {
 fn Session.make_preview(edit self) -> Size {
   @discard_preview()
   draft = @draft else fail Rejection.no_session
-  (preview, budget) = read_in_turn(
+  previewed = read_in_turn(
     state => revision_size(state, draft),
-    (state, measured) => {
-      found = draft.preview(state)
-      if not measured.allows(state, draft.tower, draft.growth()) { fail Rejection.busy }
-      (Frozen.of(found), measured)
+    state => {
+      budget = Budget.measure(state)
+      preview = without_stalling(() => Frozen.of(draft.preview(state)))
+      if not budget.allows(state, draft.tower, draft.growth()) { fail Rejection.busy }
+      Previewed { preview, budget }
     },
   )
 
-  @cursor = Cursor(database.state().tower(draft.tower).policies, :preview(preview))
-  @previewed = Previewed { preview, budget }
-  preview.changes.size
+  @cursor = Cursor(database.state().tower(draft.tower).policies, :preview(previewed.preview))
+  @previewed = previewed
+  previewed.preview.changes.size
 }
 
 fn Session.fetch(edit self, count: FetchCount) -> Text {
