@@ -5,36 +5,55 @@
 import ./causes { cause_of }
 import ./changes { Change, has_payments, Preview }
 import ./payment { Payment }
-import ./settlement { Settlement }
+import ./settlement { has_same_shares, same_shares_spec, Settlement }
 import ./values { Name }
 
 pub fn still_holds(previewed: Preview, current: Preview) -> Bool {
   claim result
     == (previewed.amendments == current.amendments
       and previewed.changes.size == current.changes.size
-      and every at, shown in previewed.changes { agrees(shown, current.changes[at]) })
+      and every at, shown in previewed.changes {
+        same_amounts_and_causes_spec(shown, current.changes[at])
+      })
 
   if previewed.amendments != current.amendments { return false }
   if previewed.changes.size != current.changes.size { return false }
   for at, shown in previewed.changes {
-    if shown != current.changes[at] and not shows_same(shown, current.changes[at]) { return false }
+    if shown != current.changes[at]
+        and not has_same_amounts_and_causes(shown, current.changes[at]) {
+      return false
+    }
   }
 
   true
 }
 
-// The same claim with the same shares, before and after, and the same cause for each that moves.
-// Its new payments and its balances are the same too.
-spec fn agrees(shown: Change, current: Change) -> Bool {
-  has_same_amounts(shown, current) and every moved in shown.moved_shares() {
+fn has_same_amounts_and_causes(shown: Change, current: Change) -> Bool {
+  claim result == same_amounts_and_causes_spec(shown, current)
+
+  shown.is_new == current.is_new
+    and has_same_shares(shown.before, current.before)
+    and has_same_shares(shown.after, current.after)
+    and shown.payments == current.payments
+    and shown.balances == current.balances
+    and shown.moved_shares()
+      .all(moved => cause_of(shown, moved.party) == cause_of(current, moved.party))
+}
+
+// ## What the claims mean
+
+// Each share that moves has the same cause, as well as the same amounts.
+spec fn same_amounts_and_causes_spec(shown: Change, current: Change) -> Bool {
+  same_amounts_spec(shown, current) and every moved in shown.moved_shares() {
     cause_of(shown, moved.party) == cause_of(current, moved.party)
   }
 }
 
-pub spec fn has_same_amounts(shown: Change, current: Change) -> Bool {
+// The same claim with the same shares, before and after, and the same new payments and balances.
+pub spec fn same_amounts_spec(shown: Change, current: Change) -> Bool {
   shown.is_new == current.is_new
-    and same_shares(shown.before, current.before)
-    and same_shares(shown.after, current.after)
+    and same_shares_spec(shown.before, current.before)
+    and same_shares_spec(shown.after, current.after)
     and shown.payments == current.payments
     and shown.balances == current.balances
 }
@@ -62,7 +81,8 @@ pub spec fn is_true(change: Change, was: [Settlement], now: [Settlement]) -> Boo
     and if is_new {
       before.loss.amount == 0 and not has_claim(was, after.loss.id)
     } else {
-      has_shares(was, before) and (not same_shares(before, after) or not change.payments.is_empty())
+      has_shares(was, before)
+        and (not same_shares_spec(before, after) or not change.payments.is_empty())
     }
 }
 
@@ -75,31 +95,5 @@ pub spec fn has_claim(year: [Settlement], id: Name) -> Bool {
 }
 
 pub spec fn has_shares(year: [Settlement], wanted: Settlement) -> Bool {
-  any settled in year { same_shares(settled, wanted) }
-}
-
-pub spec fn same_shares(a: Settlement, b: Settlement) -> Bool {
-  a.loss == b.loss
-    and a.layers.size == b.layers.size
-    and every layer, share in a.layers { share.covered == b.layers[layer].covered }
-    and a.customer_share() == b.customer_share()
-}
-
-fn shows_same(shown: Change, current: Change) -> Bool {
-  claim result == agrees(shown, current)
-
-  shown.is_new == current.is_new
-    and has_same_shares(shown.before, current.before)
-    and has_same_shares(shown.after, current.after)
-    and shown.payments == current.payments
-    and shown.balances == current.balances
-    and shown.moved_shares()
-      .all(moved => cause_of(shown, moved.party) == cause_of(current, moved.party))
-}
-
-// Each settlement adds up, so the customer's shares agree if the insurers' do.
-fn has_same_shares(a: Settlement, b: Settlement) -> Bool {
-  claim result == same_shares(a, b)
-
-  a.loss == b.loss and a.layers.map(share => share.covered) == b.layers.map(share => share.covered)
+  any settled in year { same_shares_spec(settled, wanted) }
 }

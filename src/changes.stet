@@ -1,7 +1,7 @@
 // Compares a year before and after a revision, to find every share that it changes.
 import ./ledger { ByLayer, Ledger }
 import ./payment { Layer, paid_on, Payment }
-import ./settlement { Loss, Party, Settlement }
+import ./settlement { has_same_shares, Loss, Party, same_shares_spec, Settlement }
 import ./tower { max_layers, Policy }
 import ./values { Money, Name }
 
@@ -80,7 +80,7 @@ pub fn find_changes(
 
     id = after[at].loss.id
     payments = ledger.entered_on(id)
-    if versions.is_new or differs(before[at], after[at]) or not payments.is_empty() {
+    if versions.is_new or not has_same_shares(before[at], after[at]) or not payments.is_empty() {
       changes.push(Change {
         is_new: versions.is_new,
         before: before[at],
@@ -200,7 +200,7 @@ pub spec fn lists_affected(
   old_shares = before.get(at) else return false
   new_shares = after.get(at) else return false
   if not versions.is_new
-      and is_unchanged(old_shares, new_shares)
+      and same_shares_spec(old_shares, new_shares)
       and not has_new_payment(entered, new_shares.loss.id) {
     return lists_affected(changes, claims[..at], before, after, entered)
   }
@@ -210,23 +210,6 @@ pub spec fn lists_affected(
     and change.before == old_shares
     and change.after == new_shares
     and lists_affected(changes[..changes.size - 1], claims[..at], before, after, entered)
-}
-
-// Each settlement adds up, so the customer's share can't move unless one of these does.
-pub spec fn is_unchanged(before: Settlement, after: Settlement) -> Bool {
-  before.loss == after.loss
-    and every layer, share in before.layers { after.layers.get(layer)?.covered == share.covered }
-}
-
-fn differs(before: Settlement, after: Settlement) -> Bool {
-  claim result == not is_unchanged(before, after)
-
-  if before.loss != after.loss { return true }
-  for layer, share in before.layers {
-    if share.covered != after.layers[layer].covered { return true }
-  }
-
-  false
 }
 
 // Whether the revision edits this claim, and doesn't only move its shares.

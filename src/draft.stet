@@ -10,19 +10,19 @@ part draft/line_up, draft/preview, draft/commit, proofs/draft
 
 import time
 import ./agreement {
-  has_claim, has_same_amounts, has_shares, is_listed, is_true, same_shares, shows_difference,
-  shows_payments, still_holds,
+  has_claim, has_shares, is_listed, is_true, same_amounts_spec, shows_difference, shows_payments,
+  still_holds,
 }
 import ./changes {
-  Change, find_amendments, find_changes, has_new_payment, has_payments, is_unchanged,
-  lists_affected, lists_amended, Preview, Versions,
+  Change, find_amendments, find_changes, has_new_payment, has_payments, lists_affected,
+  lists_amended, Preview, Versions,
 }
 import ./incidents { first_outsider, leaves_none_outside }
 import ./ledger { allowed_payments_are_harmless, are_allowed, is_harmless, Ledger }
 import ./payment { Entry, Payment }
 import ./rejection { Rejection }
 import ./replay { empty_losses_change_nothing, is_replay, replay }
-import ./settlement { Incident, Loss, Settlement }
+import ./settlement { Incident, Loss, same_shares_spec, Settlement }
 import ./state { max_claims, max_payments, State, year_is_unique }
 import ./tower { Policy }
 import ./values { Amount, Name }

@@ -65,6 +65,26 @@ pub fn Settlement.customer_share(self) -> Money {
   @layers.sum(share => share.deductible) + @uncovered
 }
 
+pub fn has_same_shares(a: Settlement, b: Settlement) -> Bool {
+  claim result == same_shares_spec(a, b)
+
+  if a.loss != b.loss or a.layers.size != b.layers.size { return false }
+  for layer, share in a.layers {
+    if share.covered != b.layers[layer].covered { return false }
+  }
+
+  true  // Each settlement adds up, so the customer's shares agree if the insurers' do.
+}
+
+// **The same shares.** It's the same loss, and each party bears as much of it. Which limit capped a
+// layer, and how the customer's share is made up, may differ.
+pub spec fn same_shares_spec(a: Settlement, b: Settlement) -> Bool {
+  a.loss == b.loss
+    and a.layers.size == b.layers.size
+    and every layer, share in a.layers { share.covered == b.layers[layer].covered }
+    and a.customer_share() == b.customer_share()
+}
+
 // **To the cent.** The insurers' shares and the customer's add up to the loss.
 pub spec fn adds_up(settlement: Settlement) -> Bool {
   settlement.layers.sum(share => share.covered)

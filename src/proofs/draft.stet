@@ -111,10 +111,6 @@ proof fn changes_are_true(
     if versions.is_new { not has_claim(was, versions.after.id) } else { was.has(padded[at]) }
   }
 
-  prove every at in 0..claims.size {
-    is_unchanged(padded[at], now[at]) == same_shares(padded[at], now[at])
-  }
-
   lists_by_position(changes, claims, padded, now, draft.payments.values())
   prove every change in changes { is_true(change, was, now) }
 }
@@ -126,7 +122,7 @@ proof fn agreeing_changes_are_true(
   now: [Settlement],
 ) {
   require previewed.size == current.size
-  require every at, shown in previewed { has_same_amounts(shown, current[at]) }
+  require every at, shown in previewed { same_amounts_spec(shown, current[at]) }
   require shows_difference(current, was, now)
   claim shows_difference(previewed, was, now)
 
@@ -158,7 +154,7 @@ proof fn agreeing_payments_are_true(
   entered: [Payment],
 ) {
   require previewed.size == current.size
-  require every at, shown in previewed { has_same_amounts(shown, current[at]) }
+  require every at, shown in previewed { same_amounts_spec(shown, current[at]) }
   require shows_payments(current, saved, entered)
   claim shows_payments(previewed, saved, entered)
 }
@@ -214,14 +210,14 @@ proof fn lists_by_position(
         and change.before == before[at]
         and change.after == after[at]
         and (versions.is_new
-          or not is_unchanged(before[at], after[at])
+          or not same_shares_spec(before[at], after[at])
           or has_new_payment(entered, after[at].loss.id))
     }
   }
 
   claim every at, versions in claims {
     (not versions.is_new
-        and is_unchanged(before[at], after[at])
+        and same_shares_spec(before[at], after[at])
         and not has_new_payment(entered, after[at].loss.id))
       or any change in changes { change.after == after[at] }
   }
@@ -229,7 +225,7 @@ proof fn lists_by_position(
   versions = claims.last() else return
   at = claims.size - 1
   is_skipped = not versions.is_new
-    and is_unchanged(before[at], after[at])
+    and same_shares_spec(before[at], after[at])
     and not has_new_payment(entered, after[at].loss.id)
   lists_by_position(
     if is_skipped { changes } else { changes[..changes.size - 1] },
