@@ -126,6 +126,8 @@ pub fn State.save_policies(edit self, name: Name, policies: [Policy]) {
   claim @differs_only_in(old self, name) and @has_policies(old self, name, policies)
 
   tower = @towers.get(name) else panic("a tower is never removed")
+
+  // allow(slow-guard): it looks at 16 insurers' names at most, once in a commit that amends terms.
   @towers.put(name, Tower { ..tower, policies: copy policies })
 }
 
