@@ -32,10 +32,12 @@ pub data Balance { layer: Layer, old_paid: Money, new_paid: Money, old_due: Mone
 pub fn find_amendments(before: [Policy], after: [Policy]) -> List<Amendment> {
   require before.size == after.size
   claim lists_amended(result, before, after)
+  claim result.is_empty() == (before == after)
 
   var amendments = List<Amendment>()
   for layer, policy in after {
     invariant lists_amended(amendments, before[..layer], after[..layer])
+    invariant amendments.is_empty() == (before[..layer] == after[..layer])
 
     if policy != before[layer] {
       amendments.push(Amendment { before: before[layer], after: policy })
