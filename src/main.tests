@@ -2,7 +2,7 @@
 import random
 import tasks
 import server/scenarios {
-  checkpoint, power_loss, send_sigterm, set_disk_fault, start, wait, write_bytes,
+  checkpoint, close, power_loss, send_sigterm, set_disk_fault, start, wait, write_bytes,
 }
 
 with scenarios
@@ -30,7 +30,102 @@ fn send_all(connection: Str, requests: [Str]) {
   for request in requests { expect send(connection, request).starts_with("OK") }
 }
 
+// Sends the requests without waiting for each reply, which is quicker if there are many.
+fn send_together(connection: Str, requests: [Text]) {
+  expect send(connection, requests.join("\n")).lines().count(line => line == "OK") == requests.size
+}
+
+// Sends text that needn't end a line, and returns what has arrived within a second.
+fn type_in(connection: Str, text: Str) -> Text {
+  write_bytes(connection, text, 1s).bytes().utf8_lossy()
+}
+
+// Returns the answer to a request that opens a cursor, and then all of its rows.
+fn listing(connection: Str, request: Str) -> Text {
+  answer = send(connection, request)
+  fetched = send(connection, "FETCH 1000")
+  "{answer}\n{fetched.strip_suffix("OK end") else panic("{request}: {answer}")}".trim_end()
+}
+
+// Begins a session, makes these edits and previews them.
+fn preview(connection: Str, tower: Str, edits: [Str]) {
+  send_all(connection, ["BEGIN {tower}"])
+  send_all(connection, edits)
+  send_all(connection, ["PREVIEW"])
+}
+
+fn commit(connection: Str, tower: Str, edits: [Str]) {
+  preview(connection, tower, edits)
+  expect send(connection, "COMMIT") == "OK"
+}
+
+// Cuts the power and starts the server again. Ann and Bob sign in on new connections.
+fn restart() {
+  power_loss()
+  start([])
+  for user in ["ann", "bob"] {
+    close(user)
+    sign_in(user, user)
+  }
+}
+
+fn stop_within(limit: Duration) {
+  since = checkpoint()
+  send_sigterm()
+  expect since.exit_codes() == [0]
+  expect checkpoint().at - since.at < limit.ms()
+}
+
+// Each desk previews its own edits to acme, and then they all commit at once, in varying orders.
+// Returns each one's reply.
+fn race(desks: [List<Text>]) -> List<Text> {
+  for i, edits in desks {
+    sign_in("desk-{i}", "ann")
+    send_all("desk-{i}", ["BEGIN acme"])
+    send_together("desk-{i}", edits)
+    send_all("desk-{i}", ["PREVIEW"])
+  }
+
+  simulate(only: [], () => tasks.map_index(desks.size, i => send("desk-{i}", "COMMIT")))
+}
+
+// Returns the one desk whose commit was stale. All of the others have to have gone through.
+fn only_loser(replies: [Text]) -> Int {
+  expect replies.count(reply => reply == "OK") == replies.size - 1
+  replies.find_where(reply => reply.starts_with("ERR stale ")) else panic("nobody was refused")
+}
+
+// Returns the reply to Ann's commit to acme, and signs Bob in as "later" to look at the result. The
+// test runs many times, each with a crash, a power loss, a full disk or a failed sync at a
+// different step.
+fn commit_whatever_fails(edits: [Str]) -> Text {
+  preview("ann", "acme", edits)
+  reply = simulate(() => send("ann", "COMMIT"))
+  sign_in("later", "bob")
+  reply
+}
+
+fn expect_all_or_nothing(reply: Str, is_saved: Bool, is_untouched: Bool) {
+  if reply == "OK" {
+    expect is_saved
+  } else if reply.starts_with("ERR not-saved ") {
+    expect is_untouched
+  } else {
+    expect is_saved or is_untouched
+  }
+}
+
 const load_acme = "LOAD acme 2026-01-01 alpha 10 50 80 beta 0 100 100"
+
+fn open_acme() {
+  send_all("ann", [load_acme])
+  losses: List<Str> = [
+    "ADD fire 2026-02-01 30",
+    "ADD flood 2026-05-01 60",
+    "ADD theft 2026-09-01 20",
+  ]
+  commit("ann", "acme", losses)
+}
 
 test "a client that doesn't sign in is cut off, and its commands aren't run" {
   (first_line, rejection) = each(("AUTH guess", "bad-token"), ("POLICIES acme", "sign-in"))
@@ -54,10 +149,8 @@ test "a tower is loaded once, and survives a power failure" {
     expect send("ann", load_acme) == "OK"
     expect send("ann", "LOAD acme 2026-01-01 gamma 0 1 1").starts_with("ERR tower-exists ")
 
-    power_loss()
-    start([])
-    sign_in("later", "bob")
-    expect send("later", "POLICIES acme") == """
+    restart()
+    expect send("bob", "POLICIES acme") == """
       POLICY alpha 10.00 50.00 80.00 0.00
       POLICY beta 0.00 100.00 100.00 0.00
       OK 2026-01-01
@@ -109,7 +202,7 @@ test "an edit needs a new preview, unless it was rejected" {
 test "nobody else sees an edit until it's committed" {
   with_server(() => {
     send_all("ann", [load_acme, "BEGIN acme", "ADD a 2026-01-01 1", "PREVIEW", "ROLLBACK"])
-    send_all("ann", ["BEGIN acme", "ADD b 2026-01-01 1", "PREVIEW"])
+    preview("ann", "acme", ["ADD b 2026-01-01 1"])
     send_all("bob", ["BEGIN acme"])
     expect send("bob", "REVISE b 2").starts_with("ERR no-claim ")
     send_all("ann", ["COMMIT"])
@@ -118,19 +211,9 @@ test "nobody else sees an edit until it's committed" {
   })
 }
 
-const three_losses: List<Str> = [
-  load_acme,
-  "BEGIN acme",
-  "ADD fire 2026-02-01 30",
-  "ADD flood 2026-05-01 60",
-  "ADD theft 2026-09-01 20",
-  "PREVIEW",
-  "COMMIT",
-]
-
 test "a cursor lists what a revision does to later claims, as they were at the preview" {
   with_server(() => {
-    send_all("ann", three_losses)
+    open_acme()
     send_all("ann", ["BEGIN acme", "REVISE fire 70"])
     expect send("ann", "PREVIEW") == "OK 3"
     expect send("ann", "FETCH 4") == """
@@ -141,7 +224,7 @@ test "a cursor lists what a revision does to later claims, as they were at the p
       OK more
       """
 
-    send_all("bob", ["BEGIN acme", "REVISE theft 0", "PREVIEW", "COMMIT"])
+    commit("bob", "acme", ["REVISE theft 0"])
     expect send("ann", "FETCH 4") == """
       SHARE flood beta 0.00 20.00 year-limit alpha
       SHARE theft alpha 10.00 0.00 year-limit alpha
@@ -155,15 +238,14 @@ test "a cursor lists what a revision does to later claims, as they were at the p
 
 test "UNGROUP takes each claim out of its incident, and UNDO leaves one as it's committed" {
   with_server(() => {
-    send_all("ann", three_losses)
-    send_all("ann", ["BEGIN acme", "GROUP storm fire flood theft", "PREVIEW", "COMMIT"])
-    send_all("ann", ["BEGIN acme", "UNGROUP fire flood theft", "UNDO flood", "PREVIEW", "COMMIT"])
-    send_all("ann", ["CLAIMS acme"])
-    expect send("ann", "FETCH 3") == """
+    open_acme()
+    commit("ann", "acme", ["GROUP storm fire flood theft"])
+    commit("ann", "acme", ["UNGROUP fire flood theft", "UNDO flood"])
+    expect listing("ann", "CLAIMS acme") == """
+      OK 3
       CLAIM fire 2026-02-01 30.00 - alpha=20.00 beta=0.00 customer=10.00
       CLAIM flood 2026-05-01 60.00 storm alpha=50.00 beta=0.00 customer=10.00
       CLAIM theft 2026-09-01 20.00 - alpha=10.00 beta=0.00 customer=10.00
-      OK end
       """
   })
 }
@@ -171,7 +253,7 @@ test "UNGROUP takes each claim out of its incident, and UNDO leaves one as it's 
 test "a preview's cursor closes when the preview no longer applies" {
   request = each("REVISE fire 1", "COMMIT", "ROLLBACK")
   with_server(() => {
-    send_all("ann", three_losses)
+    open_acme()
     send_all("ann", ["BEGIN acme", "GROUP storm fire flood", "PREVIEW", request])
     expect send("ann", "FETCH 1").starts_with("ERR no-cursor ")
   })
@@ -185,7 +267,7 @@ test "a FETCH with no cursor is told of every request that opens one" {
 
 test "the committed year can be listed, and the listing stays open through a session" {
   with_server(() => {
-    send_all("ann", three_losses)
+    open_acme()
     expect send("ann", "CLAIMS acme") == "OK 3"
     send_all("ann", ["BEGIN acme", "GROUP storm fire flood"])
     expect send("ann", "FETCH 3") == """
@@ -206,9 +288,9 @@ test "the committed year can be listed, and the listing stays open through a ses
 
 test "towers don't share claims or coverage, even if one's name begins with the other's" {
   with_server(() => {
-    send_all("bob", ["LOAD acme2 2026-01-01 alpha 0 90 90", "BEGIN acme2"])
-    send_all("bob", ["ADD fire 2026-01-01 90", "PREVIEW"])
-    send_all("ann", three_losses)
+    send_all("bob", ["LOAD acme2 2026-01-01 alpha 0 90 90"])
+    preview("bob", "acme2", ["ADD fire 2026-01-01 90"])
+    open_acme()
     expect send("bob", "COMMIT") == "OK"
     expect send("bob", "CLAIMS acme2") == "OK 1"
     expect send("bob", "CLAIMS acme") == "OK 3"
@@ -217,33 +299,27 @@ test "towers don't share claims or coverage, even if one's name begins with the 
 
 test "a power failure keeps each commit and the order of a day's claims, but no open session" {
   with_server(() => {
-    send_all("ann", [load_acme, "BEGIN acme", "ADD z 2026-02-01 30", "ADD y 2026-02-01 40"])
-    send_all("ann", ["PREVIEW", "COMMIT", "BEGIN acme", "ADD lost 2026-01-01 60", "PREVIEW"])
-    send_all("bob", ["BEGIN acme", "REVISE z 60", "GROUP storm y", "PREVIEW", "COMMIT"])
+    send_all("ann", [load_acme])
+    commit("ann", "acme", ["ADD z 2026-02-01 30", "ADD y 2026-02-01 40"])
+    preview("ann", "acme", ["ADD lost 2026-01-01 60"])
+    commit("bob", "acme", ["REVISE z 60", "GROUP storm y"])
 
-    power_loss()
-    start([])
-    sign_in("later", "bob")
-    send_all("later", ["BEGIN acme", "ADD a 2026-02-01 20", "PREVIEW", "COMMIT", "CLAIMS acme"])
-    expect send("later", "FETCH 4") == """
+    restart()
+    commit("bob", "acme", ["ADD a 2026-02-01 20"])
+    expect listing("bob", "CLAIMS acme") == """
+      OK 3
       CLAIM z 2026-02-01 60.00 - alpha=50.00 beta=0.00 customer=10.00
       CLAIM y 2026-02-01 40.00 storm alpha=30.00 beta=0.00 customer=10.00
       CLAIM a 2026-02-01 20.00 - alpha=0.00 beta=10.00 customer=10.00
-      OK end
       """
   })
 }
 
 test "a rejected preview discards the one before it, and keeps the session's edits" {
   with_server(() => {
-    send_all("ann", [
-      load_acme,
-      "BEGIN acme",
-      "ADD a 2026-01-01 1",
-      "ADD b 2026-01-01 1",
-      "PREVIEW",
-    ])
-    send_all("bob", ["BEGIN acme", "ADD a 2026-01-01 2", "PREVIEW", "COMMIT"])
+    send_all("ann", [load_acme])
+    preview("ann", "acme", ["ADD a 2026-01-01 1", "ADD b 2026-01-01 1"])
+    commit("bob", "acme", ["ADD a 2026-01-01 2"])
     expect send("ann", "PREVIEW").starts_with("ERR claim-exists ")
     expect send("ann", "FETCH 1").starts_with("ERR no-cursor ")
     expect send("ann", "COMMIT").starts_with("ERR no-preview ")
@@ -252,23 +328,12 @@ test "a rejected preview discards the one before it, and keeps the session's edi
   })
 }
 
-// This runs many times, each with a crash, a power loss, a full disk or a failed sync at a
-// different step.
 test "whatever fails, a commit is saved whole or not at all, and a confirmed one is kept" {
   with_server(() => {
-    send_all("ann", [load_acme, "BEGIN acme", "ADD a 2026-01-01 20", "ADD b 2026-01-02 30"])
-    send_all("ann", ["PREVIEW"])
-    reply = simulate(() => send("ann", "COMMIT"))
-
-    sign_in("later", "bob")
+    send_all("ann", [load_acme])
+    reply = commit_whatever_fails(["ADD a 2026-01-01 20", "ADD b 2026-01-02 30"])
     count = send("later", "CLAIMS acme")
-    if reply == "OK" {
-      expect count == "OK 2"
-    } else if reply.starts_with("ERR not-saved ") {
-      expect count == "OK 0"
-    } else {
-      expect count == "OK 0" or count == "OK 2"
-    }
+    expect_all_or_nothing(reply, is_saved: count == "OK 2", is_untouched: count == "OK 0")
   })
 }
 
@@ -276,16 +341,7 @@ test "whatever fails, a commit is saved whole or not at all, and a confirmed one
 test "when three people commit at once, only as many succeed as there's coverage for" {
   with_server(() => {
     send_all("ann", [load_acme])
-    for i in 0..3 {
-      sign_in("desk-{i}", "ann")
-      send_all("desk-{i}", ["BEGIN acme", "ADD c{i} 2026-0{i + 1}-01 50", "PREVIEW"])
-    }
-
-    replies = simulate(only: [], () => tasks.map_index(3, i => send("desk-{i}", "COMMIT")))
-    expect replies.count(reply => reply == "OK") == 2
-    refused =
-      replies.find_where(reply => reply.starts_with("ERR stale ")) else panic("nobody was refused")
-
+    refused = only_loser(race(List.filled_by(3, i => ["ADD c{i} 2026-0{i + 1}-01 50"])))
     expect send("desk-{refused}", "COMMIT").starts_with("ERR stale ")
     send_all("desk-{refused}", ["PREVIEW", "COMMIT"])
   })
@@ -293,7 +349,8 @@ test "when three people commit at once, only as many succeed as there's coverage
 
 test "a commit that can't be saved can be tried again" {
   with_server(() => {
-    send_all("ann", [load_acme, "BEGIN acme", "ADD a 2026-01-01 1", "PREVIEW"])
+    send_all("ann", [load_acme])
+    preview("ann", "acme", ["ADD a 2026-01-01 1"])
     set_disk_fault(:full)
     expect send("ann", "COMMIT").starts_with("ERR not-saved ")
     set_disk_fault(:ok)
@@ -323,16 +380,14 @@ test "a session lasts through 59 minutes of silence, but not an hour" {
 test "a shutdown doesn't wait for an idle client" {
   with_server(() => {
     expect send("ann", load_acme) == "OK"
-    since = checkpoint()
-    send_sigterm()
-    expect since.exit_codes() == [0]
-    expect checkpoint().at - since.at < 1000
+    stop_within(1s)
   })
 }
 
 test "a commit is confirmed at once, even if a slow request was sent along with it" {
   with_server(() => {
-    send_all("ann", [load_acme, "BEGIN acme", "ADD a 2026-01-01 1", "PREVIEW"])
+    send_all("ann", [load_acme])
+    preview("ann", "acme", ["ADD a 2026-01-01 1"])
     set_disk_fault(:slow(4s))
     replies = write_bytes("ann", "COMMIT\nLOAD other 2026-01-01 alpha 0 1 1\n", 6s)
     expect send("bob", "CLAIMS acme") == "OK 1"
@@ -343,20 +398,19 @@ test "a commit is confirmed at once, even if a slow request was sent along with 
 // Loads acme with enough claims that its replays have to take turns.
 fn load_large_acme() {
   send_all("ann", [load_acme, "BEGIN acme"])
-  adds = List.filled_by(1_001, i => "ADD c{i} 2026-06-01 0")
-  expect send("ann", adds.join("\n")).lines().count(line => line == "OK") == adds.size
+  send_together("ann", List.filled_by(1_001, i => "ADD c{i} 2026-06-01 0"))
   send_all("ann", ["PREVIEW", "COMMIT"])
 }
 
 test "a preview that waits for a commit to end starts from that commit" {
   with_server(() => {
     load_large_acme()
-    send_all("ann", ["BEGIN acme", "ADD fire 2026-02-01 60", "PREVIEW"])
+    preview("ann", "acme", ["ADD fire 2026-02-01 60"])
     send_all("bob", ["BEGIN acme", "ADD flood 2026-05-01 60"])
     set_disk_fault(:slow(4s))
-    expect write_bytes("ann", "COMMIT\n", 1s).bytes().is_empty()
+    expect type_in("ann", "COMMIT\n") == ""
     expect send("bob", "PREVIEW") == "OK 1"
-    expect write_bytes("ann", "", 1s).bytes() == "OK\n"
+    expect type_in("ann", "") == "OK\n"
     expect send("bob", "FETCH 2") == """
       LOSS flood 2026-05-01 - 60.00 - -
       SHARE flood alpha 0.00 30.00 year-limit alpha
@@ -371,29 +425,16 @@ test "a read that has waited for its turn shows the same as one that's made afte
   revision = each("ADD fire 2026-02-01 60", "REVISE c0 60", "AMEND alpha 5 40 70")
   with_server(() => {
     load_large_acme()
-    send_all("ann", ["BEGIN acme", revision, "PREVIEW"])
+    preview("ann", "acme", [revision])
     send_all("bob", ["BEGIN acme", "ADD flood 2026-07-01 60"])
     set_disk_fault(:slow(4s))
-    expect write_bytes("ann", "COMMIT\n", 1s).bytes().is_empty()
+    expect type_in("ann", "COMMIT\n") == ""
     waited = (send("bob", request), send("bob", "FETCH 5"))
     expect waited == (send("bob", request), send("bob", "FETCH 5"))
   })
 }
 
 // ## Payments
-
-// Returns the answer to a request that opens a cursor, and then all of its rows.
-fn listing(connection: Str, request: Str) -> Text {
-  answer = send(connection, request)
-  fetched = send(connection, "FETCH 1000")
-  "{answer}\n{fetched.strip_suffix("OK end") else panic("{request}: {answer}")}".trim_end()
-}
-
-fn commit(connection: Str, tower: Str, edits: [Str]) {
-  send_all(connection, ["BEGIN {tower}"])
-  send_all(connection, edits)
-  send_all(connection, ["PREVIEW", "COMMIT"])
-}
 
 fn open_shop() {
   send_all("ann", ["LOAD shop 2026-01-01 alpha 10 50 80 beta 0 100 100"])
@@ -427,12 +468,10 @@ test "PAYMENTS lists what was committed when it opened, and who entered each" {
 
 test "whatever fails, a payment is saved once and with its claim, or neither is saved" {
   with_server(() => {
-    send_all("ann", [load_acme, "BEGIN acme", "ADD a 2026-01-01 20", "PAY p a alpha 2026-01-01 5"])
-    send_all("ann", ["PREVIEW"])
-    reply = simulate(() => send("ann", "COMMIT"))
+    send_all("ann", [load_acme])
+    reply = commit_whatever_fails(["ADD a 2026-01-01 20", "PAY p a alpha 2026-01-01 5"])
     retried = send("ann", "COMMIT")
 
-    sign_in("later", "bob")
     count = send("later", "CLAIMS acme")
     expect count == "OK 1" or (count == "OK 0" and reply != "OK" and retried != "OK")
     expect send("later", "PAYMENTS acme") == count
@@ -445,17 +484,9 @@ test "when three people pay at once, only as many succeed as the year's limit ha
     send_all("ann", [load_acme])
     commit("ann", "acme", ["ADD old 2026-01-01 60", "PAY p old alpha 2026-01-01 50"])
     commit("ann", "acme", ["REVISE old 0"])
-    for i in 0..3 {
-      sign_in("desk-{i}", "ann")
-      send_all("desk-{i}", ["BEGIN acme", "ADD c{i} 2026-02-01 25"])
-      send_all("desk-{i}", ["PAY p{i} c{i} alpha 2026-03-01 15", "PREVIEW"])
-    }
-
-    replies = simulate(only: [], () => tasks.map_index(3, i => send("desk-{i}", "COMMIT")))
-    expect replies.count(reply => reply == "OK") == 2
-    refused =
-      replies.find_where(reply => reply.starts_with("ERR stale ")) else panic("nobody was refused")
-
+    replies =
+      race(List.filled_by(3, i => ["ADD c{i} 2026-02-01 25", "PAY p{i} c{i} alpha 2026-03-01 15"]))
+    refused = only_loser(replies)
     expect send("desk-{refused}", "PREVIEW").starts_with("ERR over-limit c{refused} alpha ")
     expect send("bob", "PAYMENTS acme") == "OK 3"
     expect send("bob", "CLAIMS acme") == "OK 3"
@@ -748,22 +779,14 @@ test "a year limit can't be amended to below what's been paid, until the rest is
 
 test "whatever fails, terms are saved with the session's claim and payment, or nothing is" {
   with_server(() => {
-    send_all("ann", ["LOAD acme 2026-01-01 alpha 10 50 80", "BEGIN acme", "AMEND alpha 0 60 90"])
-    send_all("ann", ["ADD a 2026-01-01 70", "PAY p a alpha 2026-01-01 60", "PREVIEW"])
-    reply = simulate(() => send("ann", "COMMIT"))
+    send_all("ann", ["LOAD acme 2026-01-01 alpha 10 50 80"])
+    edits: List<Str> = ["AMEND alpha 0 60 90", "ADD a 2026-01-01 70", "PAY p a alpha 2026-01-01 60"]
+    reply = commit_whatever_fails(edits)
 
-    sign_in("later", "bob")
     found = "{send("later", "POLICIES acme")}\n{send("later", "PAYMENTS acme")}"
     is_saved = found == "POLICY alpha 0.00 60.00 90.00 60.00\nOK 2026-01-01\nOK 1"
     is_untouched = found == "POLICY alpha 10.00 50.00 80.00 0.00\nOK 2026-01-01\nOK 0"
-    if reply == "OK" {
-      expect is_saved
-    } else if reply.starts_with("ERR not-saved ") {
-      expect is_untouched
-    } else {
-      expect is_saved or is_untouched
-    }
-
+    expect_all_or_nothing(reply, is_saved, is_untouched)
     expect send("later", "CLAIMS acme") == if is_saved { "OK 1" } else { "OK 0" }
   })
 }
@@ -772,17 +795,10 @@ test "when three people amend at once, each insurer gets the terms of just one o
   amendments: List<Text> = ["alpha 1.00 2.00 3.00", "alpha 4.00 5.00 6.00", "beta 7.00 8.00 9.00"]
   with_server(() => {
     send_all("ann", [load_acme])
-    for i, terms in amendments {
-      sign_in("desk-{i}", "ann")
-      send_all("desk-{i}", ["BEGIN acme", "AMEND {terms}", "PREVIEW"])
-    }
-
-    replies = simulate(only: [], () => tasks.map_index(3, i => send("desk-{i}", "COMMIT")))
-    winner = if replies[0] == "OK" { 0 } else { 1 }
-    expect replies[winner] == "OK" and replies[2] == "OK"
-    expect replies[1 - winner].starts_with("ERR stale ")
+    refused = only_loser(race(amendments.map(terms => ["AMEND {terms}"])))
+    expect refused is 0 | 1
     expect send("bob", "POLICIES acme")
-      == "POLICY {amendments[winner]} 0.00\nPOLICY {amendments[2]} 0.00\nOK 2026-01-01"
+      == "POLICY {amendments[1 - refused]} 0.00\nPOLICY {amendments[2]} 0.00\nOK 2026-01-01"
   })
 }
 
@@ -845,16 +861,9 @@ fn add_a_claim_under_a_colleagues_incident() {
 
 // There's coverage for both, so neither changes a row of the other's preview.
 test "when a claim and an incident of one name are committed at once, only one of them is saved" {
-  adds: List<Text> = ["ADD storm 2026-02-01 20", "ADD leak 2026-03-01 20 storm"]
   with_server(() => {
     send_all("ann", [load_acme])
-    for i, add in adds {
-      sign_in("desk-{i}", "ann")
-      send_all("desk-{i}", ["BEGIN acme", add, "PREVIEW"])
-    }
-
-    replies = simulate(only: [], () => tasks.map_index(2, i => send("desk-{i}", "COMMIT")))
-    expect replies.has("OK") and replies.any(reply => reply.starts_with("ERR stale "))
+    _ = only_loser(race([["ADD storm 2026-02-01 20"], ["ADD leak 2026-03-01 20 storm"]]))
     expect send("bob", "CLAIMS acme") == "OK 1"
   })
 }
@@ -994,7 +1003,7 @@ test "any name after ADD's amount is an incident, and disconnecting ends the ses
       SHARE h customer 0.00 1.00 deductible a
       """
 
-    scenarios.close("bob")
+    close("bob")
     sign_in("bob", "bob")
     expect send("bob", "COMMIT").starts_with("ERR no-session ")
     expect send("bob", "CLAIMS dock") == "OK 2"
@@ -1016,11 +1025,6 @@ test "an amendment stays in its session, even if a colleague commits the same te
 }
 
 // ## Pauses
-
-// Sends text that needn't end a line, and returns what has arrived within a second.
-fn type_in(connection: Str, text: Str) -> Text {
-  write_bytes(connection, text, 1s).bytes().utf8_lossy()
-}
 
 test "a half-typed line doesn't lose the session" {
   with_server(() => {
@@ -1079,19 +1083,11 @@ test "a shutdown waits less than ten seconds for the rest of a line" {
   })
 }
 
-fn stop_within(limit: Duration) {
-  since = checkpoint()
-  send_sigterm()
-  expect since.exit_codes() == [0]
-  expect checkpoint().at - since.at < limit.ms()
-}
-
 // Previews 300 claims on 16 layers, which is 5,100 rows and more than a connection holds unread.
 fn preview_many_rows() {
   terms = List.filled_by(16, layer => "i{layer} 0 10 1000000000").join(" ")
   send_all("ann", ["LOAD tall 2026-01-01 {terms}", "BEGIN tall"])
-  adds = List.filled_by(300, i => "ADD c{i} 2026-06-01 160")
-  expect send("ann", adds.join("\n")).lines().count(line => line == "OK") == adds.size
+  send_together("ann", List.filled_by(300, i => "ADD c{i} 2026-06-01 160"))
   expect send("ann", "PREVIEW") == "OK 300"
 }
 
