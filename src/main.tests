@@ -506,235 +506,285 @@ test "a tower with no claims has no dues, and a total for each insurer" {
 }
 
 // ## A year at the shop
-// Each step starts from where the one before it ended.
+// Each of these brings the shop one stage further than the one before it.
 
-test "a shop's claims are paid, revised, refunded and raced for, and its terms are amended" {
+fn open_paid_shop() {
+  open_shop()
+  commit("ann", "shop", ["PAY p2 flood alpha 2026-06-01 50", "PAY p1 fire alpha 2026-03-01 20"])
+}
+
+// Alpha owes 30 on the fire and has overpaid 20 on the flood. Beta owes 10 and 20.
+fn open_revised_shop() {
+  open_paid_shop()
+  commit("ann", "shop", ["REVISE fire 70"])
+}
+
+// Alpha is square, and has paid all of its 80 for the year. The server has restarted since.
+fn open_refunded_shop() {
+  open_revised_shop()
+  commit("ann", "shop", ["PAY p3 fire alpha 2027-01-05 30", "REFUND r1 flood alpha 2027-01-05 20"])
+  restart()
+}
+
+// Beta has paid 9 of its 10 on the fire, and its 20 on the flood.
+fn open_settled_shop() {
+  open_refunded_shop()
+  commit("bob", "shop", ["PAY p5 flood beta 2026-07-01 15", "PAY p6 fire beta 2026-07-01 10"])
+  commit("ann", "shop", ["REFUND r3 fire beta 2026-08-01 1", "PAY p7 flood beta 2026-08-01 5"])
+}
+
+// Alpha's year limit is now 100, and the server has restarted again.
+fn open_amended_shop() {
+  open_settled_shop()
+  commit("ann", "shop", ["AMEND alpha 10 50 100"])
+  restart()
+}
+
+test "payments are previewed in replay order, and saved as they were entered" {
   with_server(() => {
     open_shop()
-    pay_both_claims()
-    revise_a_paid_claim()
-    refund_to_make_room()
-
-    power_loss()
-    start([])
-    sign_in("ann again", "ann")
-    sign_in("bob again", "bob")
-    find_the_refund_kept("ann again")
-    enter_bad_payments("ann again")
-    pay_the_same_due("ann again", "bob again")
-    pay_under_a_revision("ann again", "bob again")
-    pay_different_dues("ann again", "bob again")
-    raise_a_year_limit("ann again", "bob again")
-
-    power_loss()
-    start([])
-    sign_in("ann at last", "ann")
-    sign_in("bob at last", "bob")
-    find_the_terms_kept("bob at last")
-    try_a_higher_deductible("ann at last")
-    amend_without_moving_a_share("ann at last")
-    amend_the_same_insurer("ann at last", "bob at last")
-    add_under_an_amendment("ann at last", "bob at last")
-    revise_under_an_amendment("ann at last", "bob at last")
+    send_all("ann", ["BEGIN shop", "PAY p2 flood alpha 2026-06-01 50"])
+    send_all("ann", ["PAY p1 fire alpha 2026-03-01 20"])
+    expect listing("ann", "PREVIEW") == """
+      OK 2
+      PAYMENT p1 fire alpha 2026-03-01 20.00 ann
+      BALANCE fire alpha 0.00 20.00 20.00 0.00
+      PAYMENT p2 flood alpha 2026-06-01 50.00 ann
+      BALANCE flood alpha 0.00 50.00 50.00 0.00
+      """
+    expect send("bob", "PAYMENTS shop") == "OK 0"
+    expect send("ann", "COMMIT") == "OK"
+    expect listing("bob", "PAYMENTS shop") == """
+      OK 2
+      PAYMENT p2 flood alpha 2026-06-01 50.00 ann
+      PAYMENT p1 fire alpha 2026-03-01 20.00 ann
+      """
+    expect listing("ann", "DUES shop") == """
+      OK 0
+      TOTAL alpha 70.00 70.00 0.00 0.00
+      TOTAL beta 0.00 0.00 0.00 0.00
+      """
   })
 }
 
-fn pay_both_claims() {
-  send_all("ann", ["BEGIN shop", "PAY p2 flood alpha 2026-06-01 50"])
-  send_all("ann", ["PAY p1 fire alpha 2026-03-01 20"])
-  expect listing("ann", "PREVIEW") == """
-    OK 2
-    PAYMENT p1 fire alpha 2026-03-01 20.00 ann
-    BALANCE fire alpha 0.00 20.00 20.00 0.00
-    PAYMENT p2 flood alpha 2026-06-01 50.00 ann
-    BALANCE flood alpha 0.00 50.00 50.00 0.00
-    """
-  expect send("bob", "PAYMENTS shop") == "OK 0"
-  expect send("ann", "COMMIT") == "OK"
-  expect listing("bob", "PAYMENTS shop") == """
-    OK 2
-    PAYMENT p2 flood alpha 2026-06-01 50.00 ann
-    PAYMENT p1 fire alpha 2026-03-01 20.00 ann
-    """
-  expect listing("ann", "DUES shop") == """
-    OK 0
-    TOTAL alpha 70.00 70.00 0.00 0.00
-    TOTAL beta 0.00 0.00 0.00 0.00
-    """
+test "revising a paid claim leaves some dues owed and others overpaid" {
+  with_server(() => {
+    open_paid_shop()
+    send_all("ann", ["BEGIN shop", "REVISE fire 70"])
+    expect listing("ann", "PREVIEW") == """
+      OK 2
+      LOSS fire 2026-02-01 30.00 70.00 - -
+      SHARE fire alpha 20.00 50.00 incident-limit alpha
+      SHARE fire beta 0.00 10.00 incident-limit alpha
+      BALANCE fire alpha 20.00 20.00 0.00 30.00
+      SHARE flood alpha 50.00 30.00 year-limit alpha
+      SHARE flood beta 0.00 20.00 year-limit alpha
+      BALANCE flood alpha 50.00 50.00 0.00 -20.00
+      """
+    expect send("ann", "COMMIT") == "OK"
+    expect listing("ann", "DUES shop") == """
+      OK 4
+      DUE fire alpha 50.00 20.00 30.00
+      DUE fire beta 10.00 0.00 10.00
+      DUE flood alpha 30.00 50.00 -20.00
+      DUE flood beta 20.00 0.00 20.00
+      TOTAL alpha 80.00 70.00 30.00 20.00
+      TOTAL beta 30.00 0.00 30.00 0.00
+      """
+  })
 }
 
-fn revise_a_paid_claim() {
-  send_all("ann", ["BEGIN shop", "REVISE fire 70"])
-  expect listing("ann", "PREVIEW") == """
-    OK 2
-    LOSS fire 2026-02-01 30.00 70.00 - -
-    SHARE fire alpha 20.00 50.00 incident-limit alpha
-    SHARE fire beta 0.00 10.00 incident-limit alpha
-    BALANCE fire alpha 20.00 20.00 0.00 30.00
-    SHARE flood alpha 50.00 30.00 year-limit alpha
-    SHARE flood beta 0.00 20.00 year-limit alpha
-    BALANCE flood alpha 50.00 50.00 0.00 -20.00
-    """
-  expect send("ann", "COMMIT") == "OK"
-  expect listing("ann", "DUES shop") == """
-    OK 4
-    DUE fire alpha 50.00 20.00 30.00
-    DUE fire beta 10.00 0.00 10.00
-    DUE flood alpha 30.00 50.00 -20.00
-    DUE flood beta 20.00 0.00 20.00
-    TOTAL alpha 80.00 70.00 30.00 20.00
-    TOTAL beta 30.00 0.00 30.00 0.00
-    """
+test "a refund makes room in the year's limit for a payment in the same session" {
+  with_server(() => {
+    open_revised_shop()
+    send_all("ann", ["BEGIN shop", "PAY p3 fire alpha 2027-01-05 30"])
+    expect send("ann", "PREVIEW").starts_with("ERR over-limit fire alpha ")
+    send_all("ann", ["REFUND r1 flood alpha 2027-01-05 20"])
+    expect listing("ann", "PREVIEW") == """
+      OK 2
+      PAYMENT p3 fire alpha 2027-01-05 30.00 ann
+      BALANCE fire alpha 20.00 50.00 30.00 0.00
+      PAYMENT r1 flood alpha 2027-01-05 -20.00 ann
+      BALANCE flood alpha 50.00 30.00 -20.00 0.00
+      """
+    expect send("ann", "COMMIT") == "OK"
+  })
 }
 
-fn refund_to_make_room() {
-  send_all("ann", ["BEGIN shop", "PAY p3 fire alpha 2027-01-05 30"])
-  expect send("ann", "PREVIEW").starts_with("ERR over-limit fire alpha ")
-  send_all("ann", ["REFUND r1 flood alpha 2027-01-05 20"])
-  expect listing("ann", "PREVIEW") == """
-    OK 2
-    PAYMENT p3 fire alpha 2027-01-05 30.00 ann
-    BALANCE fire alpha 20.00 50.00 30.00 0.00
-    PAYMENT r1 flood alpha 2027-01-05 -20.00 ann
-    BALANCE flood alpha 50.00 30.00 -20.00 0.00
-    """
-  expect send("ann", "COMMIT") == "OK"
+test "payments and refunds survive a power failure" {
+  with_server(() => {
+    open_refunded_shop()
+    expect listing("ann", "PAYMENTS shop flood") == """
+      OK 2
+      PAYMENT p2 flood alpha 2026-06-01 50.00 ann
+      PAYMENT r1 flood alpha 2027-01-05 -20.00 ann
+      """
+    expect listing("ann", "DUES shop").lines().has("TOTAL alpha 80.00 80.00 0.00 0.00")
+  })
 }
 
-fn find_the_refund_kept(ann: Str) {
-  expect listing(ann, "PAYMENTS shop flood") == """
-    OK 2
-    PAYMENT p2 flood alpha 2026-06-01 50.00 ann
-    PAYMENT r1 flood alpha 2027-01-05 -20.00 ann
-    """
-  expect listing(ann, "DUES shop").lines().has("TOTAL alpha 80.00 80.00 0.00 0.00")
+test "a bad payment is rejected as it's entered, and a bad paid at the preview" {
+  with_server(() => {
+    open_refunded_shop()
+    send_all("ann", ["BEGIN shop"])
+    expect send("ann", "PAY p1 fire beta 2026-03-01 1").starts_with("ERR payment-exists ")
+    expect send("ann", "PAY p4 fire gamma 2026-03-01 1").starts_with("ERR bad-payment ")
+    expect send("ann", "PAY p4 fire beta 2026-03-01 0").starts_with("ERR bad-payment ")
+    expect send("ann", "PAY p4 fire beta 2026-01-31 1").starts_with("ERR bad-payment ")
+    expect send("ann", "PAY p4 hail beta 2026-03-01 1").starts_with("ERR no-claim ")
+    expect send("ann", "PAYMENTS shop hail").starts_with("ERR no-claim ")
+
+    send_all("ann", ["PAY p4 fire beta 2026-02-01 10.01"])
+    expect send("ann", "PREVIEW").starts_with("ERR over-share fire beta ")
+    send_all("ann", ["REFUND r2 flood beta 2026-06-01 0.01"])
+    expect send("ann", "PREVIEW").starts_with("ERR over-refunded flood beta ")
+    send_all("ann", ["UNDO fire", "UNDO flood"])
+    expect send("ann", "PREVIEW") == "OK 0"
+    send_all("ann", ["ROLLBACK"])
+  })
 }
 
-fn enter_bad_payments(ann: Str) {
-  send_all(ann, ["BEGIN shop"])
-  expect send(ann, "PAY p1 fire beta 2026-03-01 1").starts_with("ERR payment-exists ")
-  expect send(ann, "PAY p4 fire gamma 2026-03-01 1").starts_with("ERR bad-payment ")
-  expect send(ann, "PAY p4 fire beta 2026-03-01 0").starts_with("ERR bad-payment ")
-  expect send(ann, "PAY p4 fire beta 2026-01-31 1").starts_with("ERR bad-payment ")
-  expect send(ann, "PAY p4 hail beta 2026-03-01 1").starts_with("ERR no-claim ")
-  expect send(ann, "PAYMENTS shop hail").starts_with("ERR no-claim ")
-
-  send_all(ann, ["PAY p4 fire beta 2026-02-01 10.01"])
-  expect send(ann, "PREVIEW").starts_with("ERR over-share fire beta ")
-  send_all(ann, ["REFUND r2 flood beta 2026-06-01 0.01"])
-  expect send(ann, "PREVIEW").starts_with("ERR over-refunded flood beta ")
-  send_all(ann, ["UNDO fire", "UNDO flood"])
-  expect send(ann, "PREVIEW") == "OK 0"
-  send_all(ann, ["ROLLBACK"])
+test "two people can't both pay the same due" {
+  with_server(() => {
+    open_refunded_shop()
+    send_all("ann", ["BEGIN shop", "PAY p4 flood beta 2026-07-01 15"])
+    send_all("bob", ["BEGIN shop", "PAY p5 flood beta 2026-07-01 15"])
+    expect send("ann", "PREVIEW") == "OK 1" and send("bob", "PREVIEW") == "OK 1"
+    expect send("bob", "COMMIT") == "OK"
+    expect send("ann", "COMMIT").starts_with("ERR stale ")
+    expect send("ann", "PREVIEW").starts_with("ERR over-share flood beta ")
+    send_all("ann", ["ROLLBACK"])
+  })
 }
 
-fn pay_the_same_due(ann: Str, bob: Str) {
-  send_all(ann, ["BEGIN shop", "PAY p4 flood beta 2026-07-01 15"])
-  send_all(bob, ["BEGIN shop", "PAY p5 flood beta 2026-07-01 15"])
-  expect send(ann, "PREVIEW") == "OK 1" and send(bob, "PREVIEW") == "OK 1"
-  expect send(bob, "COMMIT") == "OK"
-  expect send(ann, "COMMIT").starts_with("ERR stale ")
-  expect send(ann, "PREVIEW").starts_with("ERR over-share flood beta ")
-  send_all(ann, ["ROLLBACK"])
+test "a colleague's payment makes a revision stale if it adds a BALANCE row" {
+  with_server(() => {
+    open_refunded_shop()
+    commit("bob", "shop", ["PAY p5 flood beta 2026-07-01 15"])
+    send_all("ann", ["BEGIN shop", "REVISE fire 65"])
+    shown = listing("ann", "PREVIEW")
+    expect shown.starts_with("OK 1\n") and not shown.contains("BALANCE")
+    commit("bob", "shop", ["PAY p6 fire beta 2026-07-01 10"])
+    expect send("ann", "COMMIT").starts_with("ERR stale ")
+    expect listing("ann", "PREVIEW") == "{shown}\nBALANCE fire beta 10.00 10.00 0.00 -5.00"
+    send_all("ann", ["ROLLBACK"])
+  })
 }
 
-fn pay_under_a_revision(ann: Str, bob: Str) {
-  send_all(ann, ["BEGIN shop", "REVISE fire 65"])
-  shown = listing(ann, "PREVIEW")
-  expect shown.starts_with("OK 1\n") and not shown.contains("BALANCE")
-  commit(bob, "shop", ["PAY p6 fire beta 2026-07-01 10"])
-  expect send(ann, "COMMIT").starts_with("ERR stale ")
-  expect listing(ann, "PREVIEW") == "{shown}\nBALANCE fire beta 10.00 10.00 0.00 -5.00"
-  send_all(ann, ["ROLLBACK"])
+test "two people can pay different dues, and both are kept" {
+  with_server(() => {
+    open_refunded_shop()
+    commit("bob", "shop", ["PAY p5 flood beta 2026-07-01 15", "PAY p6 fire beta 2026-07-01 10"])
+    preview("ann", "shop", ["PAY p7 flood beta 2026-08-01 5"])
+    preview("bob", "shop", ["REFUND r3 fire beta 2026-08-01 1"])
+    expect send("bob", "COMMIT") == "OK" and send("ann", "COMMIT") == "OK"
+    expect listing("ann", "DUES shop") == """
+      OK 1
+      DUE fire beta 10.00 9.00 1.00
+      TOTAL alpha 80.00 80.00 0.00 0.00
+      TOTAL beta 30.00 29.00 1.00 0.00
+      """
+  })
 }
 
-fn pay_different_dues(ann: Str, bob: Str) {
-  send_all(ann, ["BEGIN shop", "PAY p7 flood beta 2026-08-01 5", "PREVIEW"])
-  send_all(bob, ["BEGIN shop", "REFUND r3 fire beta 2026-08-01 1", "PREVIEW"])
-  expect send(bob, "COMMIT") == "OK" and send(ann, "COMMIT") == "OK"
-  expect listing(ann, "DUES shop") == """
-    OK 1
-    DUE fire beta 10.00 9.00 1.00
-    TOTAL alpha 80.00 80.00 0.00 0.00
-    TOTAL beta 30.00 29.00 1.00 0.00
-    """
+test "a higher year limit moves shares, and nobody else sees it until it's committed" {
+  with_server(() => {
+    open_settled_shop()
+    send_all("ann", ["BEGIN shop", "AMEND alpha 10 50 100"])
+    expect listing("ann", "PREVIEW") == """
+      OK 1
+      TERMS alpha 10.00 10.00 50.00 50.00 80.00 100.00
+      SHARE flood alpha 30.00 50.00 year-limit alpha
+      SHARE flood beta 20.00 0.00 year-limit alpha
+      BALANCE flood alpha 30.00 30.00 0.00 20.00
+      BALANCE flood beta 20.00 20.00 0.00 -20.00
+      """
+    expect send("bob", "POLICIES shop").lines().has("POLICY alpha 10.00 50.00 80.00 80.00")
+    expect send("ann", "COMMIT") == "OK"
+  })
 }
 
-fn raise_a_year_limit(ann: Str, bob: Str) {
-  send_all(ann, ["BEGIN shop", "AMEND alpha 10 50 100"])
-  expect listing(ann, "PREVIEW") == """
-    OK 1
-    TERMS alpha 10.00 10.00 50.00 50.00 80.00 100.00
-    SHARE flood alpha 30.00 50.00 year-limit alpha
-    SHARE flood beta 20.00 0.00 year-limit alpha
-    BALANCE flood alpha 30.00 30.00 0.00 20.00
-    BALANCE flood beta 20.00 20.00 0.00 -20.00
-    """
-  expect send(bob, "POLICIES shop").lines().has("POLICY alpha 10.00 50.00 80.00 80.00")
-  expect send(ann, "COMMIT") == "OK"
+test "amended terms survive a power failure" {
+  with_server(() => {
+    open_amended_shop()
+    expect send("bob", "POLICIES shop") == """
+      POLICY alpha 10.00 50.00 100.00 100.00
+      POLICY beta 0.00 100.00 100.00 10.00
+      OK 2026-01-01
+      """
+  })
 }
 
-fn find_the_terms_kept(bob: Str) {
-  expect send(bob, "POLICIES shop") == """
-    POLICY alpha 10.00 50.00 100.00 100.00
-    POLICY beta 0.00 100.00 100.00 10.00
-    OK 2026-01-01
-    """
+test "a higher deductible is named for each share that it moves" {
+  with_server(() => {
+    open_amended_shop()
+    send_all("ann", ["BEGIN shop", "AMEND alpha 15 50 100"])
+    expect listing("ann", "PREVIEW") == """
+      OK 2
+      TERMS alpha 10.00 15.00 50.00 50.00 100.00 100.00
+      SHARE fire beta 10.00 5.00 deductible alpha
+      SHARE fire customer 10.00 15.00 deductible alpha
+      BALANCE fire beta 9.00 9.00 1.00 -4.00
+      SHARE flood alpha 50.00 45.00 deductible alpha
+      SHARE flood customer 10.00 15.00 deductible alpha
+      BALANCE flood alpha 30.00 30.00 20.00 15.00
+      """
+    send_all("ann", ["ROLLBACK"])
+  })
 }
 
-fn try_a_higher_deductible(ann: Str) {
-  send_all(ann, ["BEGIN shop", "AMEND alpha 15 50 100"])
-  expect listing(ann, "PREVIEW") == """
-    OK 2
-    TERMS alpha 10.00 15.00 50.00 50.00 100.00 100.00
-    SHARE fire beta 10.00 5.00 deductible alpha
-    SHARE fire customer 10.00 15.00 deductible alpha
-    BALANCE fire beta 9.00 9.00 1.00 -4.00
-    SHARE flood alpha 50.00 45.00 deductible alpha
-    SHARE flood customer 10.00 15.00 deductible alpha
-    BALANCE flood alpha 30.00 30.00 20.00 15.00
-    """
-  send_all(ann, ["ROLLBACK"])
+test "an amendment that moves no share has just a TERMS row, until it's taken back" {
+  with_server(() => {
+    open_amended_shop()
+    expect send("ann", "AMEND beta 0 100 200").starts_with("ERR no-session ")
+    send_all("ann", ["BEGIN shop"])
+    expect send("ann", "AMEND gamma 0 1 1").starts_with("ERR no-insurer ")
+    expect send("ann", "AMEND beta 0 100").starts_with("ERR usage ")
+    expect send("ann", "AMEND beta 0 100 -5").starts_with("ERR bad-amount ")
+
+    send_all("ann", ["AMEND beta 0 100 200"])
+    expect listing("ann", "PREVIEW") == "OK 0\nTERMS beta 0.00 0.00 100.00 100.00 100.00 200.00"
+    send_all("ann", ["AMEND beta 0 100 100"])
+    expect send("ann", "COMMIT").starts_with("ERR no-preview ")
+    expect listing("ann", "PREVIEW") == "OK 0"
+    send_all("ann", ["ROLLBACK"])
+  })
 }
 
-fn amend_without_moving_a_share(ann: Str) {
-  expect send(ann, "AMEND beta 0 100 200").starts_with("ERR no-session ")
-  send_all(ann, ["BEGIN shop"])
-  expect send(ann, "AMEND gamma 0 1 1").starts_with("ERR no-insurer ")
-  expect send(ann, "AMEND beta 0 100").starts_with("ERR usage ")
-  expect send(ann, "AMEND beta 0 100 -5").starts_with("ERR bad-amount ")
-
-  send_all(ann, ["AMEND beta 0 100 200"])
-  expect listing(ann, "PREVIEW") == "OK 0\nTERMS beta 0.00 0.00 100.00 100.00 100.00 200.00"
-  send_all(ann, ["AMEND beta 0 100 100"])
-  expect send(ann, "COMMIT").starts_with("ERR no-preview ")
-  expect listing(ann, "PREVIEW") == "OK 0"
-  send_all(ann, ["ROLLBACK"])
+test "a colleague's amendment of the same insurer makes mine stale" {
+  with_server(() => {
+    open_amended_shop()
+    preview("ann", "shop", ["AMEND beta 0 100 200"])
+    commit("bob", "shop", ["AMEND beta 0 90 100"])
+    expect send("ann", "COMMIT").starts_with("ERR stale ")
+    expect listing("ann", "PREVIEW") == "OK 0\nTERMS beta 0.00 0.00 90.00 100.00 100.00 200.00"
+    send_all("ann", ["ROLLBACK"])
+  })
 }
 
-fn amend_the_same_insurer(ann: Str, bob: Str) {
-  send_all(ann, ["BEGIN shop", "AMEND beta 0 100 200", "PREVIEW"])
-  commit(bob, "shop", ["AMEND beta 0 90 100"])
-  expect send(ann, "COMMIT").starts_with("ERR stale ")
-  expect listing(ann, "PREVIEW") == "OK 0\nTERMS beta 0.00 0.00 90.00 100.00 100.00 200.00"
-  send_all(ann, ["ROLLBACK"])
+test "a colleague's amendment doesn't stop a commit whose rows it leaves alone" {
+  with_server(() => {
+    open_amended_shop()
+    commit("bob", "shop", ["AMEND beta 0 90 100"])
+    preview("ann", "shop", ["ADD hail 2026-08-01 40"])
+    commit("bob", "shop", ["AMEND beta 0 90 300"])
+    expect send("ann", "COMMIT") == "OK"
+    expect listing("ann", "CLAIMS shop")
+      .ends_with("\nCLAIM hail 2026-08-01 40.00 - alpha=0.00 beta=30.00 customer=10.00")
+    expect send("ann", "POLICIES shop").lines().has("POLICY beta 0.00 90.00 300.00 40.00")
+  })
 }
 
-fn add_under_an_amendment(ann: Str, bob: Str) {
-  send_all(ann, ["BEGIN shop", "ADD hail 2026-08-01 40", "PREVIEW"])
-  commit(bob, "shop", ["AMEND beta 0 90 300"])
-  expect send(ann, "COMMIT") == "OK"
-  expect listing(ann, "CLAIMS shop")
-    .ends_with("\nCLAIM hail 2026-08-01 40.00 - alpha=0.00 beta=30.00 customer=10.00")
-  expect send(ann, "POLICIES shop").lines().has("POLICY beta 0.00 90.00 300.00 40.00")
-}
-
-fn revise_under_an_amendment(ann: Str, bob: Str) {
-  send_all(ann, ["BEGIN shop", "REVISE hail 50"])
-  expect listing(ann, "PREVIEW").lines().has("SHARE hail beta 30.00 40.00 year-limit alpha")
-  commit(bob, "shop", ["AMEND alpha 10 50 120"])
-  expect send(ann, "COMMIT").starts_with("ERR stale ")
-  expect listing(ann, "PREVIEW").lines().has("SHARE hail beta 10.00 20.00 year-limit alpha")
+test "a colleague's amendment stops a commit whose shares it moves" {
+  with_server(() => {
+    open_amended_shop()
+    commit("ann", "shop", ["AMEND beta 0 90 300", "ADD hail 2026-08-01 40"])
+    send_all("ann", ["BEGIN shop", "REVISE hail 50"])
+    expect listing("ann", "PREVIEW").lines().has("SHARE hail beta 30.00 40.00 year-limit alpha")
+    commit("bob", "shop", ["AMEND alpha 10 50 120"])
+    expect send("ann", "COMMIT").starts_with("ERR stale ")
+    expect listing("ann", "PREVIEW").lines().has("SHARE hail beta 10.00 20.00 year-limit alpha")
+  })
 }
 
 test "a new claim is paid at once, a grouping uses up an incident's limit, and AMEND raises it" {
@@ -804,59 +854,65 @@ test "when three people amend at once, each insurer gets the terms of just one o
 
 // ## Incidents that have a claim's name
 
-test "a claim has to be in the incident that has its name, whichever of them came first" {
+// This leaves fire and smoke in the incident fire.
+fn open_mill() {
+  send_all("ann", ["LOAD mill 2026-01-01 a 10 5000 80000"])
+  commit("ann", "mill", ["ADD fire 2026-03-01 4000 fire", "ADD smoke 2026-03-02 4000 fire"])
+}
+
+test "a claim has to be in an incident that's named after it" {
   with_server(() => {
-    name_a_claim_as_the_incident()
-    take_the_claim_out_again()
-    add_a_claim_under_a_colleagues_incident()
+    send_all("ann", ["LOAD mill 2026-01-01 a 10 5000 80000", "BEGIN mill"])
+    send_all("ann", ["ADD fire 2026-03-01 4000", "ADD smoke 2026-03-02 4000 fire"])
+    rejection = send("ann", "PREVIEW")
+    expect rejection.starts_with("ERR outside-incident fire ")
+    expect rejection.contains("GROUP fire fire")
+    expect send("ann", "COMMIT").starts_with("ERR no-preview ")
+
+    send_all("ann", ["GROUP fire fire"])
+    expect send("ann", "PREVIEW") == "OK 2" and send("ann", "COMMIT") == "OK"
+    expect listing("ann", "CLAIMS mill") == """
+      OK 2
+      CLAIM fire 2026-03-01 4000.00 fire a=3990.00 customer=10.00
+      CLAIM smoke 2026-03-02 4000.00 fire a=1010.00 customer=2990.00
+      """
   })
 }
 
-fn name_a_claim_as_the_incident() {
-  send_all("ann", ["LOAD mill 2026-01-01 a 10 5000 80000", "BEGIN mill"])
-  send_all("ann", ["ADD fire 2026-03-01 4000", "ADD smoke 2026-03-02 4000 fire"])
-  rejection = send("ann", "PREVIEW")
-  expect rejection.starts_with("ERR outside-incident fire ")
-  expect rejection.contains("GROUP fire fire")
-  expect send("ann", "COMMIT").starts_with("ERR no-preview ")
+test "a claim can't leave the incident that has its name while another is in it" {
+  with_server(() => {
+    open_mill()
+    send_all("ann", ["BEGIN mill"])
+    for request in ["UNGROUP fire", "GROUP blaze fire"] {
+      send_all("ann", [request])
+      expect send("ann", "PREVIEW").starts_with("ERR outside-incident fire ")
+    }
 
-  send_all("ann", ["GROUP fire fire"])
-  expect send("ann", "PREVIEW") == "OK 2" and send("ann", "COMMIT") == "OK"
-  expect listing("ann", "CLAIMS mill") == """
-    OK 2
-    CLAIM fire 2026-03-01 4000.00 fire a=3990.00 customer=10.00
-    CLAIM smoke 2026-03-02 4000.00 fire a=1010.00 customer=2990.00
-    """
+    send_all("ann", ["GROUP blaze smoke"])
+    expect listing("ann", "PREVIEW") == """
+      OK 2
+      LOSS fire 2026-03-01 4000.00 4000.00 fire blaze
+      LOSS smoke 2026-03-02 4000.00 4000.00 fire blaze
+      """
+    send_all("ann", ["ROLLBACK"])
+  })
 }
 
-fn take_the_claim_out_again() {
-  send_all("ann", ["BEGIN mill"])
-  for request in ["UNGROUP fire", "GROUP blaze fire"] {
-    send_all("ann", [request])
-    expect send("ann", "PREVIEW").starts_with("ERR outside-incident fire ")
-  }
+test "an incident has to take in a colleague's new claim of the same name" {
+  with_server(() => {
+    open_mill()
+    preview("ann", "mill", ["ADD leak 2026-05-01 100 storm"])
+    commit("bob", "mill", ["ADD storm 2026-06-01 100"])
+    expect send("ann", "COMMIT").starts_with("ERR stale ")
+    expect send("ann", "PREVIEW").starts_with("ERR outside-incident storm ")
 
-  send_all("ann", ["GROUP blaze smoke"])
-  expect listing("ann", "PREVIEW") == """
-    OK 2
-    LOSS fire 2026-03-01 4000.00 4000.00 fire blaze
-    LOSS smoke 2026-03-02 4000.00 4000.00 fire blaze
-    """
-  send_all("ann", ["ROLLBACK"])
-}
-
-fn add_a_claim_under_a_colleagues_incident() {
-  send_all("ann", ["BEGIN mill", "ADD leak 2026-05-01 100 storm", "PREVIEW"])
-  commit("bob", "mill", ["ADD storm 2026-06-01 100"])
-  expect send("ann", "COMMIT").starts_with("ERR stale ")
-  expect send("ann", "PREVIEW").starts_with("ERR outside-incident storm ")
-
-  send_all("ann", ["GROUP storm storm"])
-  expect send("ann", "PREVIEW") == "OK 2" and send("ann", "COMMIT") == "OK"
-  expect listing("ann", "CLAIMS mill").ends_with("""
-    CLAIM leak 2026-05-01 100.00 storm a=90.00 customer=10.00
-    CLAIM storm 2026-06-01 100.00 storm a=100.00 customer=0.00
-    """)
+    send_all("ann", ["GROUP storm storm"])
+    expect send("ann", "PREVIEW") == "OK 2" and send("ann", "COMMIT") == "OK"
+    expect listing("ann", "CLAIMS mill").ends_with("""
+      CLAIM leak 2026-05-01 100.00 storm a=90.00 customer=10.00
+      CLAIM storm 2026-06-01 100.00 storm a=100.00 customer=0.00
+      """)
+  })
 }
 
 // There's coverage for both, so neither changes a row of the other's preview.
@@ -870,46 +926,39 @@ test "when a claim and an incident of one name are committed at once, only one o
 
 // ## Taking back an amendment
 
-test "an AMEND takes one back just if it gives the terms that are committed at that moment" {
+test "taking back an amendment doesn't undo a colleague's" {
   with_server(() => {
-    take_back_before_a_colleague_amends()
-    give_terms_that_a_colleague_has_replaced()
+    send_all("ann", ["LOAD barn 2026-01-01 a 0 50 800", "BEGIN barn"])
+    send_all("ann", ["AMEND a 0 5 800", "AMEND a 0 50 800", "ADD c 2026-02-01 10"])
+    commit("bob", "barn", ["AMEND a 0 50 900"])
+    expect listing("ann", "PREVIEW") == """
+      OK 1
+      LOSS c 2026-02-01 - 10.00 - -
+      SHARE c a 0.00 10.00 loss -
+      """
+    expect send("ann", "COMMIT") == "OK"
+    expect send("ann", "POLICIES barn") == "POLICY a 0.00 50.00 900.00 10.00\nOK 2026-01-01"
   })
 }
 
-fn take_back_before_a_colleague_amends() {
-  send_all("ann", ["LOAD barn 2026-01-01 a 0 50 800", "BEGIN barn"])
-  send_all("ann", ["AMEND a 0 5 800", "AMEND a 0 50 800", "ADD c 2026-02-01 10"])
-  commit("bob", "barn", ["AMEND a 0 50 900"])
-  expect listing("ann", "PREVIEW") == """
-    OK 1
-    LOSS c 2026-02-01 - 10.00 - -
-    SHARE c a 0.00 10.00 loss -
-    """
-  expect send("ann", "COMMIT") == "OK"
-  expect send("ann", "POLICIES barn") == "POLICY a 0.00 50.00 900.00 10.00\nOK 2026-01-01"
-}
-
-fn give_terms_that_a_colleague_has_replaced() {
-  send_all("ann", ["BEGIN barn", "AMEND a 0 5 900"])
-  commit("bob", "barn", ["AMEND a 0 50 1000"])
-  send_all("ann", ["AMEND a 0 50 900"])
-  expect listing("ann", "PREVIEW") == "OK 0\nTERMS a 0.00 0.00 50.00 50.00 1000.00 900.00"
-  send_all("ann", ["ROLLBACK"])
+test "giving terms that a colleague has since replaced is an amendment" {
+  with_server(() => {
+    send_all("ann", ["LOAD barn 2026-01-01 a 0 50 900"])
+    commit("ann", "barn", ["ADD c 2026-02-01 10"])
+    send_all("ann", ["BEGIN barn", "AMEND a 0 5 900"])
+    commit("bob", "barn", ["AMEND a 0 50 1000"])
+    send_all("ann", ["AMEND a 0 50 900"])
+    expect listing("ann", "PREVIEW") == "OK 0\nTERMS a 0.00 0.00 50.00 50.00 1000.00 900.00"
+    send_all("ann", ["ROLLBACK"])
+  })
 }
 
 // ## Edge cases
 
-// This leaves fire and smoke in the incident fire, and leak and storm in the incident storm.
-fn open_mill() {
-  send_all("ann", ["LOAD mill 2026-01-01 a 10 5000 80000"])
-  commit("ann", "mill", ["ADD fire 2026-03-01 4000 fire", "ADD smoke 2026-03-02 4000 fire"])
-  commit("ann", "mill", ["ADD leak 2026-05-01 100 storm", "ADD storm 2026-06-01 100 storm"])
-}
-
 test "payments are judged before incidents, and the first claim that's left outside is named" {
   with_server(() => {
     open_mill()
+    commit("ann", "mill", ["ADD leak 2026-05-01 100 storm", "ADD storm 2026-06-01 100 storm"])
     send_all("ann", ["BEGIN mill", "UNGROUP storm fire"])
     expect send("ann", "PREVIEW").starts_with("ERR outside-incident fire ")
     send_all("ann", ["PAY p1 leak a 2026-07-01 90.01"])
