@@ -1,4 +1,4 @@
-import ./examples { loss, policies }
+import ./examples { first_day, loss, policies }
 import ./tower { Policy, Tower }
 
 fn day(text: Str) -> time.Date { time.Date.read(text) else panic("that isn't a date") }
@@ -9,7 +9,7 @@ fn on(date: Str, id: Name, amount: Amount, incident: Incident = :alone) -> Loss 
 
 fn state_with(losses: [Loss], stack: [Policy] = policies) -> State {
   var state = State.new()
-  state.load("acme", Tower { starts: day("2026-01-01"), policies: copy stack })
+  state.load("acme", Tower { starts: first_day, policies: copy stack })
   commit_now(edit state, adding(state, losses))
   state
 }

@@ -5,7 +5,7 @@ import ./ledger { Ledger }
 import ./payment { Layer, Payment, SignedAmount }
 import ./replay { replay }
 import ./settlement { Incident, Loss }
-import ./tower { Policy }
+import ./tower { Policy, Tower }
 import ./values { Amount, Name }
 
 pub const policies: List<Policy> = [
@@ -13,8 +13,12 @@ pub const policies: List<Policy> = [
   Policy { insurer: "beta", deductible: 0, incident_limit: 100, year_limit: 100 },
 ]
 
+pub const first_day: time.Date = time.Date { year: 2026, month: 1, day: 1 }
+
+pub const acme: Tower = Tower { starts: first_day, policies }
+
 pub fn loss(id: Name, amount: Amount, incident: Incident = :alone) -> Loss {
-  Loss { id, date: time.Date { year: 2026, month: 1, day: 1 }, amount, incident }
+  Loss { id, date: first_day, amount, incident }
 }
 
 pub fn kept(id: Name, amount: Amount) -> Versions { revised(id, amount, amount) }
@@ -33,8 +37,7 @@ pub fn grouped(id: Name, amount: Amount, incident: Name) -> Versions {
 
 // A payment by alpha, unless another layer is given.
 pub fn payment(reference: Name, claim_id: Name, amount: SignedAmount, layer: Layer = 0) -> Payment {
-  date = time.Date { year: 2026, month: 1, day: 1 }
-  Payment { reference, claim_id, layer, date, amount, entered_by: "ann" }
+  Payment { reference, claim_id, layer, date: first_day, amount, entered_by: "ann" }
 }
 
 // Replays the claims before and after their revision, and compares the two years.

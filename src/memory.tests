@@ -1,14 +1,9 @@
-import time
-import ./examples { loss, policies }
+import ./examples { acme, first_day, loss }
 import ./payment { Entry }
-import ./tower { Tower }
 
 fn state_with(claims: Int) -> State {
   var state = State.new()
-  for name in ["acme", "other"] {
-    state.load(name, Tower { starts: time.Date { year: 2026, month: 1, day: 1 }, policies })
-  }
-
+  for name in ["acme", "other"] { state.load(name, acme) }
   for i in 0..claims { state.save_claim("acme", loss("c{i}", 1)) }
   state
 }
@@ -32,9 +27,15 @@ test "whatever has been saved since a budget was measured comes out of it, even 
 test "a payment counts as a claim while it's in a session, and as a quarter of one once it's saved" {
   var state = state_with(1)
   var draft = Draft.begin(state, "acme")
-  date = loss("c0", 1).date
   for i in 0..8 {
-    entry = Entry { reference: "p{i}", claim_id: "c0", insurer: "alpha", date, amount: 1 }
+    entry = Entry {
+      reference: "p{i}",
+      claim_id: "c0",
+      insurer: "alpha",
+      date: first_day,
+      amount: 1,
+    }
+
     draft.pay(state, entry, "ann")
   }
 

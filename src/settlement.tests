@@ -1,7 +1,4 @@
-fn loss_of(amount: Amount) -> Loss {
-  date = time.Date { year: 2026, month: 1, day: 1 }
-  Loss { id: "fire", date, amount, incident: :alone }
-}
+import ./examples { loss }
 
 const rooms: List<Room> = [
   Room { deductible: 10, incident: 50, year: 80 },
@@ -19,19 +16,19 @@ test "a loss fills each deductible and each layer in turn" {
     (9500, 5000, 3000, 1500),
     (9501, 5000, 3000, 1501),
   ] {
-    settlement = settle(loss_of(Money.units(amount)), rooms)
+    settlement = settle(loss("fire", Money.units(amount)), rooms)
     expect settlement.layers.map(share => share.covered.units) == [alpha, beta]
     expect settlement.customer_share().units == customer
   }
 }
 
 test "a limit caps a share only if there was more to cover" {
-  expect settle(loss_of(60), rooms).layers[0].capped_by is none
-  expect settle(loss_of(60.01), rooms).layers[0].capped_by is some(:incident_limit)
-  expect settle(loss_of(95.01), rooms).layers[1].capped_by is some(:year_limit)
+  expect settle(loss("fire", 60), rooms).layers[0].capped_by is none
+  expect settle(loss("fire", 60.01), rooms).layers[0].capped_by is some(:incident_limit)
+  expect settle(loss("fire", 95.01), rooms).layers[1].capped_by is some(:year_limit)
 }
 
 test "if both limits run out together, the year's is named" {
-  settlement = settle(loss_of(60), [Room { deductible: 0, incident: 50, year: 50 }])
+  settlement = settle(loss("fire", 60), [Room { deductible: 0, incident: 50, year: 50 }])
   expect settlement.layers[0].capped_by is some(:year_limit)
 }

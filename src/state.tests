@@ -1,13 +1,10 @@
-import ./examples { loss, payment, policies }
-
-const new_year = time.Date { year: 2026, month: 1, day: 1 }
+import ./examples { acme, first_day, loss, payment, policies }
 
 test "a server holds 100,000 towers, and no more" {
   set_time_limit(120s)
   var state = State.new()
-  tower = Tower { starts: new_year, policies }
-  for i in 0..100_000 { state.load("t{i}", tower) }
-  expect state.load("more", tower) fails :too_many(100_000, _)
+  for i in 0..100_000 { state.load("t{i}", acme) }
+  expect state.load("more", acme) fails :too_many(100_000, _)
 }
 
 test "each tower has its own references, and keeps its payments in the order that they were saved" {
@@ -22,7 +19,7 @@ test "each tower has its own references, and keeps its payments in the order tha
 // The tests below break each rule in `State.rules` on purpose, which the commands never do.
 fn is_allowed(make_edit: fn(edit State)) -> Bool {
   var before = State.new()
-  before.load("acme", Tower { starts: new_year, policies })
+  before.load("acme", acme)
   before.save_claim("acme", loss("fire", 20))
   before.save_payment("acme", payment("p1", "fire", 5))
 
@@ -53,7 +50,7 @@ test "a claim can be revised, but not moved or removed" {
   expect is_allowed(state => state.save_claim("acme", loss("fire", 30, :named("storm"))))
   expect not is_allowed(state => state.claims.remove(("acme", "fire")))
   expect not is_allowed(state => {
-    state.save_claim("acme", Loss { ..loss("fire", 20), date: new_year.with_day(2) })
+    state.save_claim("acme", Loss { ..loss("fire", 20), date: first_day.with_day(2) })
   })
 }
 
@@ -63,7 +60,7 @@ test "a new claim has to be in its tower's year" {
   expect not is_allowed(state => {
     state.save_claim("acme", Loss {
       ..loss("flood", 1),
-      date: time.Date { ..new_year, year: 2027 },
+      date: time.Date { ..first_day, year: 2027 },
     })
   })
 }
