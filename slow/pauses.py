@@ -7,10 +7,9 @@ import sys
 import time
 
 sys.path.insert(0, str(pathlib.Path(__file__).resolve().parent.parent / "test"))
-from client import Client, start_server
+from client import Client, running_server
 
-server = start_server("100M")
-try:
+with running_server("100M"):
     typist, reader = Client(), Client()
     typist.ok("LOAD barn 2026-01-01 a 0 50 800", "BEGIN barn", "ADD c 2026-02-01 10")
     typist.socket.sendall(b"REVISE c")
@@ -25,5 +24,3 @@ try:
     assert sum(len(rows) for rows, _ in replies) == 170_000 and replies[-1][1] == "OK end"
     reader.ok("COMMIT")
     typist.ok(" 20", "PREVIEW", "COMMIT")
-finally:
-    server.kill()

@@ -3,19 +3,32 @@ import os
 import socket
 import subprocess
 import time
+from contextlib import contextmanager
 
 PORT = int(os.environ["PORT"])
 TOKEN = "0123456789abcdef"
 
 
-def start_server(memory):
+@contextmanager
+def running_server(memory):
+    """Kills the server when the block ends, and leaves its data for the next one."""
     server = subprocess.Popen(
         [os.environ["PROGRAM"], "--listen", f"127.0.0.1:{PORT}"],
         env={**os.environ, "TOKENS": f"ann:{TOKEN}", "STET_MEMORY": memory},
         stdout=subprocess.PIPE,
     )
-    assert server.stdout.readline().startswith(b"listening on ")
-    return server
+    try:
+        assert server.stdout.readline().startswith(b"listening on ")
+        yield server
+    finally:
+        server.kill()
+        server.wait()
+
+
+def is_accepted(status):
+    """The only refusal that's allowed is busy."""
+    assert status.startswith(("OK", "ERR busy ")), status
+    return status.startswith("OK")
 
 
 class Client:

@@ -5,28 +5,16 @@ import itertools
 import random
 import shutil
 from concurrent.futures import ThreadPoolExecutor
-from contextlib import contextmanager
 
-from client import Client, name, start_server
-
-
-@contextmanager
-def running():
-    server = start_server("100M")
-    try:
-        yield
-    finally:
-        server.kill()
-        server.wait()
+from client import Client, is_accepted, name, running_server
 
 
-def is_accepted(client, request):
-    """Rolls the session back if the answer is busy."""
-    status = client.ask(request)[1]
-    assert status.startswith(("OK", "ERR busy ")), (request, status)
-    if status.startswith("ERR"):
-        client.ok("ROLLBACK")
-    return status.startswith("OK")
+def try_or_roll_back(client, request):
+    """Returns whether the request was accepted. If it wasn't, the session is ended."""
+    if is_accepted(client.ask(request)[1]):
+        return True
+    client.ok("ROLLBACK")
+    return False
 
 
 def count_rows(client, request):
@@ -45,10 +33,10 @@ def use_alone(tower, claim, amount):
 
 def check_full(fill):
     """`fill` returns a tower, and its first claim. Revising that one may move every share."""
-    with running():
+    with running_server("100M"):
         tower, claim = fill()
         use_alone(tower, claim, 1_000_000_000_000)
-    with running():
+    with running_server("100M"):
         use_alone(tower, claim, 10)
     shutil.rmtree("data")
 
@@ -58,7 +46,7 @@ def add_claims_of_ten():
     ann.ok("LOAD acme 2026-01-01 a 0 50 80000000")
     while batch:
         ann.ok("BEGIN acme", *[f"ADD c{count + n} 2026-06-01 10" for n in range(batch)])
-        if is_accepted(ann, "PREVIEW") and is_accepted(ann, "COMMIT"):
+        if try_or_roll_back(ann, "PREVIEW") and try_or_roll_back(ann, "COMMIT"):
             count += batch
         else:
             batch //= 2
@@ -105,9 +93,9 @@ def grow_at_random(seed):
     while batch:
         for desk, client in enumerate(desks):
             client.ok("BEGIN acme", *[grow(desk) for _ in range(batch)])
-        previewed = [client for client in desks if is_accepted(client, "PREVIEW")]
+        previewed = [client for client in desks if try_or_roll_back(client, "PREVIEW")]
         with ThreadPoolExecutor(len(desks)) as pool:
-            commits = sum(pool.map(lambda client: is_accepted(client, "COMMIT"), previewed))
+            commits = sum(pool.map(lambda client: try_or_roll_back(client, "COMMIT"), previewed))
         saved += commits * batch
         if commits == 0:
             batch //= 2

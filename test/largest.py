@@ -6,7 +6,7 @@ share of every claim."""
 import signal
 from concurrent.futures import ThreadPoolExecutor
 
-from client import Client, name, start_server
+from client import Client, name, running_server
 
 LAYERS, CLAIMS, EDITS = 16, 100_000, 10_000
 PAYMENTS = 200_000
@@ -102,15 +102,12 @@ def amend(ann):
     assert ann.ask("POLICIES acme")[0] == [["POLICY", insurer, *terms] for insurer in insurers]
 
 
-server = start_server("1G")
-try:
+with running_server("1G"):
     ann = Client()
     fill(ann)
     check(ann, Client())
-    server.kill()
-    server.wait()
 
-    server = start_server("1G")
+with running_server("1G") as server:
     ann = Client()
     policies, _ = ann.timed("POLICIES acme")
     assert [row[-1] for row in policies] == [f"{CLAIMS - EDITS}.00"] * LAYERS
@@ -122,14 +119,10 @@ try:
     server.send_signal(signal.SIGTERM)
     assert server.wait(30) == 0
 
-    server = start_server("1500M")
+with running_server("1500M"):
     pay(Client())
-    server.kill()
-    server.wait()
 
-    server = start_server("1500M")
+with running_server("1500M"):
     check_payments(Client())
     amend(Client())
     crowd()
-finally:
-    server.kill()

@@ -5,7 +5,7 @@ import random
 import shutil
 from concurrent.futures import ThreadPoolExecutor
 
-from client import Client, name, start_server
+from client import Client, is_accepted, name, running_server
 
 LAYERS, SMALL, LARGE = 16, 999, 10_000
 
@@ -22,11 +22,6 @@ def load(client, tower, claims):
 
 def change_every_share(claims):
     return f"REVISE {name('claim', 0)} {claims}"
-
-
-def is_accepted(status):
-    assert status.startswith(("OK", "ERR busy ")), status
-    return status.startswith("OK")
 
 
 def accepted(client, *requests):
@@ -164,12 +159,8 @@ for check in [
     any_requests,
 ]:
     print(check.__name__, flush=True)
-    server = start_server("100M")
-    try:
+    with running_server("100M"):
         load(Client(), "small", SMALL)
         load(Client(), "large", LARGE)
         check()
-    finally:
-        server.kill()
-        server.wait()
-        shutil.rmtree("data")
+    shutil.rmtree("data")
