@@ -34,11 +34,7 @@ There are none.
 - A tower's year runs from its first day to the day before its anniversary. A loss outside it is
   rejected, and dates aren't compared with today's. To correct a tower's first day or insurers, load
   it under another name. To withdraw a claim, revise it to 0.
-- A layer is offered whatever the one below didn't take, so it drops down when that one's limit for
-  the year runs out.
-- Each policy has its own deductible, which the customer bears once for each incident, out of what
-  reaches that layer. It doesn't count toward the layer's limits, and still applies once they have
-  run out.
+- A deductible doesn't count toward its layer's limits, and still applies once they have run out.
 - Claims are replayed by their own dates, even within an incident. Payments' dates don't affect any
   sum or order.
 - A saved claim that's already outside the incident of its name doesn't stop an edit that adds to
