@@ -81,6 +81,17 @@ takes more of the fire, which leaves it too little for the flood.
     CLAIM flood 2026-05-01 60.00 - alpha=30.00 beta=20.00 customer=10.00
     OK end
 
+## Limits to know about
+
+- A script has to stop at its first ERR. Otherwise its later edits can land in the session that's
+  still open, which may be on another tower.
+- Any name after ADD's amount is taken as an incident, even `200.50` or `USD`.
+- A claim's date can't be corrected, and a payment can't be moved to another claim.
+- After a crash, a data file that has been cut short opens without its last commits. The data folder
+  mustn't be swapped while the server runs.
+- Idle cursors, or growth in other towers, can make a full tower's reads `busy`. A commit answers
+  only for keeping its own tower readable.
+
 ## Memory
 
 The server may use all of its machine's or container's memory, or as much as STET_MEMORY says. Give
