@@ -1,7 +1,7 @@
 // What's saved when the power, the disk or the process fails.
 import server/scenarios { set_disk_fault }
 import ../main { commit, listing, preview, restart, send, send_all, sign_in, with_server }
-import ./fixtures { load_acme, open_amended_shop, open_refunded_shop }
+import ./fixtures { load_acme, open_revised_shop, open_settled_shop }
 
 with scenarios
 
@@ -27,7 +27,12 @@ test "a power failure keeps each commit and the order of a day's claims, but no 
 
 test "payments and refunds survive a power failure" {
   with_server(() => {
-    open_refunded_shop()
+    open_revised_shop()
+    commit("ann", "shop", [
+      "PAY p3 fire alpha 2027-01-05 30",
+      "REFUND r1 flood alpha 2027-01-05 20",
+    ])
+    restart()
     expect listing("ann", "PAYMENTS shop flood") == """
       OK 2
       PAYMENT p2 flood alpha 2026-06-01 50.00 ann
@@ -39,7 +44,9 @@ test "payments and refunds survive a power failure" {
 
 test "amended terms survive a power failure" {
   with_server(() => {
-    open_amended_shop()
+    open_settled_shop()
+    commit("ann", "shop", ["AMEND alpha 10 50 100"])
+    restart()
     expect send("bob", "POLICIES shop") == """
       POLICY alpha 10.00 50.00 100.00 100.00
       POLICY beta 0.00 100.00 100.00 10.00
