@@ -54,7 +54,8 @@ There are none.
   be read before a commit.
 - A preview relies on its rows, causes included, and on the loss and every share, before and after,
   of each claim that it changes, even if it only pays that claim. It doesn't rely on a paid that has
-  no BALANCE row, or on terms that have no TERMS row, unless they would now get it rejected.
+  no BALANCE row, unless that would now get it rejected. So someone else's amendment stops a commit
+  only if it changes one of those rows or shares, or would get it rejected.
 - A rejected request changes nothing and leaves the session open, with its other edits. The one
   exception is that a rejected PREVIEW still discards the one before it.
 - A payment is checked for `payment-exists`, then `no-claim`, `bad-payment` and the session's quota.

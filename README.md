@@ -20,7 +20,7 @@ and its *year limit* for the whole year. The customer bears whatever passes the 
 
 The part of a loss that falls on an insurer or on the customer is their *share*. The server finds
 the shares by *replaying* the year's claims in order of date, so an earlier claim gets the coverage
-first. A share says what's owed, and *paid* always means money that has changed hands.
+first. A share isn't a payment, and *paid* always means money that has changed hands.
 
 ## Running it
 
@@ -340,7 +340,7 @@ claims.
 
 ## What's only tested
 
-`stet test --scripts` runs the tests. They're all that checks these parts:
+`stet test --scripts` runs the tests. These parts are tested, but not proved:
 
 - The server signs staff in, parses each request, passes it to the right code and decides which
   edits to accept. That includes where a tower's year ends and whether a reference is used, which

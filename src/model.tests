@@ -143,7 +143,7 @@ fn place_of_cent(layers: [Layer], incident: Str, edit used: Map<Text, Int>) -> I
 fn Outcome.cents_at(self, place: Int) -> Int { @places.count(other => other == place) }
 fn Outcome.end(self) -> Int { @places.last() else 0 }
 
-// The cause of a share that has moved, by the rules in NOTES.md.
+// The cause of a share that has moved, by the rules in README.md and NOTES.md.
 fn cause(was: Outcome, now: Outcome, bearer: Int) -> Text {
   top = now.terms.size
   is_customer = bearer == now.shares.size - 1
