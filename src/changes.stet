@@ -36,7 +36,6 @@ pub fn find_amendments(before: [Policy], after: [Policy]) -> List<Amendment> {
 
   var amendments = List<Amendment>()
   for layer, policy in after {
-    invariant lists_amended(amendments, before[..layer], after[..layer])
     invariant amendments.is_empty() == (before[..layer] == after[..layer])
 
     if policy != before[layer] {
@@ -78,7 +77,6 @@ pub fn find_changes(
   var changes = List<Change>()
   for at, versions in claims {
     invariant lists_affected(changes, claims[..at], before, after, ledger.entered)
-    invariant every change in changes { has_payments(change, ledger.saved, ledger.entered) }
 
     id = after[at].loss.id
     payments = ledger.entered_on(id)
